@@ -1,0 +1,21 @@
+// The callers that the scenes use.
+import json
+import server/scenarios { Reply, TestClient, as_user }
+
+pub fn token_settings() -> List<Text> {
+  moderators = ["ann", "bo", "cy"].map(name => "{name}:{token_of(name)}").join(",")
+  ["FORUM_TOKENS=forum:{token_of("forum")}", "MODERATOR_TOKENS={moderators}"]
+}
+
+fn token_of(name: Str) -> Text { "{name}-0123456789abcdef" }
+
+pub fn client(name: Str) -> TestClient {
+  as_user(name).with_header("authorization", "Bearer {token_of(name)}")
+}
+
+pub fn forum() -> TestClient { client("forum") }
+
+pub fn report(post: Str, reporter: Str = "rita", reason: Str = "spam") -> Reply {
+  body = json.object().put("post", post).put("reporter", reporter).put("reason", reason)
+  forum().post("/reports", body.finish())
+}
