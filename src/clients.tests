@@ -15,7 +15,15 @@ pub fn client(name: Str) -> TestClient {
 
 pub fn forum() -> TestClient { client("forum") }
 
-pub fn report(post: Str, reporter: Str = "rita", reason: Str = "spam") -> Reply {
-  body = json.object().put("post", post).put("reporter", reporter).put("reason", reason)
-  forum().post("/reports", body.finish())
+pub const pills = "Buy cheap pills now at our online store"
+
+pub fn report(
+  post: Str,
+  text: Str = pills,
+  reporter: Str = "rita",
+  reason: Str = "spam",
+  views: Int = 0,
+) -> Reply {
+  body = json.object().put("post", post).put("text", text).put("reporter", reporter)
+  forum().post("/reports", body.put("reason", reason).put("views", views).finish())
 }

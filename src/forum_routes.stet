@@ -1,25 +1,29 @@
 // The routes that the forum's application calls.
 
 import json { Json }
-import server/http { Request, Response }
+import server/http { Request, Response, WithSlashes }
 import server/verbs { Verbs }
 import ./access { Forum }
-import ./ranking { Reason }
-import ./state { PostId, Report, ReporterId, database }
+import ./intake { Submission }
+import ./state { database }
+import ./views { PostView }
 
-pub fn add_routes(edit router: http.Router<Text>) { router.write("POST /reports", submit_report) }
+pub fn add_routes(edit router: http.Router<Text>) {
+  router.write("POST /reports", submit_report)
+  router.read("GET /posts/:id*", show_post)
+}
 
-data Submission is Json { post: PostId, reporter: ReporterId, reason: Reason }
-data Receipt is Json { is_repeat: Bool }
+data Receipt is Json { is_repeat: Bool, post: PostView }
 
 fn submit_report(forum: Forum, request: Request, submission: Submission) -> Response {
+  content = intake.content_of(submission.text)
   database.write(request, forum.caller, (state, _) => {
-    key = (submission.post, submission.reporter)
-    is_repeat = state.reports.has(key)
-    if not is_repeat {
-      state.reports.insert(key, Report { reason: submission.reason })
-    }
-
-    http.json_of(if is_repeat { 200 } else { 201 }, Receipt { is_repeat })
+    is_repeat = intake.submit(edit state, submission, content)
+    receipt = Receipt { is_repeat, post: views.post(state, submission.post) }
+    http.json_of(if is_repeat { 200 } else { 201 }, receipt)
   })
+}
+
+fn show_post(_: Forum, request: Request, id: WithSlashes) -> PostView {
+  database.read(request, state => views.post(state, id.text))
 }

@@ -34,8 +34,9 @@ def call(name, method, path, body=None):
     return json.loads(text) if text else None
 
 
-def report(post):
-    return call("forum", "POST", "/reports", {"post": post, "reporter": "rita", "reason": "spam"})
+def report(post, text="Buy cheap pills", reporter="rita", reason="spam", views=0):
+    body = {"post": post, "text": text, "reporter": reporter, "reason": reason, "views": views}
+    return call("forum", "POST", "/reports", body)
 
 
 server = start()

@@ -1,0 +1,52 @@
+// Filing a report under its post and its wording.
+
+import error
+import json { Json }
+import ./normal_text
+import ./ranking { Reason }
+import ./state { Content, Post, PostId, PostText, Report, ReporterId, State, Views, WordingId }
+
+pub data Submission is Json {
+  post: PostId,
+  text: PostText,
+  reason: Reason,
+  reporter: ReporterId,
+  views: Views,
+}
+
+// Call this before the change begins, so that other writers don't wait for it.
+pub fn content_of(text: Str) -> Content {
+  Content { text, digest: error.check_field("text", normal_text.digest(text), "can't be blank") }
+}
+
+// `content` is that of the submission's text. Returns whether this person had already reported the
+// post.
+pub fn submit(edit state: State, submission: Submission, content: Content) -> Bool {
+  wording = find_or_add_wording(edit state, content)
+  record_post(edit state, submission.post, wording, submission.views)
+
+  key = (submission.post, submission.reporter)
+  earlier = state.reports.get(key)
+
+  // If the post has been edited, this report takes the place of the earlier one.
+  if earlier?.wording != some(wording) {
+    state.reports.put(key, Report { wording, reason: submission.reason })
+  }
+
+  earlier is not none
+}
+
+fn find_or_add_wording(edit state: State, content: Content) -> WordingId {
+  if state.contents.find(it => it.digest, content.digest) is some((known, _)) { return known }
+
+  id = state.contents.size() + 1
+  state.contents.insert(id, content)
+  id
+}
+
+fn record_post(edit state: State, id: Str, wording: WordingId, views: Views) {
+  var post = state.posts.get(id) else Post { wording, views }
+  post.wording = wording
+  post.views = max(post.views, views)  // Reports can arrive out of order.
+  state.posts.put(id, post)
+}
