@@ -44,3 +44,13 @@ pub Forum is verbs.Caller<Text> {
     Forum { caller: by }
   }
 }
+
+pub check Moderator { pub caller: SignedIn<Text> }
+
+pub Moderator is verbs.Caller<Text> {
+  checks = ["moderator"]
+  fn admit(take by: SignedIn<Text>, _given: (), edit _tx: verbs.NoDatabase) -> Moderator {
+    if by.role != moderator_role { fail error.forbidden("Only a moderator may do this.") }
+    Moderator { caller: by }
+  }
+}

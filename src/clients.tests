@@ -16,6 +16,8 @@ pub fn client(name: Str) -> TestClient {
 pub fn forum() -> TestClient { client("forum") }
 
 pub const pills = "Buy cheap pills now at our online store"
+pub const threat = "I know where you live, and I will find you"
+pub const insult = "Only a complete idiot could believe that"
 
 pub fn report(
   post: Str,
@@ -26,4 +28,10 @@ pub fn report(
 ) -> Reply {
   body = json.object().put("post", post).put("text", text).put("reporter", reporter)
   forum().post("/reports", body.put("reason", reason).put("views", views).finish())
+}
+
+// The ids of the open cases, most pressing first.
+pub fn queue() -> List<Int> {
+  listed = client("ann").get("/cases")
+  List.filled_by(listed.int_at("cases.size"), i => listed.int_at("cases.{i}.id"))
 }

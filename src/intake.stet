@@ -3,8 +3,11 @@
 import error
 import json { Json }
 import ./normal_text
-import ./ranking { Reason }
-import ./state { Content, Post, PostId, PostText, Report, ReporterId, State, Views, WordingId }
+import ./ranking { Reason, newcomer_reliability }
+import ./state {
+  Case, Content, Post, PostId, PostText, Report, ReporterId, State, Views, Wording, WordingId,
+}
+import ./totals
 
 pub data Submission is Json {
   post: PostId,
@@ -30,7 +33,8 @@ pub fn submit(edit state: State, submission: Submission, content: Content) -> Bo
 
   // If the post has been edited, this report takes the place of the earlier one.
   if earlier?.wording != some(wording) {
-    state.reports.put(key, Report { wording, reason: submission.reason })
+    report = Report { wording, reason: submission.reason, reliability: newcomer_reliability }
+    totals.put_report(edit state, key, report)
   }
 
   earlier is not none
@@ -40,7 +44,10 @@ fn find_or_add_wording(edit state: State, content: Content) -> WordingId {
   if state.contents.find(it => it.digest, content.digest) is some((known, _)) { return known }
 
   id = state.contents.size() + 1
+  case = state.cases.size() + 1
   state.contents.insert(id, content)
+  state.cases.insert(case, Case { lead: id })
+  state.wordings.insert(id, Wording { case })
   id
 }
 
@@ -48,5 +55,5 @@ fn record_post(edit state: State, id: Str, wording: WordingId, views: Views) {
   var post = state.posts.get(id) else Post { wording, views }
   post.wording = wording
   post.views = max(post.views, views)  // Reports can arrive out of order.
-  state.posts.put(id, post)
+  totals.put_post(edit state, id, post)
 }

@@ -1,5 +1,5 @@
-// A moderation queue for reported posts. NOTES.md lists what must never happen, and `State.rules`
-// in state.stet holds every change to that.
+// A moderation queue for reported posts. NOTES.md lists what must never happen, and rules.stet
+// holds every change to that.
 
 import cores
 import settings
@@ -9,10 +9,12 @@ import server/http
 import server/saved_state
 import ./access
 import ./forum_routes
+import ./moderator_routes
 import ./state { database }
 
 fn add_routes(edit router: http.Router<Text>) {
   forum_routes.add_routes(edit router)
+  moderator_routes.add_routes(edit router)
   router.health("/healthz", () => true)
 }
 

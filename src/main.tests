@@ -1,6 +1,6 @@
 // These tests run the real server on a simulated network, disk and clock.
 import server/scenarios { anonymous, kill, start }
-import ./clients { client, forum, pills, report, token_settings }
+import ./clients { client, forum, insult, pills, queue, report, threat, token_settings }
 
 fn with_server(scene: fn()) { scenarios.run(main, settings: token_settings(), scene) }
 
@@ -50,5 +50,44 @@ test "a post has its latest text and its highest view count" with scenarios {
     _ = report("topic/1", "Something else", views: 40)
     post = forum().get("/posts/topic%2F1")
     expect (post.int_at("wording"), post.int_at("views"), post.int_at("reports")) == (2, 90, 1)
+  })
+}
+
+test "the queue is ranked by severity, audience and the number of reporters" with scenarios {
+  with_server(() => {
+    _ = report("p1", pills, views: 10)
+    _ = report("p2", insult, views: 10)
+    expect queue() == [1, 2]
+    _ = report("p2", insult, views: 5000)
+    expect queue() == [2, 1]
+    for reporter in ["sam", "tom"] { _ = report("p1", pills, reporter) }
+    expect queue() == [1, 2]
+    _ = report("p3", threat, reason: "violence")
+    expect queue() == [3, 1, 2]
+
+    first = client("ann").get("/cases?limit=2")
+    expect client("ann").get("/cases?from={first.text_at("next")}").int_at("cases.0.id") == 2
+  })
+}
+
+test "a case adds up its copies, and a repeat adds nothing" with scenarios {
+  with_server(() => {
+    _ = report("p1", views: 3)
+    _ = report("p2", reason: "hate", views: 4)
+    _ = report("p1", reason: "child_safety", views: 3)
+    case = client("ann").get("/cases/1")
+    expect case.int_at("priority") == (2 + 30) * 50 * 4
+    expect (case.int_at("lead.posts"), case.int_at("views")) == (2, 7)
+    expect case.json_at("lead.reports") == `{"spam":1,"hate":1}`
+    expect client("ann").get("/cases/2").status() == 404
+  })
+}
+
+test "an edited post takes its views and a repeated report to its new case" with scenarios {
+  with_server(() => {
+    for reporter in ["rita", "sam"] { _ = report("p1", pills, reporter, views: 7) }
+    expect report("p1", threat, "rita", "violence").status() == 200
+    expect client("ann").get("/cases/1").int_at("priority") == 2 * 50
+    expect client("ann").get("/cases/2").int_at("priority") == 60 * 50 * 4
   })
 }

@@ -15,3 +15,29 @@ pub table Reason | severity: Int {
 }
 
 pub Reason is Json
+
+// How far a reporter is believed, in percent. It's never 0, so that every report counts.
+pub type Reliability = Int where 1 <= it <= 99
+
+pub const newcomer_reliability: Reliability = 50
+
+pub fn report_weight(reason: Reason, reliability: Reliability) -> Int {
+  reason.severity * reliability
+}
+
+// `weight` is the total for a case's reports, and `views` is the total for its posts.
+pub fn priority(weight: Int, views: Int) -> Int { weight * audience_factor(views) }
+
+// This goes up by 1 each time the views double, so that popular spam doesn't bury a threat.
+fn audience_factor(views: Int) -> Int {
+  var factor = 1, left = views
+  while left > 0 {
+    factor += 1
+    left /= 2
+  }
+
+  factor
+}
+
+expect [0, 1, 2, 3, 4, 1000, 1_000_000].map(n => audience_factor(n)) == [1, 2, 3, 3, 4, 11, 21]
+expect priority(report_weight(:violence, 50), 0) > priority(report_weight(:spam, 50), 1_000_000)

@@ -1,9 +1,10 @@
-// The stored data, and the rules that every change to it has to pass.
+// The stored data. rules.stet has the rules that every change to it has to pass.
 
 import server/saved_state { Tx }
 import server/store
 import ./normal_text { Digest }
-import ./ranking { Reason }
+import ./ranking { Reason, Reliability }
+import ./rules
 
 // The forum chooses these.
 pub type PostId = Text where 1 <= it.size <= 200
@@ -11,9 +12,10 @@ pub type ReporterId = Text where 1 <= it.size <= 200
 pub type PostText = Text where it.size <= 40_000
 pub type Views = Int where 0 <= it <= 10_000_000_000
 
-// A wording is one normalized text, which all of its identical copies share. Wordings are numbered
-// from 1.
+// A wording is one normalized text, which all of its identical copies share. A case is a group of
+// wordings that one moderator reviews together. Both are numbered from 1.
 pub type WordingId = Int
+pub type CaseId = Int
 
 // The text of a wording, as it was first reported. It never changes.
 pub data Content { text: Text, digest: Digest }
@@ -24,32 +26,83 @@ pub ContentIndexes is store.Indexes<WordingId, Content> {
   fn add_keys(edit self, _id: WordingId, content: Content) { @digest.add_unique(content.digest) }
 }
 
+// `weight` is the total for its reports, and `views` is the total for its posts.
+pub data Wording { case: CaseId, weight: Int = 0, views: Int = 0 }
+
+pub data WordingIndexes { case: store.Index<CaseId> }
+
+pub WordingIndexes is store.Indexes<WordingId, Wording> {
+  fn add_keys(edit self, _id: WordingId, wording: Wording) { @case.add(wording.case) }
+}
+
+// `lead` is the wording that the case is about. `weight` and `views` are its wordings' totals.
+pub data Case { lead: WordingId, weight: Int = 0, views: Int = 0 }
+
+pub fn Case.priority(self) -> Int { ranking.priority(@weight, @views) }
+
+// The most pressing case comes first. A tie goes to the one with more views, and then to the older.
+pub data CaseIndexes { queue: store.Index<(Int, Int, CaseId)> }
+
+pub CaseIndexes is store.Indexes<CaseId, Case> {
+  fn add_keys(edit self, id: CaseId, case: Case) { @queue.add((-case.priority(), -case.views, id)) }
+}
+
 // `wording` is from the post's latest report, and `views` is the highest count in any of them.
 pub data Post { wording: WordingId, views: Views }
 
+pub data PostIndexes { wording: store.Index<WordingId> }
+
+pub PostIndexes is store.Indexes<Text, Post> {
+  fn add_keys(edit self, _id: Text, post: Post) { @wording.add(post.wording) }
+}
+
+// The post and the reporter. This leaves room for only one report from each person on each post.
+pub type ReportKey = (Text, Text)
+
 // `wording` is what the post said when this person last reported it.
-pub data Report { wording: WordingId, reason: Reason }
+pub data Report { wording: WordingId, reason: Reason, reliability: Reliability }
+
+pub fn Report.weight(self) -> Int { ranking.report_weight(@reason, @reliability) }
+
+pub data ReportIndexes { reason: store.Index<(WordingId, Text)> }
+
+pub ReportIndexes is store.Indexes<ReportKey, Report> {
+  fn add_keys(edit self, _key: ReportKey, report: Report) {
+    @reason.add((report.wording, report.reason.name))
+  }
+}
 
 pub type State {
   pub contents: store.Table<WordingId, Content, store.InMemory, ContentIndexes> = store.Table(),
-  pub posts: store.Table<Text, Post> = store.Table(),
-
-  // By post and reporter, which leaves room for only one report from each person on each post.
-  pub reports: store.Table<(Text, Text), Report> = store.Table(),
+  pub wordings: store.Table<WordingId, Wording, store.InMemory, WordingIndexes> = store.Table(),
+  pub cases: store.Table<CaseId, Case, store.InMemory, CaseIndexes> = store.Table(),
+  pub posts: store.Table<Text, Post, store.InMemory, PostIndexes> = store.Table(),
+  pub reports: store.Table<ReportKey, Report, store.InMemory, ReportIndexes> = store.Table(),
 }
 
 pub State is store.Tables
 
 pub const database = saved_state.Database<State>.new()
 
+// These look up an id that another row holds. No such row is ever removed.
+pub fn State.content(self, id: WordingId) -> Content {
+  @contents.get(id) else panic("a wording has its content")
+}
+
+pub fn State.wording(self, id: WordingId) -> Wording {
+  @wordings.get(id) else panic("a stored id names a wording")
+}
+
+pub fn State.case(self, id: CaseId) -> Case {
+  @cases.get(id) else panic("a stored id names a case")
+}
+
+// The wordings in a case other than its lead, oldest first.
+pub fn State.variants(self, id: CaseId) -> List<WordingId> {
+  lead = @case(id).lead
+  @wordings.all_with_key(it => it.case, id).keys().filter(wording => wording != lead)
+}
+
 pub State is saved_state.Stored {
-  fn rules(before: State, after: State, edit tx: Tx) {
-    // A new table won't compile until it's listed here.
-    State { contents, posts: _, reports } = after
-
-    tx.guard_rule("a text never changes", contents.all_old_rows(before.contents, _ => false))
-
-    reports_stay = reports.all_changes(before.reports, (_, _, report) => report is not none)
-    tx.guard_rule("no report is lost", reports_stay)
-  }
+  fn rules(before: State, after: State, edit tx: Tx) { rules.check(before, after, edit tx) }
 }

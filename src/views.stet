@@ -3,9 +3,10 @@
 
 import error
 import json { Json }
-import ./state { State, WordingId }
+import ./ranking { Reason }
+import ./state { CaseId, State, WordingId }
 
-pub data PostView { id: Text, wording: WordingId, views: Int, reports: Int }
+pub data PostView { id: Text, wording: WordingId, case: CaseId, views: Int, reports: Int }
 pub PostView is Json { writes_null = true }
 
 pub fn post(state: State, id: Str) -> PostView {
@@ -13,7 +14,65 @@ pub fn post(state: State, id: Str) -> PostView {
   PostView {
     id,
     wording: found.wording,
+    case: state.wording(found.wording).case,
     views: found.views,
     reports: state.reports.count_under(id),
   }
+}
+
+// `reports` has the count for each reason that was given. Moderators aren't told who reported.
+pub data WordingView { id: WordingId, text: Text, posts: Int, views: Int, reports: Map<Text, Int> }
+
+fn wording(state: State, id: WordingId) -> WordingView {
+  var reports = Map<Text, Int>()
+  for reason in Reason.all {
+    count = state.reports.count_by(it => it.reason, (id, reason.name))
+    if count > 0 { reports[reason.name] = count }
+  }
+
+  WordingView {
+    id,
+    text: state.content(id).text,
+    posts: state.posts.count_by(it => it.wording, id),
+    views: state.wording(id).views,
+    reports,
+  }
+}
+
+pub data CaseView {
+  id: CaseId,
+  priority: Int,
+  views: Int,
+  lead: WordingView,
+  variants: List<WordingView>,
+}
+
+pub CaseView is Json { writes_null = true }
+
+pub fn case(state: State, id: CaseId) -> CaseView {
+  found = error.found(state.cases.get(id))
+  CaseView {
+    id,
+    priority: found.priority(),
+    views: found.views,
+    lead: wording(state, found.lead),
+    variants: state.variants(id).map(variant => wording(state, variant)),
+  }
+}
+
+const excerpt_bytes = 200
+
+pub data QueueEntry { id: CaseId, priority: Int, views: Int, excerpt: Text }
+pub data QueueView { cases: List<QueueEntry>, next: Text? }
+pub QueueView is Json { writes_null = true }
+
+pub fn queue(state: State, cursor: Str, limit: Int) -> QueueView {
+  page = state.cases.all_by(it => it.queue).page(cursor, limit, (id, found) => QueueEntry {
+    id,
+    priority: found.priority(),
+    views: found.views,
+    excerpt: state.content(found.lead).text.first_bytes(excerpt_bytes),
+  })
+
+  QueueView { cases: page.items, next: page.next }
 }
