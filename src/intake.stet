@@ -2,10 +2,12 @@
 
 import error
 import json { Json }
+import ./grouping
 import ./normal_text
 import ./ranking { Reason, newcomer_reliability }
+import ./similarity
 import ./state {
-  Case, Content, Post, PostId, PostText, Report, ReporterId, State, Views, Wording, WordingId,
+  Content, Post, PostId, PostText, Report, ReporterId, State, Views, Wording, WordingId,
 }
 import ./totals
 
@@ -19,7 +21,8 @@ pub data Submission is Json {
 
 // Call this before the change begins, so that other writers don't wait for it.
 pub fn content_of(text: Str) -> Content {
-  Content { text, digest: error.check_field("text", normal_text.digest(text), "can't be blank") }
+  digest = error.check_field("text", normal_text.digest(text), "can't be blank")
+  Content { text, digest, sketch: similarity.sketch(text) }
 }
 
 // `content` is that of the submission's text. Returns whether this person had already reported the
@@ -44,9 +47,8 @@ fn find_or_add_wording(edit state: State, content: Content) -> WordingId {
   if state.contents.find(it => it.digest, content.digest) is some((known, _)) { return known }
 
   id = state.contents.size() + 1
-  case = state.cases.size() + 1
   state.contents.insert(id, content)
-  state.cases.insert(case, Case { lead: id })
+  case = grouping.place(edit state, id)
   state.wordings.insert(id, Wording { case })
   id
 }

@@ -91,3 +91,25 @@ test "an edited post takes its views and a repeated report to its new case" with
     expect client("ann").get("/cases/2").int_at("priority") == 60 * 50 * 4
   })
 }
+
+test "close variants share a case, and other texts don't" with scenarios {
+  with_server(() => {
+    _ = report("p1", pills, views: 1)
+    _ = report("p2", insult)
+    _ = report("p3", pills.replace("pills", "pillz"), views: 2)
+    _ = report("p4", "Never {pills}")
+    expect queue() == [1, 2]
+    case = client("ann").get("/cases/1")
+    expect (case.int_at("variants.0.id"), case.int_at("variants.1.id")) == (3, 4)
+    expect case.int_at("priority") == 3 * 2 * 50 * 3
+  })
+}
+
+test "the variants after a case's hundredth wording start another case" with scenarios {
+  with_server(() => {
+    for i in 0..103 { _ = report("p{i}", "{pills} {i}") }
+    expect queue() == [1, 2]
+    expect client("ann").get("/cases/1").int_at("variants.size") == 99
+    expect client("ann").get("/cases/2").int_at("variants.size") == 2
+  })
+}

@@ -6,7 +6,7 @@ import ./state { State }
 
 pub fn check(before: State, after: State, edit tx: Tx) {
   // A new table won't compile until it's listed here.
-  State { contents, wordings: _, cases: _, posts: _, reports } = after
+  State { contents, wordings: _, cases: _, posts: _, reports, joinable: _ } = after
 
   tx.guard_rule("a text never changes", contents.all_old_rows(before.contents, _ => false))
 

@@ -5,6 +5,7 @@ import server/store
 import ./normal_text { Digest }
 import ./ranking { Reason, Reliability }
 import ./rules
+import ./similarity { Sketch }
 
 // The forum chooses these.
 pub type PostId = Text where 1 <= it.size <= 200
@@ -18,7 +19,7 @@ pub type WordingId = Int
 pub type CaseId = Int
 
 // The text of a wording, as it was first reported. It never changes.
-pub data Content { text: Text, digest: Digest }
+pub data Content { text: Text, digest: Digest, sketch: Sketch }
 
 pub data ContentIndexes { digest: store.Index<Digest> }
 
@@ -45,6 +46,14 @@ pub data CaseIndexes { queue: store.Index<(Int, Int, CaseId)> }
 
 pub CaseIndexes is store.Indexes<CaseId, Case> {
   fn add_keys(edit self, id: CaseId, case: Case) { @queue.add((-case.priority(), -case.views, id)) }
+}
+
+pub data SketchIndexes { band: store.Index<Int> }
+
+pub SketchIndexes is store.Indexes<CaseId, Sketch> {
+  fn add_keys(edit self, _id: CaseId, sketch: Sketch) {
+    for band in sketch.bands() { @band.add(band) }
+  }
 }
 
 // `wording` is from the post's latest report, and `views` is the highest count in any of them.
@@ -78,6 +87,9 @@ pub type State {
   pub cases: store.Table<CaseId, Case, store.InMemory, CaseIndexes> = store.Table(),
   pub posts: store.Table<Text, Post, store.InMemory, PostIndexes> = store.Table(),
   pub reports: store.Table<ReportKey, Report, store.InMemory, ReportIndexes> = store.Table(),
+
+  // The cases that a new variant may join, each with its lead's sketch.
+  pub joinable: store.Table<CaseId, Sketch, store.InMemory, SketchIndexes> = store.Table(),
 }
 
 pub State is store.Tables

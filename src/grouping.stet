@@ -1,0 +1,41 @@
+// Which case a wording goes in.
+
+import ./similarity { Sketch }
+import ./state { Case, CaseId, State, WordingId }
+
+// A case stays short enough to read. Once it's full, further variants start another.
+const max_wordings = 100
+
+// Unrelated texts can share a band that comes from a common phrase, so only a band's newest cases
+// are compared. That bounds the work for each report.
+const candidates_per_band = 32
+
+// Returns the case for a new wording: the one with the closest lead, or else a case of its own.
+pub fn place(edit state: State, wording: WordingId) -> CaseId {
+  case =
+    closest_case(state, state.content(wording).sketch) else return open_case(edit state, wording)
+  if state.wordings.count_by(it => it.case, case) + 1 >= max_wordings {
+    state.joinable.remove(case)
+  }
+
+  case
+}
+
+fn open_case(edit state: State, lead: WordingId) -> CaseId {
+  id = state.cases.size() + 1
+  state.cases.insert(id, Case { lead })
+  state.joinable.insert(id, state.content(lead).sketch)
+  id
+}
+
+fn closest_case(state: State, sketch: Sketch) -> CaseId? {
+  var close = Map<CaseId, Int>()
+  for band in sketch.bands() {
+    newest = state.joinable.all_with_key(it => it.band, band).reversed().limit(candidates_per_band)
+    for (case, lead) in newest.to_list() {
+      if sketch.closeness(lead) is some(closeness) { close[case] = closeness }
+    }
+  }
+
+  close.entry_list().max_by(entry => (entry.value, -entry.key))?.key
+}
