@@ -35,3 +35,9 @@ pub fn queue() -> List<Int> {
   listed = client("ann").get("/cases")
   List.filled_by(listed.int_at("cases.size"), i => listed.int_at("cases.{i}.id"))
 }
+
+// Returns the id of the case that the moderator is given, if any.
+pub fn claim_as(moderator: Str) -> Int? {
+  reply = client(moderator).post("/claims", "")
+  if reply.status() == 204 { none } else { reply.int_at("id") }
+}

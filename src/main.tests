@@ -1,6 +1,7 @@
 // These tests run the real server on a simulated network, disk and clock.
-import server/scenarios { anonymous, kill, start }
-import ./clients { client, forum, insult, pills, queue, report, threat, token_settings }
+import tasks
+import server/scenarios { anonymous, kill, start, wait }
+import ./clients { claim_as, client, forum, insult, pills, queue, report, threat, token_settings }
 
 fn with_server(scene: fn()) { scenarios.run(main, settings: token_settings(), scene) }
 
@@ -111,5 +112,48 @@ test "the variants after a case's hundredth wording start another case" with sce
     expect queue() == [1, 2]
     expect client("ann").get("/cases/1").int_at("variants.size") == 99
     expect client("ann").get("/cases/2").int_at("variants.size") == 2
+  })
+}
+
+test "each moderator gets the most pressing free case, and keeps it" with scenarios {
+  with_server(() => {
+    _ = report("p1", pills)
+    _ = report("p2", insult, reason: "harassment")
+    expect [claim_as("ann"), claim_as("bo"), claim_as("cy")] == [some(2), some(1), none]
+    _ = report("p3", threat, reason: "violence")
+    expect claim_as("ann") == 2
+
+    expect client("bo").delete("/cases/2/claim").text_at("error") == "not_held"
+    expect client("ann").delete("/cases/2/claim").status() == 204
+    expect [claim_as("ann"), claim_as("cy")] == [some(3), some(2)]
+  })
+}
+
+test "a claim lapses after 15 minutes unless it's renewed" with scenarios {
+  with_server(() => {
+    _ = report("p1")
+    expect claim_as("ann") == 1
+    wait(14m)
+    expect claim_as("ann") == 1
+    wait(14m)
+    expect claim_as("bo") is none
+    wait(1m)
+    expect claim_as("bo") == 1
+    expect claim_as("ann") is none
+
+    // Once his claim has lapsed, Bo is given whatever is most pressing by then.
+    wait(15m)
+    _ = report("p2", threat, reason: "violence")
+    expect claim_as("bo") == 2
+  })
+}
+
+test "moderators who claim at the same time get different cases" with scenarios {
+  with_server(() => {
+    _ = report("p1", pills)
+    _ = report("p2", insult)
+    names = ["ann", "bo", "cy"]
+    given = simulate(only: [], () => tasks.map_index(3, i => claim_as(names[i]) else 0))
+    expect given.sorted() == [0, 1, 2]
   })
 }

@@ -1,14 +1,17 @@
 // The routes that moderators call.
 
-import server/http { Request }
+import server/http { Request, Response }
 import server/verbs { Verbs }
 import ./access { Moderator }
+import ./review
 import ./state { CaseId, database }
 import ./views { CaseView, QueueView }
 
 pub fn add_routes(edit router: http.Router<Text>) {
   router.read("GET /cases", list_queue)
   router.read("GET /cases/:id", show_case)
+  router.write("POST /claims", claim_case)
+  router.write("DELETE /cases/:id/claim", release_case)
 }
 
 type PageSize = Int where 1 <= it <= 200
@@ -20,4 +23,18 @@ fn list_queue(_: Moderator, request: Request, page: QueuePage) -> QueueView {
 
 fn show_case(_: Moderator, request: Request, id: CaseId) -> CaseView {
   database.read(request, state => views.case(state, id))
+}
+
+fn claim_case(moderator: Moderator, request: Request) -> Response {
+  database.write(request, moderator.caller, (state, tx) => {
+    id = review.claim_next(edit state, tx.user_id, tx.now) else return http.empty(204)
+    http.json_of(200, views.case(state, id))
+  })
+}
+
+fn release_case(moderator: Moderator, request: Request, id: CaseId) -> Response {
+  database.write(request, moderator.caller, (state, tx) => {
+    review.release(edit state, id, tx.user_id)
+    http.empty(204)
+  })
 }

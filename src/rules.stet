@@ -2,11 +2,11 @@
 // nothing is saved.
 
 import server/saved_state { Tx }
-import ./state { State }
+import ./state { Case, State }
 
 pub fn check(before: State, after: State, edit tx: Tx) {
   // A new table won't compile until it's listed here.
-  State { contents, wordings: _, cases: _, posts: _, reports, joinable: _ } = after
+  State { contents, wordings: _, cases, posts: _, reports, joinable: _ } = after
 
   tx.guard_rule("a text never changes", contents.all_old_rows(before.contents, _ => false))
 
@@ -14,6 +14,22 @@ pub fn check(before: State, after: State, edit tx: Tx) {
   tx.guard_rule("no report is lost", reports_stay)
   tx.guard_rule("a wording's totals add up", wordings_add_up(before, after))
   tx.guard_rule("a case's totals add up", cases_add_up(before, after))
+
+  claims_are_respected = cases.all_changes(before.cases, (_, was, now) => {
+    now is some(case) and respects_claim(was, case, tx.user_id, tx.now)
+  })
+
+  tx.guard_rule("nobody takes a case that someone else holds", claims_are_respected)
+}
+
+fn respects_claim(was: Case?, case: Case, user: Str, now: Moment) -> Bool {
+  earlier = was else return case.stage is :waiting
+  if earlier.stage == case.stage { return true }
+  match case.stage {
+    :waiting => earlier.is_held_by(user)
+    :claimed(holder, _) =>
+      holder == user and (earlier.is_held_by(user) or not earlier.is_reserved(now))
+  }
 }
 
 fn wordings_add_up(before: State, after: State) -> Bool {

@@ -36,16 +36,31 @@ pub WordingIndexes is store.Indexes<WordingId, Wording> {
   fn add_keys(edit self, _id: WordingId, wording: Wording) { @case.add(wording.case) }
 }
 
+pub type Stage = waiting | claimed(moderator: Text, until: Moment)
+
 // `lead` is the wording that the case is about. `weight` and `views` are its wordings' totals.
-pub data Case { lead: WordingId, weight: Int = 0, views: Int = 0 }
+pub data Case { lead: WordingId, stage: Stage = :waiting, weight: Int = 0, views: Int = 0 }
 
 pub fn Case.priority(self) -> Int { ranking.priority(@weight, @views) }
 
-// The most pressing case comes first. A tie goes to the one with more views, and then to the older.
-pub data CaseIndexes { queue: store.Index<(Int, Int, CaseId)> }
+pub fn Case.is_held_by(self, moderator: Str) -> Bool {
+  @stage is :claimed(holder, _) and holder == moderator
+}
+
+// Whether it's under a claim that hasn't lapsed.
+pub fn Case.is_reserved(self, now: Moment) -> Bool { @stage is :claimed(_, until) and now < until }
+
+pub data CaseIndexes {
+  // The most pressing case comes first. A tie goes to the one with more views, and then the older.
+  queue: store.Index<(Int, Int, CaseId)>,
+  holder: store.Index<Text>,
+}
 
 pub CaseIndexes is store.Indexes<CaseId, Case> {
-  fn add_keys(edit self, id: CaseId, case: Case) { @queue.add((-case.priority(), -case.views, id)) }
+  fn add_keys(edit self, id: CaseId, case: Case) {
+    @queue.add((-case.priority(), -case.views, id))
+    if case.stage is :claimed(moderator, _) { @holder.add_unique(moderator) }
+  }
 }
 
 pub data SketchIndexes { band: store.Index<Int> }

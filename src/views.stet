@@ -4,7 +4,7 @@
 import error
 import json { Json }
 import ./ranking { Reason }
-import ./state { CaseId, State, WordingId }
+import ./state { Case, CaseId, State, WordingId }
 
 pub data PostView { id: Text, wording: WordingId, case: CaseId, views: Int, reports: Int }
 pub PostView is Json { writes_null = true }
@@ -39,8 +39,17 @@ fn wording(state: State, id: WordingId) -> WordingView {
   }
 }
 
+// It has lapsed if `until` is past.
+pub data ClaimView { moderator: Text, until: Moment }
+
+fn claim_on(found: Case) -> ClaimView? {
+  :claimed(moderator, until) = found.stage else return none
+  ClaimView { moderator, until }
+}
+
 pub data CaseView {
   id: CaseId,
+  claimed: ClaimView?,
   priority: Int,
   views: Int,
   lead: WordingView,
@@ -53,6 +62,7 @@ pub fn case(state: State, id: CaseId) -> CaseView {
   found = error.found(state.cases.get(id))
   CaseView {
     id,
+    claimed: claim_on(found),
     priority: found.priority(),
     views: found.views,
     lead: wording(state, found.lead),
@@ -62,13 +72,16 @@ pub fn case(state: State, id: CaseId) -> CaseView {
 
 const excerpt_bytes = 200
 
-pub data QueueEntry { id: CaseId, priority: Int, views: Int, excerpt: Text }
+pub data QueueEntry { id: CaseId, claimed: ClaimView?, priority: Int, views: Int, excerpt: Text }
+pub QueueEntry is Json { writes_null = true }
+
 pub data QueueView { cases: List<QueueEntry>, next: Text? }
 pub QueueView is Json { writes_null = true }
 
 pub fn queue(state: State, cursor: Str, limit: Int) -> QueueView {
   page = state.cases.all_by(it => it.queue).page(cursor, limit, (id, found) => QueueEntry {
     id,
+    claimed: claim_on(found),
     priority: found.priority(),
     views: found.views,
     excerpt: state.content(found.lead).text.first_bytes(excerpt_bytes),
