@@ -41,3 +41,18 @@ pub fn claim_as(moderator: Str) -> Int? {
   reply = client(moderator).post("/claims", "")
   if reply.status() == 204 { none } else { reply.int_at("id") }
 }
+
+pub fn decide(
+  moderator: Str,
+  case: Int,
+  verdict: Str,
+  confirmed: List<Int> = [],
+  different: List<Int> = [],
+) -> Reply {
+  body =
+    json.object().put("verdict", verdict).put("confirmed", confirmed).put("different", different)
+  client(moderator).post("/cases/{case}/decision", body.finish())
+}
+
+// The verdict on a post's text, as JSON.
+pub fn verdict_on(post: Str) -> Text { forum().get("/posts/{post}").json_at("verdict") }

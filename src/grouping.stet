@@ -2,6 +2,7 @@
 
 import ./similarity { Sketch }
 import ./state { Case, CaseId, State, WordingId }
+import ./totals
 
 // A case stays short enough to read. Once it's full, further variants start another.
 const max_wordings = 100
@@ -19,6 +20,13 @@ pub fn place(edit state: State, wording: WordingId) -> CaseId {
   }
 
   case
+}
+
+// Moves these wordings to a new case, which the first of them leads.
+pub fn split_off(edit state: State, wordings: [WordingId]) {
+  lead = wordings.first() else return
+  case = open_case(edit state, lead)
+  for wording in wordings { totals.move_wording(edit state, wording, case) }
 }
 
 fn open_case(edit state: State, lead: WordingId) -> CaseId {

@@ -1,7 +1,9 @@
 // These tests run the real server on a simulated network, disk and clock.
 import tasks
 import server/scenarios { anonymous, kill, start, wait }
-import ./clients { claim_as, client, forum, insult, pills, queue, report, threat, token_settings }
+import ./clients {
+  claim_as, client, decide, forum, insult, pills, queue, report, threat, token_settings, verdict_on,
+}
 
 fn with_server(scene: fn()) { scenarios.run(main, settings: token_settings(), scene) }
 
@@ -155,5 +157,71 @@ test "moderators who claim at the same time get different cases" with scenarios 
     names = ["ann", "bo", "cy"]
     given = simulate(only: [], () => tasks.map_index(3, i => claim_as(names[i]) else 0))
     expect given.sorted() == [0, 1, 2]
+  })
+}
+
+test "a verdict covers copies and confirmed variants, and the rest are queued again"
+    with scenarios {
+  with_server(() => {
+    _ = report("lead", pills)
+    _ = report("copy", pills.upper_ascii())
+    _ = report("confirmed", "{pills}!!")
+    _ = report("different", "Never {pills}")
+    _ = report("unmarked", "{pills} today")
+    expect claim_as("ann") == 1
+    _ = report("late", "{pills} tomorrow")
+
+    decided = decide("ann", 1, "remove", confirmed: [2], different: [3])
+    expect decided.text_at("decision.moderator") == "ann" and decided.int_at("variants.size") == 1
+    for post in ["lead", "copy", "confirmed"] { expect verdict_on(post) == `"remove"` }
+    for post in ["different", "unmarked", "late"] { expect verdict_on(post) == "null" }
+
+    expect queue() == [3, 2]
+    expect client("bo").get("/cases/2").int_at("lead.id") == 3
+    expect client("bo").get("/cases/3").int_at("variants.0.id") == 5
+  })
+}
+
+test "a later copy takes the verdict, and a later variant waits for a moderator" with scenarios {
+  with_server(() => {
+    _ = report("p1")
+    _ = claim_as("ann")
+    _ = decide("ann", 1, "keep")
+    expect report("p2", " {pills}").text_at("post.verdict") == "keep" and queue().is_empty()
+    expect report("p3", "{pills}.").json_at("post.verdict") == "null" and queue() == [2]
+  })
+}
+
+test "only a case's holder decides it, once, and marks only its variants" with scenarios {
+  with_server(() => {
+    _ = report("p1", pills)
+    _ = report("p2", "{pills}!")
+    _ = report("p3", insult)
+    expect decide("ann", 1, "keep").text_at("error") == "not_held"
+    _ = claim_as("ann")
+    expect decide("bo", 1, "keep").text_at("error") == "not_held"
+    expect decide("ann", 9, "keep").status() == 404
+    for other in [1, 3, 9] {
+      expect decide("ann", 1, "keep", confirmed: [other]).text_at("error") == "not_a_variant"
+    }
+
+    expect decide("ann", 1, "keep", [2], [2]).text_at("error") == "marked_twice"
+
+    wait(1h)  // The claim has lapsed, but nobody else has taken the case.
+    expect decide("ann", 1, "keep").status() == 200
+    expect decide("ann", 1, "remove").text_at("error") == "not_held"
+  })
+}
+
+test "a late decision and a takeover never both succeed" with scenarios {
+  with_server(() => {
+    _ = report("p1")
+    _ = claim_as("ann")
+    wait(1h)
+    succeeded = simulate(only: [], () => tasks.map_index(2, i => {
+      if i == 0 { decide("ann", 1, "keep").status() == 200 } else { claim_as("bo") is not none }
+    }))
+
+    expect succeeded[0] != succeeded[1]
   })
 }

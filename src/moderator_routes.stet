@@ -3,7 +3,7 @@
 import server/http { Request, Response }
 import server/verbs { Verbs }
 import ./access { Moderator }
-import ./review
+import ./review { Ruling }
 import ./state { CaseId, database }
 import ./views { CaseView, QueueView }
 
@@ -12,6 +12,7 @@ pub fn add_routes(edit router: http.Router<Text>) {
   router.read("GET /cases/:id", show_case)
   router.write("POST /claims", claim_case)
   router.write("DELETE /cases/:id/claim", release_case)
+  router.write("POST /cases/:id/decision", decide_case)
 }
 
 type PageSize = Int where 1 <= it <= 200
@@ -36,5 +37,12 @@ fn release_case(moderator: Moderator, request: Request, id: CaseId) -> Response 
   database.write(request, moderator.caller, (state, tx) => {
     review.release(edit state, id, tx.user_id)
     http.empty(204)
+  })
+}
+
+fn decide_case(moderator: Moderator, request: Request, id: CaseId, ruling: Ruling) -> Response {
+  database.write(request, moderator.caller, (state, tx) => {
+    review.decide(edit state, id, ruling, tx.user_id, tx.now)
+    http.json_of(200, views.case(state, id))
   })
 }

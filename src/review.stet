@@ -1,7 +1,9 @@
-// Claiming a case.
+// Claiming a case, and deciding it.
 
 import error
-import ./state { Case, CaseId, State }
+import json { Json }
+import ./grouping
+import ./state { Case, CaseId, Decision, State, Verdict, WordingId }
 
 const claim_duration = 15m
 
@@ -40,6 +42,48 @@ pub fn release(edit state: State, id: CaseId, moderator: Str) {
   var case = held_case(state, id, moderator)
   case.stage = :waiting
   state.cases.put(id, case)
+}
+
+// The verdict is on the case's lead and the `confirmed` variants. Those that are `different` in
+// meaning each get a case of their own.
+pub data Ruling is Json {
+  verdict: Verdict,
+  confirmed: List<WordingId> = [],
+  different: List<WordingId> = [],
+}
+
+pub fn decide(edit state: State, id: CaseId, ruling: Ruling, moderator: Str, now: Moment) {
+  var case = held_case(state, id, moderator)
+  variants = state.variants(id)
+  check_marks(ruling.confirmed + ruling.different, variants)
+
+  decision = Decision { verdict: ruling.verdict, moderator, at: now }
+  case.stage = :decided(decision, ruling.confirmed)
+  state.cases.put(id, case)
+  state.joinable.remove(id)
+  record(edit state, case.lead, decision)
+  for variant in ruling.confirmed { record(edit state, variant, decision) }
+  for variant in ruling.different { grouping.split_off(edit state, [variant]) }
+
+  // These may have arrived after the moderator read the case, so silence doesn't confirm them.
+  unmarked = variants.filter(v => not ruling.confirmed.has(v) and not ruling.different.has(v))
+  grouping.split_off(edit state, unmarked)
+}
+
+fn check_marks(marked: [WordingId], variants: [WordingId]) {
+  if not marked.all(wording => variants.has(wording)) {
+    fail error.bad_request("Only this case's variants can be marked.", code: "not_a_variant")
+  }
+
+  if Set.of(marked).size != marked.size {
+    fail error.bad_request("A variant can be marked only once.", code: "marked_twice")
+  }
+}
+
+fn record(edit state: State, id: WordingId, decision: Decision) {
+  var wording = state.wording(id)
+  wording.decisions.push(decision)
+  state.wordings.put(id, wording)
 }
 
 // A lapsed claim is still good until someone else takes the case.

@@ -1,5 +1,6 @@
 // The stored data. rules.stet has the rules that every change to it has to pass.
 
+import json { Json }
 import server/saved_state { Tx }
 import server/store
 import ./normal_text { Digest }
@@ -27,8 +28,16 @@ pub ContentIndexes is store.Indexes<WordingId, Content> {
   fn add_keys(edit self, _id: WordingId, content: Content) { @digest.add_unique(content.digest) }
 }
 
+pub type Verdict = keep | remove
+pub Verdict is Json
+
+pub data Decision { verdict: Verdict, moderator: Text, at: Moment }
+
 // `weight` is the total for its reports, and `views` is the total for its posts.
-pub data Wording { case: CaseId, weight: Int = 0, views: Int = 0 }
+pub data Wording { case: CaseId, decisions: List<Decision> = [], weight: Int = 0, views: Int = 0 }
+
+// The verdict that stands, which is the latest.
+pub fn Wording.verdict(self) -> Verdict? { @decisions.last()?.verdict }
 
 pub data WordingIndexes { case: store.Index<CaseId> }
 
@@ -36,7 +45,10 @@ pub WordingIndexes is store.Indexes<WordingId, Wording> {
   fn add_keys(edit self, _id: WordingId, wording: Wording) { @case.add(wording.case) }
 }
 
-pub type Stage = waiting | claimed(moderator: Text, until: Moment)
+pub type Stage =
+  | waiting
+  | claimed(moderator: Text, until: Moment)
+  | decided(decision: Decision, confirmed: List<WordingId>)
 
 // `lead` is the wording that the case is about. `weight` and `views` are its wordings' totals.
 pub data Case { lead: WordingId, stage: Stage = :waiting, weight: Int = 0, views: Int = 0 }
@@ -58,7 +70,7 @@ pub data CaseIndexes {
 
 pub CaseIndexes is store.Indexes<CaseId, Case> {
   fn add_keys(edit self, id: CaseId, case: Case) {
-    @queue.add((-case.priority(), -case.views, id))
+    if case.stage is not :decided(_, _) { @queue.add((-case.priority(), -case.views, id)) }
     if case.stage is :claimed(moderator, _) { @holder.add_unique(moderator) }
   }
 }

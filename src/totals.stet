@@ -1,4 +1,4 @@
-// Saving a post or a report along with the totals that it counts toward.
+// Saving a post, a report or a wording along with the totals that it counts toward.
 
 import ./state { CaseId, Post, Report, ReportKey, State, WordingId }
 
@@ -18,6 +18,14 @@ pub fn put_report(edit state: State, key: ReportKey, report: Report) {
 
   add_to_wording(edit state, report.wording, weight: report.weight())
   state.reports.put(key, report)
+}
+
+pub fn move_wording(edit state: State, id: WordingId, to: CaseId) {
+  var wording = state.wording(id)
+  add_to_case(edit state, wording.case, -wording.weight, -wording.views)
+  add_to_case(edit state, to, wording.weight, wording.views)
+  wording.case = to
+  state.wordings.put(id, wording)
 }
 
 fn add_to_wording(edit state: State, id: WordingId, weight: Int = 0, views: Int = 0) {

@@ -4,9 +4,17 @@
 import error
 import json { Json }
 import ./ranking { Reason }
-import ./state { Case, CaseId, State, WordingId }
+import ./state { Case, CaseId, Decision, State, Verdict, WordingId }
 
-pub data PostView { id: Text, wording: WordingId, case: CaseId, views: Int, reports: Int }
+pub data PostView {
+  id: Text,
+  wording: WordingId,
+  case: CaseId,
+  verdict: Verdict?,
+  views: Int,
+  reports: Int,
+}
+
 pub PostView is Json { writes_null = true }
 
 pub fn post(state: State, id: Str) -> PostView {
@@ -15,13 +23,27 @@ pub fn post(state: State, id: Str) -> PostView {
     id,
     wording: found.wording,
     case: state.wording(found.wording).case,
+    verdict: state.wording(found.wording).verdict(),
     views: found.views,
     reports: state.reports.count_under(id),
   }
 }
 
 // `reports` has the count for each reason that was given. Moderators aren't told who reported.
-pub data WordingView { id: WordingId, text: Text, posts: Int, views: Int, reports: Map<Text, Int> }
+pub data WordingView {
+  id: WordingId,
+  text: Text,
+  posts: Int,
+  views: Int,
+  reports: Map<Text, Int>,
+  decisions: List<DecisionView>,
+}
+
+pub data DecisionView { verdict: Verdict, moderator: Text, at: Moment }
+
+fn decision(made: Decision) -> DecisionView {
+  DecisionView { verdict: made.verdict, moderator: made.moderator, at: made.at }
+}
 
 fn wording(state: State, id: WordingId) -> WordingView {
   var reports = Map<Text, Int>()
@@ -36,6 +58,7 @@ fn wording(state: State, id: WordingId) -> WordingView {
     posts: state.posts.count_by(it => it.wording, id),
     views: state.wording(id).views,
     reports,
+    decisions: state.wording(id).decisions.map(made => decision(made)),
   }
 }
 
@@ -50,6 +73,7 @@ fn claim_on(found: Case) -> ClaimView? {
 pub data CaseView {
   id: CaseId,
   claimed: ClaimView?,
+  decision: DecisionView?,
   priority: Int,
   views: Int,
   lead: WordingView,
@@ -60,13 +84,15 @@ pub CaseView is Json { writes_null = true }
 
 pub fn case(state: State, id: CaseId) -> CaseView {
   found = error.found(state.cases.get(id))
+  variants = if found.stage is :decided(_, confirmed) { copy confirmed } else { state.variants(id) }
   CaseView {
     id,
     claimed: claim_on(found),
+    decision: if found.stage is :decided(made, _) { decision(made) } else { none },
     priority: found.priority(),
     views: found.views,
     lead: wording(state, found.lead),
-    variants: state.variants(id).map(variant => wording(state, variant)),
+    variants: variants.map(variant => wording(state, variant)),
   }
 }
 
