@@ -56,3 +56,20 @@ pub fn decide(
 
 // The verdict on a post's text, as JSON.
 pub fn verdict_on(post: Str) -> Text { forum().get("/posts/{post}").json_at("verdict") }
+
+// The actions after the first `after`, each written as "hide p1" or "restore p1".
+pub fn actions(after: Int = 0) -> List<Text> {
+  listed = json.parse(forum().get("/actions?after={after}&limit=1000").body)
+  var all = List<Text>()
+  for item in listed.at("actions").items() {
+    all.push("{item.at("action").text()} {item.at("post").text()}")
+  }
+
+  all
+}
+
+// Has the moderator claim the next case and decide it.
+pub fn review_next(moderator: Str, verdict: Str) {
+  case = claim_as(moderator) else panic("there's no case to review")
+  expect decide(moderator, case, verdict).status() == 200
+}

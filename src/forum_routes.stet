@@ -6,11 +6,12 @@ import server/verbs { Verbs }
 import ./access { Forum }
 import ./intake { Submission }
 import ./state { database }
-import ./views { PostView }
+import ./views { ActionsView, PostView }
 
 pub fn add_routes(edit router: http.Router<Text>) {
   router.write("POST /reports", submit_report)
   router.read("GET /posts/:id*", show_post)
+  router.read("GET /actions", list_actions)
 }
 
 data Receipt is Json { is_repeat: Bool, post: PostView }
@@ -26,4 +27,11 @@ fn submit_report(forum: Forum, request: Request, submission: Submission) -> Resp
 
 fn show_post(_: Forum, request: Request, id: WithSlashes) -> PostView {
   database.read(request, state => views.post(state, id.text))
+}
+
+type PageSize = Int where 1 <= it <= 1000
+data ActionsPage is http.Query { after: Size = 0, limit: PageSize = 200 }
+
+fn list_actions(_: Forum, request: Request, page: ActionsPage) -> ActionsView {
+  database.read(request, state => views.actions(state, page.after, page.limit))
 }

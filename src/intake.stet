@@ -6,6 +6,7 @@ import ./grouping
 import ./normal_text
 import ./ranking { Reason, newcomer_reliability }
 import ./similarity
+import ./spreading
 import ./state {
   Content, Post, PostId, PostText, Report, ReporterId, State, Views, Wording, WordingId,
 }
@@ -30,6 +31,7 @@ pub fn content_of(text: Str) -> Content {
 pub fn submit(edit state: State, submission: Submission, content: Content) -> Bool {
   wording = find_or_add_wording(edit state, content)
   record_post(edit state, submission.post, wording, submission.views)
+  spreading.update_visibility(edit state, submission.post)
 
   key = (submission.post, submission.reporter)
   earlier = state.reports.get(key)

@@ -10,11 +10,13 @@ import server/saved_state
 import ./access
 import ./forum_routes
 import ./moderator_routes
+import ./spreading
 import ./state { database }
 
 fn add_routes(edit router: http.Router<Text>) {
   forum_routes.add_routes(edit router)
   moderator_routes.add_routes(edit router)
+  spreading.add_jobs(edit router)
   router.health("/healthz", () => true)
 }
 

@@ -1,8 +1,9 @@
 // These tests run the real server on a simulated network, disk and clock.
 import tasks
-import server/scenarios { anonymous, kill, start, wait }
+import server/scenarios { anonymous, kill, power_loss, start, wait }
 import ./clients {
-  claim_as, client, decide, forum, insult, pills, queue, report, threat, token_settings, verdict_on,
+  actions, review_next, claim_as, client, decide, forum, insult, pills, queue, report, threat,
+  token_settings, verdict_on,
 }
 
 fn with_server(scene: fn()) { scenarios.run(main, settings: token_settings(), scene) }
@@ -223,5 +224,48 @@ test "a late decision and a takeover never both succeed" with scenarios {
     }))
 
     expect succeeded[0] != succeeded[1]
+  })
+}
+
+test "the forum is told to hide each copy once, including a later one" with scenarios {
+  with_server(() => {
+    for post in ["p1", "p2"] { _ = report(post) }
+    _ = report("p3", insult)
+    review_next("ann", "remove")
+    review_next("ann", "keep")
+    _ = report("p1", reporter: "sam")
+    expect report("p4").json_at("post.is_hidden") == "true"
+    expect actions() == ["hide p1", "hide p2", "hide p4"]
+
+    page = forum().get("/actions?after=1&limit=1")
+    expect page.body
+      == `{"actions":[{"number":2,"post":"p2","action":"hide"}],"next":2,"has_more":true}`
+    expect forum().get("/actions?after=3").body == `{"actions":[],"next":3,"has_more":false}`
+    expect forum().get("/actions?after=4").text_at("error") == "cursor_ahead"
+  })
+}
+
+test "an edited post follows the verdict on its new text" with scenarios {
+  with_server(() => {
+    for post in ["early", "late"] { _ = report(post) }
+    _ = report("early", insult)
+    expect claim_as("ann") == 1
+    _ = decide("ann", 1, "remove")
+    _ = report("late", insult)
+    expect actions() == ["hide late"]
+    review_next("ann", "keep")
+    expect actions() == ["hide late", "restore late"]
+  })
+}
+
+test "a verdict reaches more copies than one batch holds, despite a power loss" with scenarios {
+  set_time_limit(120s)
+  with_server(() => {
+    for i in 0..600 { _ = report("p{i}") }
+    review_next("ann", "remove")
+    power_loss()
+    start(token_settings())
+    wait(5s)
+    expect actions().sorted() == List.filled_by(600, i => "hide p{i}").sorted()
   })
 }

@@ -3,6 +3,7 @@
 import error
 import json { Json }
 import ./grouping
+import ./spreading { Batch }
 import ./state { Case, CaseId, Decision, State, Verdict, WordingId }
 
 const claim_duration = 15m
@@ -68,6 +69,10 @@ pub fn decide(edit state: State, id: CaseId, ruling: Ruling, moderator: Str, now
   // These may have arrived after the moderator read the case, so silence doesn't confirm them.
   unmarked = variants.filter(v => not ruling.confirmed.has(v) and not ruling.different.has(v))
   grouping.split_off(edit state, unmarked)
+
+  var batch = Batch { now }
+  spreading.spread(edit state, case.lead, edit batch)
+  for variant in ruling.confirmed { spreading.spread(edit state, variant, edit batch) }
 }
 
 fn check_marks(marked: [WordingId], variants: [WordingId]) {

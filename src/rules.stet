@@ -2,11 +2,11 @@
 // nothing is saved.
 
 import server/saved_state { Tx }
-import ./state { Case, State, Wording, WordingId }
+import ./state { Action, Case, Post, State, Wording, WordingId }
 
 pub fn check(before: State, after: State, edit tx: Tx) {
   // A new table won't compile until it's listed here.
-  State { contents, wordings, cases, posts: _, reports, joinable: _ } = after
+  State { contents, wordings, cases, posts, reports, actions, joinable: _, unspread: _ } = after
 
   tx.guard_rule("a text never changes", contents.all_old_rows(before.contents, _ => false))
 
@@ -26,6 +26,27 @@ pub fn check(before: State, after: State, edit tx: Tx) {
   })
 
   tx.guard_rule("a verdict covers only a case's lead and confirmed variants", verdicts_are_reviewed)
+
+  posts_follow_verdicts = posts.all_changes(before.posts, (_, was, now) => {
+    now is some(post) and (not is_flipped(was, post) or matches_verdict(after, post))
+  })
+
+  tx.guard_rule("only the verdict on its text hides or restores a post", posts_follow_verdicts)
+
+  forum_is_told = posts.all_changes(before.posts, (id, was, now) => {
+    now is some(post) and (not is_flipped(was, post) or has_new_action(before, after, id, post))
+  })
+
+  tx.guard_rule("the forum is told of each post that's hidden or restored", forum_is_told)
+
+  actions_are_true = actions.all_changes(before.actions, (number, was, now) => {
+    was is none
+      and before.actions.size() < number <= actions.size()
+      and now is some(action)
+      and after.posts.get(action.post)?.is_hidden == some(action.hides)
+  })
+
+  tx.guard_rule("actions are only added, in order, and agree with their posts", actions_are_true)
 }
 
 fn respects_claim(was: Case?, case: Case, user: Str, now: Moment) -> Bool {
@@ -56,6 +77,21 @@ fn has_only_reviewed_verdicts(
   open.stage is :claimed(_, _)
     and (id == open.lead or confirmed.has(id))
     and wording.decisions == earlier.decisions + [decision]
+}
+
+// A post that the service hasn't heard of is visible.
+fn is_flipped(was: Post?, post: Post) -> Bool { post.is_hidden != (was?.is_hidden else false) }
+
+fn matches_verdict(state: State, post: Post) -> Bool {
+  wording = state.wordings.get(post.wording) else return false
+  latest = wording.decisions.last() else return false
+  post.is_hidden == (latest.verdict is :remove)
+}
+
+fn has_new_action(before: State, after: State, id: Str, post: Post) -> Bool {
+  number = post.last_action else return false
+  not before.actions.has(number)
+    and after.actions.get(number) == some(Action { post: id, hides: post.is_hidden })
 }
 
 fn wordings_add_up(before: State, after: State) -> Bool {

@@ -84,13 +84,22 @@ pub SketchIndexes is store.Indexes<CaseId, Sketch> {
 }
 
 // `wording` is from the post's latest report, and `views` is the highest count in any of them.
-pub data Post { wording: WordingId, views: Views }
+// `last_action` is the number of the action that last hid or restored it.
+pub data Post {
+  wording: WordingId,
+  views: Views,
+  is_hidden: Bool = false,
+  last_action: Int? = none,
+}
 
-pub data PostIndexes { wording: store.Index<WordingId> }
+pub data PostIndexes { wording: store.Index<(WordingId, Bool)> }
 
 pub PostIndexes is store.Indexes<Text, Post> {
-  fn add_keys(edit self, _id: Text, post: Post) { @wording.add(post.wording) }
+  fn add_keys(edit self, _id: Text, post: Post) { @wording.add((post.wording, post.is_hidden)) }
 }
+
+// Tells the forum to hide a post, or else to restore it.
+pub data Action { post: Text, hides: Bool }
 
 // The post and the reporter. This leaves room for only one report from each person on each post.
 pub type ReportKey = (Text, Text)
@@ -108,6 +117,12 @@ pub ReportIndexes is store.Indexes<ReportKey, Report> {
   }
 }
 
+pub data UnspreadIndexes { due: store.Due }
+
+pub UnspreadIndexes is store.Indexes<WordingId, Moment> {
+  fn add_keys(edit self, _id: WordingId, time: Moment) { @due.add(time) }
+}
+
 pub type State {
   pub contents: store.Table<WordingId, Content, store.InMemory, ContentIndexes> = store.Table(),
   pub wordings: store.Table<WordingId, Wording, store.InMemory, WordingIndexes> = store.Table(),
@@ -117,6 +132,12 @@ pub type State {
 
   // The cases that a new variant may join, each with its lead's sketch.
   pub joinable: store.Table<CaseId, Sketch, store.InMemory, SketchIndexes> = store.Table(),
+
+  // Numbered from 1, with no gaps.
+  pub actions: store.Table<Int, Action> = store.Table(),
+
+  // The wordings whose verdict is still spreading, each with the time of its next batch.
+  pub unspread: store.Table<WordingId, Moment, store.InMemory, UnspreadIndexes> = store.Table(),
 }
 
 pub State is store.Tables

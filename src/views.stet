@@ -11,6 +11,7 @@ pub data PostView {
   wording: WordingId,
   case: CaseId,
   verdict: Verdict?,
+  is_hidden: Bool,
   views: Int,
   reports: Int,
 }
@@ -24,9 +25,30 @@ pub fn post(state: State, id: Str) -> PostView {
     wording: found.wording,
     case: state.wording(found.wording).case,
     verdict: state.wording(found.wording).verdict(),
+    is_hidden: found.is_hidden,
     views: found.views,
     reports: state.reports.count_under(id),
   }
+}
+
+pub type ActionKind = hide | restore
+pub data ActionView { number: Int, post: Text, action: ActionKind }
+
+// `next` is the `after` to ask with next time.
+pub data ActionsView is Json { actions: List<ActionView>, next: Int, has_more: Bool }
+
+pub fn actions(state: State, after: Int, limit: Int) -> ActionsView {
+  // This can happen once a backup is restored. An empty list would let the forum miss new actions.
+  if after > state.actions.size() {
+    fail error.conflict("No action has that number yet.", code: "cursor_ahead")
+  }
+
+  listed = state.actions.all().after(after).limit(limit).to_list().map(((number, action)) => {
+    ActionView { number, post: action.post, action: if action.hides { :hide } else { :restore } }
+  })
+
+  next = after + listed.size
+  ActionsView { actions: listed, next, has_more: next < state.actions.size() }
 }
 
 // `reports` has the count for each reason that was given. Moderators aren't told who reported.
@@ -55,7 +77,7 @@ fn wording(state: State, id: WordingId) -> WordingView {
   WordingView {
     id,
     text: state.content(id).text,
-    posts: state.posts.count_by(it => it.wording, id),
+    posts: state.posts.all_by(it => it.wording).under(id).count(),
     views: state.wording(id).views,
     reports,
     decisions: state.wording(id).decisions.map(made => decision(made)),
