@@ -73,3 +73,9 @@ pub fn review_next(moderator: Str, verdict: Str) {
   case = claim_as(moderator) else panic("there's no case to review")
   expect decide(moderator, case, verdict).status() == 200
 }
+
+// How many of the reporter's reports were upheld and dismissed, and their reliability.
+pub fn record_of(reporter: Str) -> (Int, Int, Int) {
+  reply = forum().get("/reporters/{reporter}")
+  (reply.int_at("upheld"), reply.int_at("dismissed"), reply.int_at("reliability"))
+}

@@ -5,21 +5,24 @@ import server/http { Request, Response, WithSlashes }
 import server/verbs { Verbs }
 import ./access { Forum }
 import ./intake { Submission }
+import ./spreading { Batch }
 import ./state { database }
-import ./views { ActionsView, PostView }
+import ./views { ActionsView, PostView, ReporterView }
 
 pub fn add_routes(edit router: http.Router<Text>) {
   router.write("POST /reports", submit_report)
   router.read("GET /posts/:id*", show_post)
   router.read("GET /actions", list_actions)
+  router.read("GET /reporters/:id*", show_reporter)
 }
 
 data Receipt is Json { is_repeat: Bool, post: PostView }
 
 fn submit_report(forum: Forum, request: Request, submission: Submission) -> Response {
   content = intake.content_of(submission.text)
-  database.write(request, forum.caller, (state, _) => {
-    is_repeat = intake.submit(edit state, submission, content)
+  database.write(request, forum.caller, (state, tx) => {
+    var batch = Batch { now: tx.now }
+    is_repeat = intake.submit(edit state, submission, content, edit batch)
     receipt = Receipt { is_repeat, post: views.post(state, submission.post) }
     http.json_of(if is_repeat { 200 } else { 201 }, receipt)
   })
@@ -27,6 +30,10 @@ fn submit_report(forum: Forum, request: Request, submission: Submission) -> Resp
 
 fn show_post(_: Forum, request: Request, id: WithSlashes) -> PostView {
   database.read(request, state => views.post(state, id.text))
+}
+
+fn show_reporter(_: Forum, request: Request, id: WithSlashes) -> ReporterView {
+  database.read(request, state => views.reporter(state, id.text))
 }
 
 type PageSize = Int where 1 <= it <= 1000

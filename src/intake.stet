@@ -4,12 +4,10 @@ import error
 import json { Json }
 import ./grouping
 import ./normal_text
-import ./ranking { Reason, newcomer_reliability }
+import ./ranking { Reason }
 import ./similarity
-import ./spreading
-import ./state {
-  Content, Post, PostId, PostText, Report, ReporterId, State, Views, Wording, WordingId,
-}
+import ./spreading { Batch }
+import ./state { Content, Post, PostId, PostText, ReporterId, State, Views, Wording, WordingId }
 import ./totals
 
 pub data Submission is Json {
@@ -28,7 +26,12 @@ pub fn content_of(text: Str) -> Content {
 
 // `content` is that of the submission's text. Returns whether this person had already reported the
 // post.
-pub fn submit(edit state: State, submission: Submission, content: Content) -> Bool {
+pub fn submit(
+  edit state: State,
+  submission: Submission,
+  content: Content,
+  edit batch: Batch,
+) -> Bool {
   wording = find_or_add_wording(edit state, content)
   record_post(edit state, submission.post, wording, submission.views)
   spreading.update_visibility(edit state, submission.post)
@@ -38,8 +41,8 @@ pub fn submit(edit state: State, submission: Submission, content: Content) -> Bo
 
   // If the post has been edited, this report takes the place of the earlier one.
   if earlier?.wording != some(wording) {
-    report = Report { wording, reason: submission.reason, reliability: newcomer_reliability }
-    totals.put_report(edit state, key, report)
+    totals.put_report(edit state, key, wording, submission.reason)
+    spreading.reweigh(edit state, submission.reporter, edit batch)
   }
 
   earlier is not none

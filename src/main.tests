@@ -2,8 +2,8 @@
 import tasks
 import server/scenarios { anonymous, kill, power_loss, start, wait }
 import ./clients {
-  actions, review_next, claim_as, client, decide, forum, insult, pills, queue, report, threat,
-  token_settings, verdict_on,
+  actions, record_of, review_next, claim_as, client, decide, forum, insult, pills, queue, report,
+  threat, token_settings, verdict_on,
 }
 
 fn with_server(scene: fn()) { scenarios.run(main, settings: token_settings(), scene) }
@@ -267,5 +267,42 @@ test "a verdict reaches more copies than one batch holds, despite a power loss" 
     start(token_settings())
     wait(5s)
     expect actions().sorted() == List.filled_by(600, i => "hide p{i}").sorted()
+    expect record_of("rita") == (600, 0, 98)
+  })
+}
+
+test "a verdict changes reliability, which reranks the cases that are waiting" with scenarios {
+  with_server(() => {
+    _ = report("p1", threat, "rita", "violence")
+    _ = report("p2", pills, "rita")
+    _ = report("p3", insult, "sam")
+    expect record_of("rita") == (0, 0, 50) and queue() == [1, 2, 3]
+    review_next("ann", "keep")
+    expect record_of("rita") == (0, 1, 33) and queue() == [3, 2]
+    review_next("ann", "remove")
+    expect record_of("sam") == (1, 0, 66)
+    expect forum().get("/reporters/nobody").status() == 404
+  })
+}
+
+test "a report on a text that's already decided is judged at once, and only once" with scenarios {
+  with_server(() => {
+    _ = report("p1", pills, "rita")
+    review_next("ann", "remove")
+    _ = report("p2", insult, "sam")
+    for _ in 0..3 { _ = report("p1", pills, "sam") }
+    expect record_of("sam") == (1, 0, 66)
+    expect client("ann").get("/cases/2").int_at("priority") == 2 * 66
+  })
+}
+
+test "a new reliability reaches more pending reports than one batch holds" with scenarios {
+  set_time_limit(120s)
+  with_server(() => {
+    for i in 0..600 { _ = report("p{i}") }
+    _ = report("other", threat, reason: "child_safety", views: 1_000_000)
+    review_next("ann", "keep")
+    wait(5s)
+    expect client("ann").get("/cases/1").int_at("priority") == 600 * 2 * 33
   })
 }

@@ -4,6 +4,7 @@ import server/http { Request, Response }
 import server/verbs { Verbs }
 import ./access { Moderator }
 import ./review { Ruling }
+import ./spreading { Batch }
 import ./state { CaseId, database }
 import ./views { CaseView, QueueView }
 
@@ -42,7 +43,8 @@ fn release_case(moderator: Moderator, request: Request, id: CaseId) -> Response 
 
 fn decide_case(moderator: Moderator, request: Request, id: CaseId, ruling: Ruling) -> Response {
   database.write(request, moderator.caller, (state, tx) => {
-    review.decide(edit state, id, ruling, tx.user_id, tx.now)
+    var batch = Batch { now: tx.now }
+    review.decide(edit state, id, ruling, tx.user_id, edit batch)
     http.json_of(200, views.case(state, id))
   })
 }

@@ -19,7 +19,14 @@ pub Reason is Json
 // How far a reporter is believed, in percent. It's never 0, so that every report counts.
 pub type Reliability = Int where 1 <= it <= 99
 
-pub const newcomer_reliability: Reliability = 50
+// The share of someone's reports that were upheld, as if they began with one of each kind. So a
+// newcomer has 50, and one verdict doesn't settle the matter.
+pub fn reliability(upheld: Size, dismissed: Size) -> Reliability {
+  1 + Int(98 * i128(upheld + 1) / i128(upheld + dismissed + 2))
+}
+
+expect [reliability(0, 0), reliability(1, 0), reliability(0, 1)] == [50, 66, 33]
+expect [reliability(1000, 0), reliability(0, 1000)] == [98, 1]
 
 pub fn report_weight(reason: Reason, reliability: Reliability) -> Int {
   reason.severity * reliability

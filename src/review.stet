@@ -53,12 +53,12 @@ pub data Ruling is Json {
   different: List<WordingId> = [],
 }
 
-pub fn decide(edit state: State, id: CaseId, ruling: Ruling, moderator: Str, now: Moment) {
+pub fn decide(edit state: State, id: CaseId, ruling: Ruling, moderator: Str, edit batch: Batch) {
   var case = held_case(state, id, moderator)
   variants = state.variants(id)
   check_marks(ruling.confirmed + ruling.different, variants)
 
-  decision = Decision { verdict: ruling.verdict, moderator, at: now }
+  decision = Decision { verdict: ruling.verdict, moderator, at: batch.now }
   case.stage = :decided(decision, ruling.confirmed)
   state.cases.put(id, case)
   state.joinable.remove(id)
@@ -70,7 +70,6 @@ pub fn decide(edit state: State, id: CaseId, ruling: Ruling, moderator: Str, now
   unmarked = variants.filter(v => not ruling.confirmed.has(v) and not ruling.different.has(v))
   grouping.split_off(edit state, unmarked)
 
-  var batch = Batch { now }
   spreading.spread(edit state, case.lead, edit batch)
   for variant in ruling.confirmed { spreading.spread(edit state, variant, edit batch) }
 }

@@ -2,16 +2,33 @@
 // nothing is saved.
 
 import server/saved_state { Tx }
-import ./state { Action, Case, Post, State, Wording, WordingId }
+import ./state { Action, Case, Post, Report, State, Wording, WordingId }
 
 pub fn check(before: State, after: State, edit tx: Tx) {
   // A new table won't compile until it's listed here.
-  State { contents, wordings, cases, posts, reports, actions, joinable: _, unspread: _ } = after
+  State {
+    contents,
+    wordings,
+    cases,
+    posts,
+    reports,
+    actions,
+    reporters: _,
+    joinable: _,
+    unspread: _,
+    unweighed: _,
+  } = after
 
   tx.guard_rule("a text never changes", contents.all_old_rows(before.contents, _ => false))
 
   reports_stay = reports.all_changes(before.reports, (_, _, report) => report is not none)
   tx.guard_rule("no report is lost", reports_stay)
+
+  reports_follow_verdicts = reports.all_changes(before.reports, (_, _, now) => {
+    now is some(report) and has_right_standing(after, report)
+  })
+
+  tx.guard_rule("a report is judged by the verdict on its text", reports_follow_verdicts)
   tx.guard_rule("a wording's totals add up", wordings_add_up(before, after))
   tx.guard_rule("a case's totals add up", cases_add_up(before, after))
 
@@ -86,6 +103,12 @@ fn matches_verdict(state: State, post: Post) -> Bool {
   wording = state.wordings.get(post.wording) else return false
   latest = wording.decisions.last() else return false
   post.is_hidden == (latest.verdict is :remove)
+}
+
+fn has_right_standing(state: State, report: Report) -> Bool {
+  wording = state.wordings.get(report.wording) else return false
+  latest = wording.decisions.last() else return report.standing is :pending(_)
+  report.standing == if latest.verdict is :remove { :upheld } else { :dismissed }
 }
 
 fn has_new_action(before: State, after: State, id: Str, post: Post) -> Bool {

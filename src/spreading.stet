@@ -1,4 +1,5 @@
-// Carrying a verdict to the posts that it covers.
+// Carrying a verdict to the posts and reports that it covers, and from there to the rank of those
+// reporters' other cases.
 //
 // A spam wave can have more copies than one change should touch. So each change has a budget of
 // rows, and leaves the rest in a backlog for a job. The rows that are left are found by an index,
@@ -6,37 +7,87 @@
 
 import server/http
 import server/jobs
-import ./state { Action, State, WordingId, database }
+import server/saved_state { Tx }
+import ./state { Action, ReportKey, State, WordingId, database }
+import ./totals
 
 // What's left of one change's budget.
 pub data Batch { now: Moment, rows: Int = 500 }
 
 pub fn add_jobs(edit router: http.Router<Text>) {
-  router.background(() => {
-    jobs.when_due(
-      database,
-      s => s.unspread.times(it => it.due),
-      (state, tx, id) => {
-        var batch = Batch { now: tx.now }
-        spread(edit state, id, edit batch)
-      },
-    )
-  })
+  router.background(() => jobs.when_due(database, s => s.unspread.times(it => it.due), spread_more))
+  router.background(
+    () => jobs.when_due(database, s => s.unweighed.times(it => it.due), reweigh_more)
+  )
 }
 
+fn spread_more(edit state: State, edit tx: Tx, id: WordingId) {
+  var batch = Batch { now: tx.now }
+  spread(edit state, id, edit batch)
+}
+
+fn reweigh_more(edit state: State, edit tx: Tx, reporter: Str) {
+  var batch = Batch { now: tx.now }
+  reweigh(edit state, reporter, edit batch)
+}
+
+// Posts go first, since readers can see them.
 pub fn spread(edit state: State, id: WordingId, edit batch: Batch) {
   verdict = state.wording(id).verdict() else panic("only a decided wording is spread")
-  outdated = (id, verdict is not :remove)
-  for post in state.posts.all_with_key(it => it.wording, outdated).limit(batch.rows).keys() {
-    update_visibility(edit state, post)
-    batch.rows -= 1
-  }
+  removes = verdict is :remove
+  posts = state.posts.all_with_key(it => it.wording, (id, not removes)).limit(batch.rows).keys()
+  for post in posts { update_visibility(edit state, post) }
+  batch.rows -= posts.size
 
-  if state.posts.count_by(it => it.wording, outdated) == 0 {
+  reports = state.reports.all_with_key(it => it.changed_by, (id, removes)).limit(batch.rows).keys()
+  refresh(edit state, reports, edit batch)
+  for reporter in Set.of(reports.map(key => key.1)) { reweigh(edit state, reporter, edit batch) }
+
+  is_done = state.posts.count_by(it => it.wording, (id, not removes)) == 0
+    and state.reports.count_by(it => it.changed_by, (id, removes)) == 0
+
+  if is_done {
     state.unspread.remove(id)
   } else {
     state.unspread.put(id, next_turn(state.unspread.get(id), batch.now))
   }
+}
+
+// Weighs a person's pending reports by their present reliability.
+pub fn reweigh(edit state: State, reporter: Str, edit batch: Batch) {
+  // One of them may turn out to have a verdict already, which changes the reliability again.
+  loop {
+    reports = misweighed_reports(state, reporter, batch.rows)
+    if reports.is_empty() { break }
+    refresh(edit state, reports, edit batch)
+  }
+
+  if misweighed_reports(state, reporter, 1).is_empty() {
+    state.unweighed.remove(reporter)
+  } else {
+    state.unweighed.put(reporter, next_turn(state.unweighed.get(reporter), batch.now))
+  }
+}
+
+fn misweighed_reports(state: State, reporter: Str, limit: Int) -> List<ReportKey> {
+  right: (Text, Int) = (reporter, state.reporter(reporter).reliability())
+  too_light = state.reports
+    .all_by(it => it.pending_by_reporter)
+    .under(reporter)
+    .before(right)
+    .limit(limit)
+    .keys()
+  too_heavy = state.reports.all_by(it => it.pending_by_reporter).under(reporter).after(right)
+  too_light + too_heavy.limit(limit - too_light.size).keys()
+}
+
+fn refresh(edit state: State, reports: [ReportKey], edit batch: Batch) {
+  for key in reports {
+    report = state.reports.get(key) else panic("an index's key names a report")
+    totals.put_report(edit state, key, report.wording, report.reason)
+  }
+
+  batch.rows -= reports.size
 }
 
 // A job's step has to change its row's time, even if the clock hasn't moved.

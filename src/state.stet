@@ -104,23 +104,50 @@ pub data Action { post: Text, hides: Bool }
 // The post and the reporter. This leaves room for only one report from each person on each post.
 pub type ReportKey = (Text, Text)
 
+// A report is upheld if its wording is removed, and dismissed if that's kept. Until then it has the
+// reliability that it was last weighed at.
+pub type Standing = pending(Reliability) | upheld | dismissed
+
 // `wording` is what the post said when this person last reported it.
-pub data Report { wording: WordingId, reason: Reason, reliability: Reliability }
+pub data Report { wording: WordingId, reason: Reason, standing: Standing }
 
-pub fn Report.weight(self) -> Int { ranking.report_weight(@reason, @reliability) }
+// Only a pending report adds to its case's priority.
+pub fn Report.weight(self) -> Int {
+  if @standing is :pending(reliability) { ranking.report_weight(@reason, reliability) } else { 0 }
+}
 
-pub data ReportIndexes { reason: store.Index<(WordingId, Text)> }
+pub data ReportIndexes {
+  reason: store.Index<(WordingId, Text)>,
+  pending_by_reporter: store.Index<(Text, Int)>,  // and the reliability that it was weighed at
+
+  // A report is here under each verdict that would change its standing, where true is `remove`.
+  changed_by: store.Index<(WordingId, Bool)>,
+}
 
 pub ReportIndexes is store.Indexes<ReportKey, Report> {
-  fn add_keys(edit self, _key: ReportKey, report: Report) {
+  fn add_keys(edit self, key: ReportKey, report: Report) {
     @reason.add((report.wording, report.reason.name))
+    if report.standing is :pending(reliability) { @pending_by_reporter.add((key.1, reliability)) }
+    if report.standing is not :upheld { @changed_by.add((report.wording, true)) }
+    if report.standing is not :dismissed { @changed_by.add((report.wording, false)) }
   }
 }
+
+// How many of a person's reports have each standing.
+pub data Reporter { upheld: Size = 0, dismissed: Size = 0 }
+
+pub fn Reporter.reliability(self) -> Reliability { ranking.reliability(@upheld, @dismissed) }
 
 pub data UnspreadIndexes { due: store.Due }
 
 pub UnspreadIndexes is store.Indexes<WordingId, Moment> {
   fn add_keys(edit self, _id: WordingId, time: Moment) { @due.add(time) }
+}
+
+pub data UnweighedIndexes { due: store.Due }
+
+pub UnweighedIndexes is store.Indexes<Text, Moment> {
+  fn add_keys(edit self, _reporter: Text, time: Moment) { @due.add(time) }
 }
 
 pub type State {
@@ -129,6 +156,7 @@ pub type State {
   pub cases: store.Table<CaseId, Case, store.InMemory, CaseIndexes> = store.Table(),
   pub posts: store.Table<Text, Post, store.InMemory, PostIndexes> = store.Table(),
   pub reports: store.Table<ReportKey, Report, store.InMemory, ReportIndexes> = store.Table(),
+  pub reporters: store.Table<Text, Reporter> = store.Table(),
 
   // The cases that a new variant may join, each with its lead's sketch.
   pub joinable: store.Table<CaseId, Sketch, store.InMemory, SketchIndexes> = store.Table(),
@@ -138,6 +166,9 @@ pub type State {
 
   // The wordings whose verdict is still spreading, each with the time of its next batch.
   pub unspread: store.Table<WordingId, Moment, store.InMemory, UnspreadIndexes> = store.Table(),
+
+  // The same for reporters whose pending reports don't all have their new reliability yet.
+  pub unweighed: store.Table<Text, Moment, store.InMemory, UnweighedIndexes> = store.Table(),
 }
 
 pub State is store.Tables
@@ -156,6 +187,9 @@ pub fn State.wording(self, id: WordingId) -> Wording {
 pub fn State.case(self, id: CaseId) -> Case {
   @cases.get(id) else panic("a stored id names a case")
 }
+
+// Someone who has never reported has a clean record.
+pub fn State.reporter(self, id: Str) -> Reporter { @reporters.get(id) else Reporter {} }
 
 // The wordings in a case other than its lead, oldest first.
 pub fn State.variants(self, id: CaseId) -> List<WordingId> {

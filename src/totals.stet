@@ -1,6 +1,7 @@
 // Saving a post, a report or a wording along with the totals that it counts toward.
 
-import ./state { CaseId, Post, Report, ReportKey, State, WordingId }
+import ./ranking { Reason }
+import ./state { CaseId, Post, Report, ReportKey, Reporter, Standing, State, WordingId }
 
 pub fn put_post(edit state: State, id: Str, post: Post) {
   if state.posts.get(id) is some(earlier) {
@@ -11,13 +12,34 @@ pub fn put_post(edit state: State, id: Str, post: Post) {
   state.posts.put(id, post)
 }
 
-pub fn put_report(edit state: State, key: ReportKey, report: Report) {
+// The report takes its standing from its wording's verdict, or else its reporter's reliability. It
+// replaces any earlier report with that key, which stops counting.
+pub fn put_report(edit state: State, key: ReportKey, wording: WordingId, reason: Reason) {
+  var reporter = state.reporter(key.1)
   if state.reports.get(key) is some(earlier) {
     add_to_wording(edit state, earlier.wording, weight: -earlier.weight())
+    count(edit reporter, earlier.standing, -1)
   }
 
-  add_to_wording(edit state, report.wording, weight: report.weight())
+  standing: Standing = match state.wording(wording).verdict() {
+    some(:remove) => :upheld
+    some(:keep) => :dismissed
+    none => :pending(reporter.reliability())
+  }
+
+  report = Report { wording, reason, standing }
+  add_to_wording(edit state, wording, weight: report.weight())
+  count(edit reporter, standing, 1)
   state.reports.put(key, report)
+  state.reporters.put(key.1, reporter)
+}
+
+fn count(edit reporter: Reporter, standing: Standing, change: Int) {
+  match standing {
+    :upheld => reporter.upheld += change
+    :dismissed => reporter.dismissed += change
+    :pending(_) => {}
+  }
 }
 
 pub fn move_wording(edit state: State, id: WordingId, to: CaseId) {

@@ -31,6 +31,18 @@ pub fn post(state: State, id: Str) -> PostView {
   }
 }
 
+pub data ReporterView is Json { id: Text, reliability: Int, upheld: Int, dismissed: Int }
+
+pub fn reporter(state: State, id: Str) -> ReporterView {
+  found = error.found(state.reporters.get(id))
+  ReporterView {
+    id,
+    reliability: found.reliability(),
+    upheld: found.upheld,
+    dismissed: found.dismissed,
+  }
+}
+
 pub type ActionKind = hide | restore
 pub data ActionView { number: Int, post: Text, action: ActionKind }
 
