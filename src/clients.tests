@@ -79,3 +79,7 @@ pub fn record_of(reporter: Str) -> (Int, Int, Int) {
   reply = forum().get("/reporters/{reporter}")
   (reply.int_at("upheld"), reply.int_at("dismissed"), reply.int_at("reliability"))
 }
+
+pub fn appeal(post: Str, statement: Str = "") -> Reply {
+  forum().post("/appeals", json.object().put("post", post).put("statement", statement).finish())
+}

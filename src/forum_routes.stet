@@ -5,12 +5,14 @@ import server/http { Request, Response, WithSlashes }
 import server/verbs { Verbs }
 import ./access { Forum }
 import ./intake { Submission }
+import ./review
 import ./spreading { Batch }
-import ./state { database }
+import ./state { Appeal, PostId, Statement, database }
 import ./views { ActionsView, PostView, ReporterView }
 
 pub fn add_routes(edit router: http.Router<Text>) {
   router.write("POST /reports", submit_report)
+  router.write("POST /appeals", submit_appeal)
   router.read("GET /posts/:id*", show_post)
   router.read("GET /actions", list_actions)
   router.read("GET /reporters/:id*", show_reporter)
@@ -25,6 +27,15 @@ fn submit_report(forum: Forum, request: Request, submission: Submission) -> Resp
     is_repeat = intake.submit(edit state, submission, content, edit batch)
     receipt = Receipt { is_repeat, post: views.post(state, submission.post) }
     http.json_of(if is_repeat { 200 } else { 201 }, receipt)
+  })
+}
+
+data NewAppeal is Json { post: PostId, statement: Statement = "" }
+
+fn submit_appeal(forum: Forum, request: Request, new: NewAppeal) -> Response {
+  database.write(request, forum.caller, (state, _) => {
+    _ = review.open_appeal(edit state, Appeal { post: new.post, statement: new.statement })
+    http.json_of(201, views.post(state, new.post))
   })
 }
 

@@ -2,8 +2,8 @@
 import tasks
 import server/scenarios { anonymous, kill, power_loss, start, wait }
 import ./clients {
-  actions, record_of, review_next, claim_as, client, decide, forum, insult, pills, queue, report,
-  threat, token_settings, verdict_on,
+  actions, appeal, record_of, review_next, claim_as, client, decide, forum, insult, pills, queue,
+  report, threat, token_settings, verdict_on,
 }
 
 fn with_server(scene: fn()) { scenarios.run(main, settings: token_settings(), scene) }
@@ -304,5 +304,60 @@ test "a new reliability reaches more pending reports than one batch holds" with 
     review_next("ann", "keep")
     wait(5s)
     expect client("ann").get("/cases/1").int_at("priority") == 600 * 2 * 33
+  })
+}
+
+test "an appeal skips the moderator who decided, and restores identical copies" with scenarios {
+  with_server(() => {
+    for post in ["p1", "p2"] { _ = report(post) }
+    _ = report("variant", "{pills}!", reporter: "sam")
+    _ = claim_as("ann")
+    _ = decide("ann", 1, "remove", confirmed: [2])
+    expect appeal("p1", "I'm a pharmacist").json_at("is_under_appeal") == "true"
+
+    _ = report("p3", insult, reporter: "tom")
+    expect queue() == [2, 3] and claim_as("ann") == 3
+    expect decide("ann", 2, "remove").text_at("error") == "not_held"
+    expect client("bo").post("/claims", "").text_at("appeal.statement") == "I'm a pharmacist"
+
+    // Ann isn't given it even when there's nothing else, and Bo's claim has lapsed.
+    _ = decide("ann", 3, "keep")
+    wait(1h)
+    expect claim_as("ann") is none
+
+    expect decide("bo", 2, "keep").status() == 200
+    expect actions(after: 3) == ["restore p1", "restore p2"]
+    expect record_of("rita") == (0, 2, 25) and record_of("sam") == (1, 0, 66)
+  })
+}
+
+test "an overturned verdict goes to a third moderator, and an upheld one is final" with scenarios {
+  with_server(() => {
+    _ = report("p1")
+    review_next("ann", "keep")
+    _ = appeal("p1")
+    review_next("bo", "remove")
+    _ = appeal("p1")
+    expect claim_as("ann") is none and claim_as("bo") is none
+    review_next("cy", "remove")
+    expect appeal("p1").text_at("error") == "final"
+    expect actions() == ["hide p1"] and record_of("rita") == (1, 0, 66)
+  })
+}
+
+test "an appeal needs a verdict, and one covers every copy" with scenarios {
+  with_server(() => {
+    expect appeal("p1").status() == 404
+    for post in ["p1", "p2"] { _ = report(post) }
+    expect appeal("p1").text_at("error") == "not_decided"
+    review_next("ann", "remove")
+    posts = ["p1", "p2"]
+    replies = simulate(only: [], () => tasks.map_index(2, i => appeal(posts[i])))
+    expect replies.map(reply => reply.status()).sorted() == [201, 409]
+
+    // The verdict stands meanwhile, and a variant doesn't join the appeal.
+    expect report("p3").json_at("post.is_hidden") == "true"
+    _ = report("p4", "{pills}!")
+    expect queue() == [2, 3]
   })
 }

@@ -32,6 +32,10 @@ pub fn report_weight(reason: Reason, reliability: Reliability) -> Int {
   reason.severity * reliability
 }
 
+// An appeal weighs as much as a newcomer's report of harassment. So it comes before ordinary spam,
+// but a flood of appeals can't hold up a threat.
+pub const appeal_weight = 1000
+
 // `weight` is the total for a case's reports, and `views` is the total for its posts.
 pub fn priority(weight: Int, views: Int) -> Int { weight * audience_factor(views) }
 

@@ -1,10 +1,11 @@
-// Claiming a case, and deciding it.
+// Claiming a case, deciding it, and appealing the verdict.
 
 import error
 import json { Json }
 import ./grouping
 import ./spreading { Batch }
-import ./state { Case, CaseId, Decision, State, Verdict, WordingId }
+import ./state { Appeal, Case, CaseId, Decision, State, Verdict, WordingId }
+import ./totals
 
 const claim_duration = 15m
 
@@ -20,17 +21,21 @@ pub fn claim_next(edit state: State, moderator: Str, now: Moment) -> CaseId? {
     release(edit state, held, moderator)
   }
 
-  id = try most_pressing(state, now)
+  id = try most_pressing(state, moderator, now)
   hold(edit state, id, moderator, now)
   id
 }
 
-fn most_pressing(state: State, now: Moment) -> CaseId? {
+fn most_pressing(state: State, moderator: Str, now: Moment) -> CaseId? {
   for row in state.cases.all_by(it => it.queue) {
-    if not row.value().is_reserved(now) { return row.key() }
+    if may_take(state, row.value(), moderator, now) { return row.key() }
   }
 
   none
+}
+
+fn may_take(state: State, case: Case, moderator: Str, now: Moment) -> Bool {
+  not case.is_reserved(now) and not state.wording(case.lead).was_decided_by(moderator)
 }
 
 fn hold(edit state: State, id: CaseId, moderator: Str, now: Moment) {
@@ -88,6 +93,28 @@ fn record(edit state: State, id: WordingId, decision: Decision) {
   var wording = state.wording(id)
   wording.decisions.push(decision)
   state.wordings.put(id, wording)
+}
+
+// Opens a case on the post's wording alone, so its outcome covers only identical copies.
+pub fn open_appeal(edit state: State, appeal: Appeal) -> CaseId {
+  lead = error.found(state.posts.get(appeal.post)).wording
+  wording = state.wording(lead)
+  if wording.verdict() is none {
+    fail error.conflict("This post's text has no verdict yet.", code: "not_decided")
+  }
+
+  if state.case(wording.case).stage is not :decided(_, _) {
+    fail error.conflict("This text is already under appeal.", code: "under_appeal")
+  }
+
+  if wording.is_final() {
+    fail error.conflict("An appeal has already upheld this verdict.", code: "final")
+  }
+
+  id = state.cases.size() + 1
+  state.cases.insert(id, Case { lead, appeal })
+  totals.move_wording(edit state, lead, id)
+  id
 }
 
 // A lapsed claim is still good until someone else takes the case.

@@ -38,6 +38,12 @@ pub fn check(before: State, after: State, edit tx: Tx) {
 
   tx.guard_rule("nobody takes or decides a case that someone else holds", claims_are_respected)
 
+  holders_are_fresh = cases.all_changes(before.cases, (_, was, now) => {
+    now is some(case) and has_fresh_holder(before, was, case)
+  })
+
+  tx.guard_rule("no case goes to a moderator who has decided on its text", holders_are_fresh)
+
   verdicts_are_reviewed = wordings.all_changes(before.wordings, (id, was, now) => {
     now is some(wording) and has_only_reviewed_verdicts(before, after, id, was, wording)
   })
@@ -76,6 +82,16 @@ fn respects_claim(was: Case?, case: Case, user: Str, now: Moment) -> Bool {
     :claimed(holder, _) =>
       holder == user and (earlier.is_held_by(user) or not earlier.is_reserved(now))
   }
+}
+
+fn has_fresh_holder(before: State, was: Case?, case: Case) -> Bool {
+  :claimed(holder, _) = case.stage else return true
+  if was is some(earlier) and earlier.is_held_by(holder) and earlier.lead == case.lead {
+    return true
+  }
+
+  lead = before.wordings.get(case.lead) else return false
+  lead.decisions.all(decision => decision.moderator != holder)
 }
 
 // A wording's decisions stay as they were, unless this change decides its case and covers it.

@@ -12,6 +12,7 @@ import ./similarity { Sketch }
 pub type PostId = Text where 1 <= it.size <= 200
 pub type ReporterId = Text where 1 <= it.size <= 200
 pub type PostText = Text where it.size <= 40_000
+pub type Statement = Text where it.size <= 4_000
 pub type Views = Int where 0 <= it <= 10_000_000_000
 
 // A wording is one normalized text, which all of its identical copies share. A case is a group of
@@ -39,6 +40,15 @@ pub data Wording { case: CaseId, decisions: List<Decision> = [], weight: Int = 0
 // The verdict that stands, which is the latest.
 pub fn Wording.verdict(self) -> Verdict? { @decisions.last()?.verdict }
 
+// Whether an appeal has upheld the verdict.
+pub fn Wording.is_final(self) -> Bool {
+  @decisions is [.., appealed, latest] and appealed.verdict == latest.verdict
+}
+
+pub fn Wording.was_decided_by(self, moderator: Str) -> Bool {
+  @decisions.any(decision => decision.moderator == moderator)
+}
+
 pub data WordingIndexes { case: store.Index<CaseId> }
 
 pub WordingIndexes is store.Indexes<WordingId, Wording> {
@@ -50,10 +60,20 @@ pub type Stage =
   | claimed(moderator: Text, until: Moment)
   | decided(decision: Decision, confirmed: List<WordingId>)
 
-// `lead` is the wording that the case is about. `weight` and `views` are its wordings' totals.
-pub data Case { lead: WordingId, stage: Stage = :waiting, weight: Int = 0, views: Int = 0 }
+pub data Appeal { post: Text, statement: Text }
 
-pub fn Case.priority(self) -> Int { ranking.priority(@weight, @views) }
+// `lead` is the wording that the case is about. `weight` and `views` are its wordings' totals.
+pub data Case {
+  lead: WordingId,
+  appeal: Appeal? = none,
+  stage: Stage = :waiting,
+  weight: Int = 0,
+  views: Int = 0,
+}
+
+pub fn Case.priority(self) -> Int {
+  ranking.priority(if @appeal is none { @weight } else { ranking.appeal_weight }, @views)
+}
 
 pub fn Case.is_held_by(self, moderator: Str) -> Bool {
   @stage is :claimed(holder, _) and holder == moderator

@@ -11,6 +11,8 @@ pub data PostView {
   wording: WordingId,
   case: CaseId,
   verdict: Verdict?,
+  is_under_appeal: Bool,
+  is_final: Bool,
   is_hidden: Bool,
   views: Int,
   reports: Int,
@@ -20,11 +22,15 @@ pub PostView is Json { writes_null = true }
 
 pub fn post(state: State, id: Str) -> PostView {
   found = error.found(state.posts.get(id))
+  judged = state.wording(found.wording)
+  latest_case = state.case(judged.case)
   PostView {
     id,
     wording: found.wording,
-    case: state.wording(found.wording).case,
-    verdict: state.wording(found.wording).verdict(),
+    case: judged.case,
+    verdict: judged.verdict(),
+    is_under_appeal: latest_case.appeal is not none and latest_case.stage is not :decided(_, _),
+    is_final: judged.is_final(),
     is_hidden: found.is_hidden,
     views: found.views,
     reports: state.reports.count_under(id),
@@ -104,8 +110,11 @@ fn claim_on(found: Case) -> ClaimView? {
   ClaimView { moderator, until }
 }
 
+pub data AppealView { post: Text, statement: Text }
+
 pub data CaseView {
   id: CaseId,
+  appeal: AppealView?,
   claimed: ClaimView?,
   decision: DecisionView?,
   priority: Int,
@@ -121,6 +130,10 @@ pub fn case(state: State, id: CaseId) -> CaseView {
   variants = if found.stage is :decided(_, confirmed) { copy confirmed } else { state.variants(id) }
   CaseView {
     id,
+    appeal: found.appeal.map(appeal => AppealView {
+      post: appeal.post,
+      statement: appeal.statement,
+    }),
     claimed: claim_on(found),
     decision: if found.stage is :decided(made, _) { decision(made) } else { none },
     priority: found.priority(),
@@ -132,7 +145,15 @@ pub fn case(state: State, id: CaseId) -> CaseView {
 
 const excerpt_bytes = 200
 
-pub data QueueEntry { id: CaseId, claimed: ClaimView?, priority: Int, views: Int, excerpt: Text }
+pub data QueueEntry {
+  id: CaseId,
+  is_appeal: Bool,
+  claimed: ClaimView?,
+  priority: Int,
+  views: Int,
+  excerpt: Text,
+}
+
 pub QueueEntry is Json { writes_null = true }
 
 pub data QueueView { cases: List<QueueEntry>, next: Text? }
@@ -141,6 +162,7 @@ pub QueueView is Json { writes_null = true }
 pub fn queue(state: State, cursor: Str, limit: Int) -> QueueView {
   page = state.cases.all_by(it => it.queue).page(cursor, limit, (id, found) => QueueEntry {
     id,
+    is_appeal: found.appeal is not none,
     claimed: claim_on(found),
     priority: found.priority(),
     views: found.views,
