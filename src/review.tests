@@ -1,0 +1,281 @@
+// Runs generated steps on the real state and on a plain model, written from README.md. The model
+// takes the grouping of variants as given, and works out everything else from scratch.
+import server/saved_state
+import ./intake { Submission }
+import ./ranking { Reason }
+import ./views
+
+type Few = Int where 0 <= it <= 2
+type Sample = Int where 0 <= it <= 4
+type BatchSize = Int where 1 <= it <= 4
+type Mark = confirmed | different | unmarked
+
+type Step =
+  | report(post: Sample, text: Sample, reporter: Few, is_severe: Bool, views: Few)
+  | claim_case(moderator: Few)
+  | review_case(moderator: Few, verdict: Verdict, first: Mark, others: Mark)
+  | appeal(post: Sample)
+  | run_jobs
+  | wait
+
+// Each text has the number of its wording in the model. The first two are identical copies.
+const samples: List<(Text, Int)> = [
+  ("Buy cheap pills now at our store", 0),
+  ("buy  CHEAP pills now at our store", 0),
+  ("Buy cheap pills now at our store!", 1),
+  ("Never buy cheap pills now at our store", 2),
+  ("I know where you live", 3),
+]
+
+data ModelPost { text: Int, views: Int }
+data ModelReport { post: Text, reporter: Text, text: Int, severity: Int }
+data ModelDecision { text: Int, moderator: Text, verdict: Verdict }
+data ModelClaim { case: Int, moderator: Text, until: Moment }
+
+data Model {
+  posts: Map<Text, ModelPost> = Map(),
+  reports: List<ModelReport> = [],
+  decisions: List<ModelDecision> = [],
+  appealed: Set<Int> = Set(),
+  claims: List<ModelClaim> = [],
+}
+
+fn Model.history(self, text: Int) -> List<ModelDecision> { @decisions.filter(d => d.text == text) }
+
+fn Model.verdict(self, text: Int) -> Verdict? { @history(text).last()?.verdict }
+
+fn Model.judged(self, reporter: Str, verdict: Verdict) -> Int {
+  @reports.count(report => report.reporter == reporter and @verdict(report.text) == some(verdict))
+}
+
+fn Model.reliability(self, reporter: Str) -> Int {
+  (upheld, dismissed) = (@judged(reporter, :remove), @judged(reporter, :keep))
+  1 + 98 * (upheld + 1) / (upheld + dismissed + 2)
+}
+
+// Sorts the most pressing case first.
+fn Model.rank(self, case: Int, texts: [Int]) -> (Int, Int, Int) {
+  audience = @posts.values().filter(post => texts.has(post.text)).sum(post => post.views)
+  reports = @reports.filter(report => texts.has(report.text))
+  reported = reports.sum(report => report.severity * @reliability(report.reporter))
+  weight = if @appealed.has(texts[0]) { 1000 } else { reported }
+  doublings = if audience == 0 { 0 } else { audience.to_radix(2, 1).size }
+  (-weight * (1 + doublings), -audience, case)
+}
+
+fn Model.may_appeal(self, text: Int) -> Bool {
+  history = @history(text)
+  was_upheld =
+    history.size >= 2 and history[history.size - 2].verdict == history[history.size - 1].verdict
+  not history.is_empty() and not was_upheld and not @appealed.has(text)
+}
+
+data World {
+  batch_rows: Int,
+  state: State = State {},
+  model: Model = Model {},
+  now: Moment = Moment.epoch(),
+}
+
+// Makes one change, which has to pass the rules, and to leave undecided posts as they were.
+fn World.change(edit self, user: Str, make: fn(edit State, edit Batch)) {
+  before = copy @state
+  var batch = Batch { now: @now, rows: @batch_rows }, tx = saved_state.fake_tx(user, @now)
+  make(edit @state, edit batch)
+  saved_state.run_rules(before, @state, edit tx)
+  expect tx.broken_rule is none and batch.rows >= 0
+  for (id, post) in @state.posts.all().to_list() {
+    if @model.verdict(@text_of(post.wording)) is none {
+      expect post.is_hidden == (before.posts.get(id)?.is_hidden else false)
+    }
+  }
+}
+
+fn World.text_of(self, wording: WordingId) -> Int {
+  text = @state.content(wording).text
+  samples.first_where(sample => sample.0 == text)?.1 else panic("every text is a sample")
+}
+
+// The texts in a case, with its lead first.
+fn World.texts_in(self, case: CaseId) -> List<Int> {
+  shown = views.case(@state, case)
+  [@text_of(shown.lead.id)] + shown.variants.map(variant => @text_of(variant.id))
+}
+
+fn World.report(edit self, submission: Submission, text: Int, severity: Int) {
+  (post, reporter) = (submission.post, submission.reporter)
+  views_before = @model.posts.get(post)?.views else 0
+  @model.posts[post] = ModelPost { text, views: max(views_before, submission.views) }
+  earlier = @model.reports.find_where(report => report.post == post and report.reporter == reporter)
+  report = ModelReport { post, reporter, text, severity }
+  match earlier {
+    none => @model.reports.push(report)
+    some(at) => if @model.reports[at].text != text { @model.reports[at] = report }
+  }
+
+  @change("forum", (state, batch) => {
+    content = intake.content_of(submission.text)
+    expect intake.submit(edit state, submission, content, edit batch) == (earlier is not none)
+  })
+}
+
+fn World.claim_case(edit self, moderator: Str) -> CaseId? {
+  live = @model.claims.filter(held => @now < held.until)
+  var expected = live.first_where(held => held.moderator == moderator)?.case
+  is_settled = @state.unspread.size() == 0 and @state.unweighed.size() == 0
+  allowed = views.queue(@state, "", 100).cases.map(entry => entry.id).filter(case => {
+    not live.any(held => held.case == case)
+      and not @model.history(@texts_in(case)[0]).any(made => made.moderator == moderator)
+  })
+
+  // While there's a backlog, the queue may still be in its earlier order.
+  if expected is none {
+    ranked = if is_settled {
+      allowed.sorted_by(case => @model.rank(case, @texts_in(case)))
+    } else {
+      copy allowed
+    }
+
+    expected = ranked.first()
+  }
+
+  @change(moderator, (state, batch) => {
+    expect claim_next(edit state, moderator, batch.now) == expected
+  })
+
+  @model.claims.retain(held => held.moderator != moderator and some(held.case) != expected)
+  if expected is some(case) {
+    @model.claims.push(ModelClaim { case, moderator, until: @now + 15m })
+  }
+
+  expected
+}
+
+fn World.review_case(edit self, moderator: Str, verdict: Verdict, first: Mark, others: Mark) {
+  case = @claim_case(moderator) else return
+  var ruling = Ruling { verdict }, covered: List<Int> = [@texts_in(case)[0]]
+  for at, variant in views.case(@state, case).variants {
+    match if at == 0 { first } else { others } {
+      :confirmed => {
+        ruling.confirmed.push(variant.id)
+        covered.push(@text_of(variant.id))
+      }
+      :different => ruling.different.push(variant.id)
+      :unmarked => {}
+    }
+  }
+
+  for text in covered {
+    @model.decisions.push(ModelDecision { text, moderator, verdict })
+    _ = @model.appealed.swap_remove(text)
+  }
+
+  @model.claims.retain(held => held.case != case)
+  @change(moderator, (state, batch) => decide(edit state, case, ruling, moderator, edit batch))
+}
+
+fn World.appeal(edit self, post: Str) {
+  text = @model.posts.get(post)?.text else return
+  is_allowed = @model.may_appeal(text)
+  if is_allowed { @model.appealed.add(text) }
+  @change("forum", (state, _) => {
+    if is_allowed {
+      _ = open_appeal(edit state, Appeal { post, statement: "" })
+    } else {
+      expect open_appeal(edit state, Appeal { post, statement: "" }) fails error.Error {
+        status: 409,
+        ..,
+      }
+    }
+  })
+}
+
+// Runs one batch of the backlog, and returns false if there was none.
+fn World.run_job(edit self) -> Bool {
+  wording = @state.unspread.all().keys().first()
+  reporter = copy @state.unweighed.all().keys().first()
+  if wording is some(id) {
+    @change("", (state, batch) => spreading.spread(edit state, id, edit batch))
+  } else if reporter is some(id) {
+    @change("", (state, batch) => spreading.reweigh(edit state, id, edit batch))
+  }
+
+  wording is not none or reporter is not none
+}
+
+fn World.compare(self) {
+  // This is what the forum has hidden, once it has applied each action.
+  var hidden = Set<Text>()
+  for action in views.actions(@state, 0, 1000).actions {
+    expect hidden.has(action.post) == (action.action is :restore)
+    if action.action is :hide {
+      hidden.add(action.post)
+    } else {
+      _ = hidden.swap_remove(action.post)
+    }
+  }
+
+  for id, post in @model.posts {
+    shown = views.post(@state, id)
+    verdict = @model.verdict(post.text)
+    expect shown.verdict == verdict and shown.is_hidden == hidden.has(id)
+    if verdict is not none { expect hidden.has(id) == (verdict == some(:remove)) }
+  }
+
+  for report in @model.reports {
+    shown = views.reporter(@state, report.reporter)
+    expect shown.upheld == @model.judged(report.reporter, :remove)
+    expect shown.dismissed == @model.judged(report.reporter, :keep)
+    expect shown.reliability == @model.reliability(report.reporter)
+  }
+
+  queue = views.queue(@state, "", 100).cases
+  ranks = queue.map(entry => @model.rank(entry.id, @texts_in(entry.id)))
+  expect ranks.is_sorted()
+    and ranks == queue.map(entry => (-entry.priority, -entry.views, entry.id))
+
+  queued = queue.flat_map(entry => @texts_in(entry.id))
+  for report in @model.reports {
+    is_open = @model.verdict(report.text) is none or @model.appealed.has(report.text)
+    expect queued.count(text => text == report.text) == if is_open { 1 } else { 0 }
+  }
+}
+
+fn World.take_step(edit self, step: Step) {
+  match step {
+    :report(post, sample, reporter, is_severe, audience) => {
+      (text, wording) = samples[sample]
+      reason: Reason = if is_severe { :harassment } else { :spam }
+      submission = Submission {
+        post: "p{post}",
+        text,
+        reason,
+        reporter: "r{reporter}",
+        views: audience * 5,
+      }
+
+      @report(submission, wording, if is_severe { 20 } else { 2 })
+    }
+    :claim_case(moderator) => _ = @claim_case("m{moderator}")
+    :review_case(moderator, verdict, first, others) =>
+      @review_case("m{moderator}", verdict, first, others)
+    :appeal(post) => @appeal("p{post}")
+    :run_jobs => _ = @run_job()
+    :wait => @now += 8m
+  }
+}
+
+// The batches are tiny, so that reports and appeals arrive while a verdict is still spreading.
+test "the queue agrees with a plain model" (batch_rows: BatchSize, steps: List<Step>) {
+  var world = World { batch_rows }
+
+  // Without some reports to begin with, most steps would have nothing to do.
+  for i in 0..5 { world.take_step(:report(i, i, i % 2, false, 1)) }
+  for step in steps {
+    world.take_step(step)
+    if world.state.unspread.size() + world.state.unweighed.size() == 0 { world.compare() }
+  }
+
+  while world.run_job() {}
+  world.compare()
+}
