@@ -1,5 +1,7 @@
 // These tests run the real server on a simulated network, disk and clock.
 import tasks
+import server/access_test { Customer }
+import server/request_search
 import server/scenarios { anonymous, kill, power_loss, start, wait }
 import ./clients {
   actions, appeal, record_of, review_next, claim_as, client, decide, forum, insult, pills, queue,
@@ -360,4 +362,57 @@ test "an appeal needs a verdict, and one covers every copy" with scenarios {
     _ = report("p4", "{pills}!")
     expect queue() == [2, 3]
   })
+}
+
+// This runs many times, with a crash, a power loss, a full disk or a failed sync at each write.
+test "whatever fails, a decision is saved whole or not at all, and a retry does it once"
+    with scenarios {
+  with_server(() => {
+    for post in ["p1", "p2"] { _ = report(post) }
+    _ = claim_as("ann")
+    ann = client("ann").with_header("idempotency-key", "decision-1")
+    replies = simulate(() => tasks.map_index(2, i => {
+      if i == 0 { ann.post("/cases/1/decision", `{"verdict":"remove"}`) } else { report("p3") }
+    }))
+
+    is_decided = queue().is_empty()
+    if replies[0].end is :status(200) { expect is_decided }
+    if replies[1].end is :status(201) { expect forum().get("/posts/p3").status() == 200 }
+    expect actions().has("hide p1") == is_decided
+
+    expect ann.post("/cases/1/decision", `{"verdict":"remove"}`).status() == 200
+    _ = report("p3")
+    expect actions() == ["hide p1", "hide p2", "hide p3"] and record_of("rita").0 == 3
+  })
+}
+
+// The service has one forum, so the access test's customers share everything, and only roles
+// differ.
+fn set_up_customer(name: Str) -> Customer {
+  text = if name == access_test.names[0] { pills } else { insult }
+  _ = report("{name}-1", text, reporter: name, reason: "child_safety")
+  _ = report("{name}-2", "{text}!", reporter: name)
+  case = claim_as("ann") else panic("a case was just reported")
+  _ = client("ann").delete("/cases/{case}/claim")
+  review_next("ann", "remove")
+  _ = appeal("{name}-1")
+  _ = (forum().get("/posts/{name}-1"), forum().get("/reporters/{name}"), claim_as("bo"))
+  Customer {
+    people: [forum(), client("ann"), client("bo")],
+    refused: [
+      (forum(), "/cases/*"),
+      (forum(), "/claims"),
+      (client("ann"), "/* except /cases/* /claims /healthz"),
+    ],
+  }
+}
+
+test "the forum and the moderators can't use each other's routes" with scenarios {
+  set_time_limit(5m)
+  access_test.run(with_server, set_up_customer, [:shared("/*")])
+}
+
+// This sends thousands of generated requests, and fails if one breaks a rule, panics or gets a 500.
+test "no sequence of requests breaks a rule" (seed: request_search.Seed) with scenarios {
+  request_search.run(with_server, seed, set_up_customer)
 }

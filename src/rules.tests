@@ -1,0 +1,119 @@
+// These tests break each rule on purpose. The routes never do, so nothing else would notice if a
+// rule were weakened or removed.
+import server/saved_state
+import ./intake { Submission }
+import ./review { Ruling }
+import ./spreading { Batch }
+import ./state { Appeal, Decision, Stage, Standing }
+
+const start = Moment.epoch()
+
+fn report(edit state: State, post: Str, text: Str) {
+  var batch = Batch { now: start }
+  submission = Submission { post, text, reason: :spam, reporter: "rita", views: 1 }
+  _ = intake.submit(edit state, submission, intake.content_of(text), edit batch)
+}
+
+// Ann has removed the post "hidden", whose wording 1 is under appeal in case 2. Bo holds case 3,
+// which has the posts "lead" and "variant", with the wordings 2 and 3.
+fn example() -> State {
+  var state = State {}, batch = Batch { now: start }
+  report(edit state, "hidden", "I know where you live")
+  _ = review.claim_next(edit state, "ann", start)
+  review.decide(edit state, 1, Ruling { verdict: :remove }, "ann", edit batch)
+  _ = review.open_appeal(edit state, Appeal { post: "hidden", statement: "" })
+  report(edit state, "lead", "Buy cheap pills")
+  report(edit state, "variant", "Buy cheap pills!")
+  set_stage(edit state, 3, :claimed("bo", start + 15m))
+  state
+}
+
+// Returns the name of the rule that refuses this edit of the example, or "" if none does.
+fn refusal(user: Str, make_edit: fn(edit State)) -> Text {
+  before = example()
+  var after = copy before, tx = saved_state.fake_tx(user, start)
+  make_edit(edit after)
+  saved_state.run_rules(before, after, edit tx)
+  if tx.broken_rule is some(broken) { "{broken.text()}" } else { "" }
+}
+
+fn set_stage(edit state: State, id: Int, stage: Stage) {
+  _ = state.cases.update(id, case => { case.stage = stage })
+}
+
+fn removal_by(moderator: Str) -> Decision { Decision { verdict: :remove, moderator, at: start } }
+
+test "texts and reports stay" {
+  expect refusal("forum", state => state.contents.remove(1)) == "a text never changes"
+  expect refusal("forum", state => state.reports.remove(("lead", "rita"))) == "no report is lost"
+}
+
+test "a report can't be judged without a verdict" {
+  expect refusal("forum", state => {
+    _ = state.reports.update(("lead", "rita"), row => { row.standing = :upheld })
+  }) == "a report is judged by the verdict on its text"
+}
+
+test "totals can't drift" {
+  expect refusal("forum", state => {
+    _ = state.posts.update("lead", row => { row.views += 1 })
+  }) == "a wording's totals add up"
+
+  expect refusal("forum", state => {
+    _ = state.cases.update(3, row => { row.weight += 1 })
+  }) == "a case's totals add up"
+}
+
+test "a claim holds others off, and a decided case stays closed" {
+  rule = "nobody takes or decides a case that someone else holds"
+  stages: List<Stage> = [:waiting, :claimed("cy", start), :decided(removal_by("cy"), [])]
+  for stage in stages {
+    expect refusal("cy", state => set_stage(edit state, 3, stage)) == rule
+  }
+
+  expect refusal("cy", state => set_stage(edit state, 1, :claimed("cy", start))) == rule
+}
+
+test "an appeal can't be given to the moderator who decided" {
+  expect refusal("cy", state => set_stage(edit state, 2, :claimed("cy", start))) == ""
+  expect refusal("ann", state => set_stage(edit state, 2, :claimed("ann", start)))
+    == "no case goes to a moderator who has decided on its text"
+}
+
+fn decide_variant(edit state: State, confirmed: List<Int>) {
+  set_stage(edit state, 3, :decided(removal_by("bo"), confirmed))
+  _ = state.wordings.update(3, wording => wording.decisions.push(removal_by("bo")))
+}
+
+test "a variant can't take a verdict unless it's confirmed" {
+  rule = "a verdict covers only a case's lead and confirmed variants"
+  expect refusal("bo", state => decide_variant(edit state, [3])) == ""
+  expect refusal("bo", state => decide_variant(edit state, [])) == rule
+  expect refusal("bo", state => { _ = state.wordings.update(1, row => row.decisions.clear()) })
+    == rule
+}
+
+fn flip(edit state: State, post: Str) {
+  _ = state.posts.update(post, row => { row.is_hidden = not row.is_hidden })
+}
+
+test "a post can't be hidden or restored against its verdict" {
+  for post in ["lead", "hidden"] {
+    expect refusal("", state => flip(edit state, post))
+      == "only the verdict on its text hides or restores a post"
+  }
+}
+
+test "a post can't be hidden without telling the forum" {
+  expect refusal("bo", state => {
+    decide_variant(edit state, [3])
+    flip(edit state, "variant")
+  }) == "the forum is told of each post that's hidden or restored"
+}
+
+test "an action can't be false, out of order or withdrawn" {
+  rule = "actions are only added, in order, and agree with their posts"
+  expect refusal("", state => state.actions.put(2, Action { post: "lead", hides: true })) == rule
+  expect refusal("", state => state.actions.put(3, Action { post: "hidden", hides: true })) == rule
+  expect refusal("", state => state.actions.remove(1)) == rule
+}
