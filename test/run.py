@@ -1,9 +1,16 @@
 #!/usr/bin/env python3
-"""Tries the built server, on real sockets and files."""
+"""Tries the built server with its largest inputs, on real sockets and files."""
 import http.client
 import json
 import os
+import random
 import subprocess
+import time
+from concurrent.futures import ThreadPoolExecutor
+
+LONGEST_TEXT = 40_000
+MOST_VIEWS = 10_000_000_000
+WAVE = 5_000
 
 
 def token(name):
@@ -39,13 +46,65 @@ def report(post, text="Buy cheap pills", reporter="rita", reason="spam", views=0
     return call("forum", "POST", "/reports", body)
 
 
-server = start()
-try:
-    assert not report("p1")["is_repeat"]
+def review(moderator, verdict, mark="confirmed"):
+    case = call(moderator, "POST", "/claims")
+    ruling = {"verdict": verdict, mark: [variant["id"] for variant in case["variants"]]}
+    call(moderator, "POST", f"/cases/{case['id']}/decision", ruling)
+    return case
+
+
+def read_actions(after, count):
+    """Waits for this many more actions, and returns them as (action, post) pairs."""
+    found, deadline = [], time.monotonic() + 60
+    while len(found) < count:
+        assert time.monotonic() < deadline, f"only {len(found)} of {count} actions came"
+        page = call("forum", "GET", f"/actions?after={after}&limit=1000")
+        found += [(item["action"], item["post"]) for item in page["actions"]]
+        after = page["next"]
+        if not page["has_more"]:
+            time.sleep(0.05)
+    return found
+
+
+def try_spam_wave():
+    """A verdict reaches every copy, though the server is killed as it spreads."""
+    global server
+    posts = [f"wave-{i}" for i in range(WAVE)]
+    with ThreadPoolExecutor(16) as pool:
+        list(pool.map(lambda post: report(post, reporter=f"reader-of-{post}"), posts))
+    review("ann", "remove")
     server.kill()
     server.wait()
     server = start()
-    assert report("p1")["is_repeat"]
+    assert sorted(read_actions(0, WAVE)) == sorted(("hide", post) for post in posts)
+
+    call("forum", "POST", "/appeals", {"post": posts[0], "statement": "s" * 4000})
+    assert call("ann", "POST", "/claims") is None
+    review("bo", "keep")
+    assert sorted(read_actions(WAVE, WAVE)) == sorted(("restore", post) for post in posts)
+
+
+def try_fullest_case():
+    """A case of 100 of the longest texts can be read, and split up."""
+    text = "".join(random.Random(1).choices("abcdefghijklmnopqrstuvwxyz ", k=LONGEST_TEXT - 3))
+    for i in range(100):
+        report(f"{i:0200}", f"{text}{i:03}", "r" * 200, "child_safety", MOST_VIEWS)
+    assert len(review("ann", "remove", mark="different")["variants"]) == 99
+    assert len(call("ann", "GET", "/cases?limit=200")["cases"]) == 99
+
+
+def try_costliest_texts():
+    report("escapes", "\x01" * LONGEST_TEXT)
+    report("ligatures", "\ufdfa" * (LONGEST_TEXT // 3))  # Each expands to 18 characters.
+    report("accents", "a" + "\u0301\u0316" * (LONGEST_TEXT // 4 - 1))  # These have to be sorted.
+    report("words", "a " * (LONGEST_TEXT // 2))
+
+
+server = start()
+try:
+    try_spam_wave()
+    try_fullest_case()
+    try_costliest_texts()
     server.terminate()
     assert server.wait(30) == 0, "the server didn't stop cleanly"
 finally:
