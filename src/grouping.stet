@@ -1,5 +1,6 @@
 // Which case a wording goes in.
 
+import ./effects
 import ./similarity { Sketch }
 import ./state { Case, CaseId, State, WordingId }
 import ./totals
@@ -24,6 +25,9 @@ pub fn place(edit state: State, wording: WordingId) -> CaseId {
 
 // Moves these wordings to a new case, which the first of them leads.
 pub fn split_off(edit state: State, wordings: [WordingId]) {
+  claim effects.only_opens_cases(old state, state)
+  claim effects.same_decisions(old state, state)
+
   lead = wordings.first() else return
   case = open_case(edit state, lead)
   for wording in wordings { totals.move_wording(edit state, wording, case) }

@@ -1,5 +1,5 @@
-// A moderation queue for reported posts. NOTES.md lists what must never happen, and rules.stet
-// holds every change to that.
+// A moderation queue for reported posts. NOTES.md lists what must never happen, and `State.rules`
+// in state.stet holds every change to that.
 
 import cores
 import settings

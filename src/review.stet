@@ -2,6 +2,7 @@
 
 import error
 import json { Json }
+import ./effects
 import ./grouping
 import ./spreading { Batch }
 import ./state { Appeal, Case, CaseId, Decision, State, Verdict, WordingId }
@@ -63,20 +64,15 @@ pub fn decide(edit state: State, id: CaseId, ruling: Ruling, moderator: Str, edi
   variants = state.variants(id)
   check_marks(ruling.confirmed + ruling.different, variants)
 
-  decision = Decision { verdict: ruling.verdict, moderator, at: batch.now }
+  decision = Decision { case: id, verdict: ruling.verdict, moderator, at: batch.now }
   case.stage = :decided(decision, ruling.confirmed)
   state.cases.put(id, case)
   state.joinable.remove(id)
-  record(edit state, case.lead, decision)
-  for variant in ruling.confirmed { record(edit state, variant, decision) }
-  for variant in ruling.different { grouping.split_off(edit state, [variant]) }
 
-  // These may have arrived after the moderator read the case, so silence doesn't confirm them.
-  unmarked = variants.filter(v => not ruling.confirmed.has(v) and not ruling.different.has(v))
-  grouping.split_off(edit state, unmarked)
-
-  spreading.spread(edit state, case.lead, edit batch)
-  for variant in ruling.confirmed { spreading.spread(edit state, variant, edit batch) }
+  covered = Set.of([case.lead] + ruling.confirmed)
+  record(edit state, covered, decision)
+  requeue(edit state, variants, ruling)
+  spreading.spread_all(edit state, covered.keys(), edit batch)
 }
 
 fn check_marks(marked: [WordingId], variants: [WordingId]) {
@@ -89,10 +85,33 @@ fn check_marks(marked: [WordingId], variants: [WordingId]) {
   }
 }
 
-fn record(edit state: State, id: WordingId, decision: Decision) {
-  var wording = state.wording(id)
-  wording.decisions.push(decision)
-  state.wordings.put(id, wording)
+fn record(edit state: State, covered: Set<WordingId>, decision: Decision) {
+  claim every id: Int {
+    if covered.has(id) {
+      effects.decisions_on(old state, id) is some(earlier)
+        and effects.decisions_on(state, id) is some(all)
+        and all == earlier + [decision]
+    } else {
+      effects.decisions_on(state, id) == effects.decisions_on(old state, id)
+    }
+  }
+
+  for id in covered {
+    var wording = state.wording(id)
+    wording.decisions.push(decision)
+    state.wordings.put(id, wording)
+  }
+}
+
+fn requeue(edit state: State, variants: [WordingId], ruling: Ruling) {
+  claim effects.only_opens_cases(old state, state)
+  claim effects.same_decisions(old state, state)
+
+  for variant in ruling.different { grouping.split_off(edit state, [variant]) }
+
+  // These may have arrived after the moderator read the case, so silence doesn't confirm them.
+  unmarked = variants.filter(v => not ruling.confirmed.has(v) and not ruling.different.has(v))
+  grouping.split_off(edit state, unmarked)
 }
 
 // Opens a case on the post's wording alone, so its outcome covers only identical copies.

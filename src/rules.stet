@@ -1,75 +1,20 @@
-// The rules that every change has to pass, whichever route or job made it. If one is broken,
-// nothing is saved.
+// The tests behind `State.rules` in state.stet. Each compares the state before a change with the
+// state after it.
 
-import server/saved_state { Tx }
 import ./state { Action, Case, Post, Report, State, Wording, WordingId }
 
-pub fn check(before: State, after: State, edit tx: Tx) {
-  // A new table won't compile until it's listed here.
-  State {
-    contents,
-    wordings,
-    cases,
-    posts,
-    reports,
-    actions,
-    reporters: _,
-    joinable: _,
-    unspread: _,
-    unweighed: _,
-  } = after
+pub fn texts_stay(before: State, after: State) -> Bool {
+  after.contents.all_old_rows(before.contents, _ => false)
+}
 
-  tx.guard_rule("a text never changes", contents.all_old_rows(before.contents, _ => false))
+pub fn reports_stay(before: State, after: State) -> Bool {
+  after.reports.all_changes(before.reports, (_, _, report) => report is not none)
+}
 
-  reports_stay = reports.all_changes(before.reports, (_, _, report) => report is not none)
-  tx.guard_rule("no report is lost", reports_stay)
-
-  reports_follow_verdicts = reports.all_changes(before.reports, (_, _, now) => {
-    now is some(report) and has_right_standing(after, report)
+pub fn claims_are_respected(before: State, after: State, user: Str, time: Moment) -> Bool {
+  after.cases.all_changes(before.cases, (_, was, now) => {
+    now is some(case) and respects_claim(was, case, user, time)
   })
-
-  tx.guard_rule("a report is judged by the verdict on its text", reports_follow_verdicts)
-  tx.guard_rule("a wording's totals add up", wordings_add_up(before, after))
-  tx.guard_rule("a case's totals add up", cases_add_up(before, after))
-
-  claims_are_respected = cases.all_changes(before.cases, (_, was, now) => {
-    now is some(case) and respects_claim(was, case, tx.user_id, tx.now)
-  })
-
-  tx.guard_rule("nobody takes or decides a case that someone else holds", claims_are_respected)
-
-  holders_are_fresh = cases.all_changes(before.cases, (_, was, now) => {
-    now is some(case) and has_fresh_holder(before, was, case)
-  })
-
-  tx.guard_rule("no case goes to a moderator who has decided on its text", holders_are_fresh)
-
-  verdicts_are_reviewed = wordings.all_changes(before.wordings, (id, was, now) => {
-    now is some(wording) and has_only_reviewed_verdicts(before, after, id, was, wording)
-  })
-
-  tx.guard_rule("a verdict covers only a case's lead and confirmed variants", verdicts_are_reviewed)
-
-  posts_follow_verdicts = posts.all_changes(before.posts, (_, was, now) => {
-    now is some(post) and (not is_flipped(was, post) or matches_verdict(after, post))
-  })
-
-  tx.guard_rule("only the verdict on its text hides or restores a post", posts_follow_verdicts)
-
-  forum_is_told = posts.all_changes(before.posts, (id, was, now) => {
-    now is some(post) and (not is_flipped(was, post) or has_new_action(before, after, id, post))
-  })
-
-  tx.guard_rule("the forum is told of each post that's hidden or restored", forum_is_told)
-
-  actions_are_true = actions.all_changes(before.actions, (number, was, now) => {
-    was is none
-      and before.actions.size() < number <= actions.size()
-      and now is some(action)
-      and after.posts.get(action.post)?.is_hidden == some(action.hides)
-  })
-
-  tx.guard_rule("actions are only added, in order, and agree with their posts", actions_are_true)
 }
 
 fn respects_claim(was: Case?, case: Case, user: Str, now: Moment) -> Bool {
@@ -84,6 +29,12 @@ fn respects_claim(was: Case?, case: Case, user: Str, now: Moment) -> Bool {
   }
 }
 
+pub fn holders_are_fresh(before: State, after: State) -> Bool {
+  after.cases.all_changes(before.cases, (_, was, now) => {
+    now is some(case) and has_fresh_holder(before, was, case)
+  })
+}
+
 fn has_fresh_holder(before: State, was: Case?, case: Case) -> Bool {
   :claimed(holder, _) = case.stage else return true
   if was is some(earlier) and earlier.is_held_by(holder) and earlier.lead == case.lead {
@@ -94,7 +45,13 @@ fn has_fresh_holder(before: State, was: Case?, case: Case) -> Bool {
   lead.decisions.all(decision => decision.moderator != holder)
 }
 
-// A wording's decisions stay as they were, unless this change decides its case and covers it.
+pub fn verdicts_are_reviewed(before: State, after: State) -> Bool {
+  after.wordings.all_changes(before.wordings, (id, was, now) => {
+    now is some(wording) and has_only_reviewed_verdicts(before, after, id, was, wording)
+  })
+}
+
+// A wording's decisions stay as they were, unless this change decides a case that covers it.
 fn has_only_reviewed_verdicts(
   before: State,
   after: State,
@@ -104,12 +61,19 @@ fn has_only_reviewed_verdicts(
 ) -> Bool {
   earlier = was else return wording.decisions.is_empty()
   if wording.decisions == earlier.decisions { return true }
-  open = before.cases.get(earlier.case) else return false
-  closed = after.cases.get(earlier.case) else return false
+  latest = wording.decisions.last() else return false
+  open = before.cases.get(latest.case) else return false
+  closed = after.cases.get(latest.case) else return false
   :decided(decision, confirmed) = closed.stage else return false
   open.stage is :claimed(_, _)
     and (id == open.lead or confirmed.has(id))
     and wording.decisions == earlier.decisions + [decision]
+}
+
+pub fn posts_follow_verdicts(before: State, after: State) -> Bool {
+  after.posts.all_changes(before.posts, (_, was, now) => {
+    now is some(post) and (not is_flipped(was, post) or matches_verdict(after, post))
+  })
 }
 
 // A post that the service hasn't heard of is visible.
@@ -121,10 +85,22 @@ fn matches_verdict(state: State, post: Post) -> Bool {
   post.is_hidden == (latest.verdict is :remove)
 }
 
+pub fn reports_follow_verdicts(before: State, after: State) -> Bool {
+  after.reports.all_changes(before.reports, (_, _, now) => {
+    now is some(report) and has_right_standing(after, report)
+  })
+}
+
 fn has_right_standing(state: State, report: Report) -> Bool {
   wording = state.wordings.get(report.wording) else return false
   latest = wording.decisions.last() else return report.standing is :pending(_)
   report.standing == if latest.verdict is :remove { :upheld } else { :dismissed }
+}
+
+pub fn forum_is_told(before: State, after: State) -> Bool {
+  after.posts.all_changes(before.posts, (id, was, now) => {
+    now is some(post) and (not is_flipped(was, post) or has_new_action(before, after, id, post))
+  })
 }
 
 fn has_new_action(before: State, after: State, id: Str, post: Post) -> Bool {
@@ -133,7 +109,16 @@ fn has_new_action(before: State, after: State, id: Str, post: Post) -> Bool {
     and after.actions.get(number) == some(Action { post: id, hides: post.is_hidden })
 }
 
-fn wordings_add_up(before: State, after: State) -> Bool {
+pub fn actions_are_true(before: State, after: State) -> Bool {
+  after.actions.all_changes(before.actions, (number, was, now) => {
+    was is none
+      and before.actions.size() < number <= after.actions.size()
+      and now is some(action)
+      and after.posts.get(action.post)?.is_hidden == some(action.hides)
+  })
+}
+
+pub fn wordings_add_up(before: State, after: State) -> Bool {
   weights_match = after.reports.totals_match(
     before.reports,
     key: report => report.wording,
@@ -154,7 +139,7 @@ fn wordings_add_up(before: State, after: State) -> Bool {
     )
 }
 
-fn cases_add_up(before: State, after: State) -> Bool {
+pub fn cases_add_up(before: State, after: State) -> Bool {
   weights_match = after.wordings.totals_match(
     before.wordings,
     key: wording => wording.case,

@@ -41,7 +41,9 @@ fn set_stage(edit state: State, id: Int, stage: Stage) {
   _ = state.cases.update(id, case => { case.stage = stage })
 }
 
-fn removal_by(moderator: Str) -> Decision { Decision { verdict: :remove, moderator, at: start } }
+fn removal_by(moderator: Str) -> Decision {
+  Decision { case: 3, verdict: :remove, moderator, at: start }
+}
 
 test "texts and reports stay" {
   expect refusal("forum", state => state.contents.remove(1)) == "a text never changes"

@@ -8,6 +8,7 @@
 import server/http
 import server/jobs
 import server/saved_state { Tx }
+import ./effects
 import ./state { Action, ReportKey, State, WordingId, database }
 import ./totals
 
@@ -31,8 +32,20 @@ fn reweigh_more(edit state: State, edit tx: Tx, reporter: Str) {
   reweigh(edit state, reporter, edit batch)
 }
 
+pub fn spread_all(edit state: State, wordings: [WordingId], edit batch: Batch) {
+  claim effects.same_reviews(old state, state)
+  claim effects.keeps_reports(old state, state)
+  claim effects.only_applies_verdicts(old state, state)
+
+  for id in wordings { spread(edit state, id, edit batch) }
+}
+
 // Posts go first, since readers can see them.
 pub fn spread(edit state: State, id: WordingId, edit batch: Batch) {
+  claim effects.same_reviews(old state, state)
+  claim effects.keeps_reports(old state, state)
+  claim effects.only_applies_verdicts(old state, state)
+
   verdict = state.wording(id).verdict() else panic("only a decided wording is spread")
   removes = verdict is :remove
   posts = state.posts.all_with_key(it => it.wording, (id, not removes)).limit(batch.rows).keys()
@@ -55,6 +68,9 @@ pub fn spread(edit state: State, id: WordingId, edit batch: Batch) {
 
 // Weighs a person's pending reports by their present reliability.
 pub fn reweigh(edit state: State, reporter: Str, edit batch: Batch) {
+  claim effects.same_reviews(old state, state)
+  claim effects.keeps_reports(old state, state)
+
   // One of them may turn out to have a verdict already, which changes the reliability again.
   loop {
     reports = misweighed_reports(state, reporter, batch.rows)
@@ -82,6 +98,9 @@ fn misweighed_reports(state: State, reporter: Str, limit: Int) -> List<ReportKey
 }
 
 fn refresh(edit state: State, reports: [ReportKey], edit batch: Batch) {
+  claim effects.same_reviews(old state, state)
+  claim effects.keeps_reports(old state, state)
+
   for key in reports {
     report = state.reports.get(key) else panic("an index's key names a report")
     totals.put_report(edit state, key, report.wording, report.reason)
@@ -98,6 +117,8 @@ fn next_turn(last: Moment?, now: Moment) -> Moment {
 // Hides or restores a post, as the verdict on its text requires. Without a verdict it stays as it
 // is, so an edit alone doesn't bring back a hidden post.
 pub fn update_visibility(edit state: State, id: Str) {
+  claim effects.only_applies_verdicts(old state, state)
+
   var post = state.posts.get(id) else panic("a post is saved before it's updated")
   verdict = state.wording(post.wording).verdict() else return
   should_hide = verdict is :remove

@@ -1,4 +1,4 @@
-// The stored data. rules.stet has the rules that every change to it has to pass.
+// The stored data, and the rules that every change to it has to pass.
 
 import json { Json }
 import server/saved_state { Tx }
@@ -32,7 +32,7 @@ pub ContentIndexes is store.Indexes<WordingId, Content> {
 pub type Verdict = keep | remove
 pub Verdict is Json
 
-pub data Decision { verdict: Verdict, moderator: Text, at: Moment }
+pub data Decision { case: CaseId, verdict: Verdict, moderator: Text, at: Moment }
 
 // `weight` is the total for its reports, and `views` is the total for its posts.
 pub data Wording { case: CaseId, decisions: List<Decision> = [], weight: Int = 0, views: Int = 0 }
@@ -218,5 +218,57 @@ pub fn State.variants(self, id: CaseId) -> List<WordingId> {
 }
 
 pub State is saved_state.Stored {
-  fn rules(before: State, after: State, edit tx: Tx) { rules.check(before, after, edit tx) }
+  // This runs after every change, whichever route or job made it. If a rule is broken, nothing is
+  // saved.
+  fn rules(before: State, after: State, edit tx: Tx) {
+    texts_stay = tx.keeps_rule("a text never changes", rules.texts_stay(before, after))
+    proved require texts_stay
+
+    reports_stay = tx.keeps_rule("no report is lost", rules.reports_stay(before, after))
+    proved require reports_stay
+
+    tx.guard_rule(
+      "a report is judged by the verdict on its text",
+      rules.reports_follow_verdicts(before, after),
+    )
+
+    tx.guard_rule("a wording's totals add up", rules.wordings_add_up(before, after))
+
+    tx.guard_rule("a case's totals add up", rules.cases_add_up(before, after))
+
+    claims_are_respected = tx.keeps_rule(
+      "nobody takes or decides a case that someone else holds",
+      rules.claims_are_respected(before, after, tx.user_id, tx.now),
+    )
+    proved require claims_are_respected
+
+    holders_are_fresh = tx.keeps_rule(
+      "no case goes to a moderator who has decided on its text",
+      rules.holders_are_fresh(before, after),
+    )
+    proved require holders_are_fresh
+
+    verdicts_are_reviewed = tx.keeps_rule(
+      "a verdict covers only a case's lead and confirmed variants",
+      rules.verdicts_are_reviewed(before, after),
+    )
+    proved require verdicts_are_reviewed
+
+    posts_follow_verdicts = tx.keeps_rule(
+      "only the verdict on its text hides or restores a post",
+      rules.posts_follow_verdicts(before, after),
+    )
+    proved require posts_follow_verdicts
+
+    forum_is_told = tx.keeps_rule(
+      "the forum is told of each post that's hidden or restored",
+      rules.forum_is_told(before, after),
+    )
+    proved require forum_is_told
+
+    tx.guard_rule(
+      "actions are only added, in order, and agree with their posts",
+      rules.actions_are_true(before, after),
+    )
+  }
 }

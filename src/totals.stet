@@ -1,5 +1,6 @@
 // Saving a post, a report or a wording along with the totals that it counts toward.
 
+import ./effects
 import ./ranking { Reason }
 import ./state { CaseId, Post, Report, ReportKey, Reporter, Standing, State, WordingId }
 
@@ -15,6 +16,9 @@ pub fn put_post(edit state: State, id: Str, post: Post) {
 // The report takes its standing from its wording's verdict, or else its reporter's reliability. It
 // replaces any earlier report with that key, which stops counting.
 pub fn put_report(edit state: State, key: ReportKey, wording: WordingId, reason: Reason) {
+  claim effects.same_reviews(old state, state)
+  claim effects.keeps_reports(old state, state)
+
   var reporter = state.reporter(key.1)
   if state.reports.get(key) is some(earlier) {
     add_to_wording(edit state, earlier.wording, weight: -earlier.weight())
@@ -43,6 +47,8 @@ fn count(edit reporter: Reporter, standing: Standing, change: Int) {
 }
 
 pub fn move_wording(edit state: State, id: WordingId, to: CaseId) {
+  claim effects.same_reviews(old state, state)
+
   var wording = state.wording(id)
   add_to_case(edit state, wording.case, -wording.weight, -wording.views)
   add_to_case(edit state, to, wording.weight, wording.views)
@@ -51,6 +57,8 @@ pub fn move_wording(edit state: State, id: WordingId, to: CaseId) {
 }
 
 fn add_to_wording(edit state: State, id: WordingId, weight: Int = 0, views: Int = 0) {
+  claim effects.same_reviews(old state, state)
+
   var wording = state.wording(id)
   wording.weight += weight
   wording.views += views

@@ -79,10 +79,10 @@ pub data WordingView {
   decisions: List<DecisionView>,
 }
 
-pub data DecisionView { verdict: Verdict, moderator: Text, at: Moment }
+pub data DecisionView { case: CaseId, verdict: Verdict, moderator: Text, at: Moment }
 
 fn decision(made: Decision) -> DecisionView {
-  DecisionView { verdict: made.verdict, moderator: made.moderator, at: made.at }
+  DecisionView { case: made.case, verdict: made.verdict, moderator: made.moderator, at: made.at }
 }
 
 fn wording(state: State, id: WordingId) -> WordingView {
