@@ -32,6 +32,19 @@ pub fn submit(
   content: Content,
   edit batch: Batch,
 ) -> Bool {
+  claim result == ((old state).reports.row((submission.post, submission.reporter)) is not none)
+  claim state.reports.row((submission.post, submission.reporter)) is not none
+
+  // A post is only ever filed with identical copies.
+  claim state.posts.row(submission.post) is some(post)
+    and state.contents.row(post.wording)?.digest == some(content.digest)
+
+  // Reporting the same text again changes no report and no reliability.
+  claim if (old state).reports.row((submission.post, submission.reporter)) is some(first)
+      and state.posts.row(submission.post)?.wording == some(first.wording) {
+    identical(state.reports, old state.reports) and identical(state.reporters, old state.reporters)
+  }
+
   wording = find_or_add_wording(edit state, content)
   record_post(edit state, submission.post, wording, submission.views)
   spreading.update_visibility(edit state, submission.post)

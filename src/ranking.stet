@@ -25,10 +25,18 @@ pub fn reliability(upheld: Size, dismissed: Size) -> Reliability {
   1 + Int(98 * i128(upheld + 1) / i128(upheld + dismissed + 2))
 }
 
+// Being right never costs a reporter, and being wrong never helps one.
+pub proof fn reliability_is_fair(upheld: u32, dismissed: u32) {
+  claim reliability(Int(upheld) + 1, dismissed) >= reliability(upheld, dismissed)
+  claim reliability(upheld, Int(dismissed) + 1) <= reliability(upheld, dismissed)
+}
+
 expect [reliability(0, 0), reliability(1, 0), reliability(0, 1)] == [50, 66, 33]
 expect [reliability(1000, 0), reliability(0, 1000)] == [98, 1]
 
 pub fn report_weight(reason: Reason, reliability: Reliability) -> Int {
+  claim result > 0
+
   reason.severity * reliability
 }
 
@@ -48,6 +56,11 @@ fn audience_factor(views: Int) -> Int {
   }
 
   factor
+}
+
+test "more weight or more views never lower a priority" (weight: u32, views: u32, more: u32) {
+  expect priority(Int(weight) + more, views) >= priority(weight, views)
+  expect priority(weight, Int(views) + more) >= priority(weight, views)
 }
 
 expect [0, 1, 2, 3, 4, 1000, 1_000_000].map(n => audience_factor(n)) == [1, 2, 3, 3, 4, 11, 21]

@@ -116,6 +116,11 @@ fn requeue(edit state: State, variants: [WordingId], ruling: Ruling) {
 
 // Opens a case on the post's wording alone, so its outcome covers only identical copies.
 pub fn open_appeal(edit state: State, appeal: Appeal) -> CaseId {
+  claim if succeeds {
+    (old state).posts.row(appeal.post) is some(post)
+      and effects.lead_of(state, result) == some(post.wording)
+  }
+
   lead = error.found(state.posts.get(appeal.post)).wording
   wording = state.wording(lead)
   if wording.verdict() is none {

@@ -117,6 +117,10 @@ fn next_turn(last: Moment?, now: Moment) -> Moment {
 // Hides or restores a post, as the verdict on its text requires. Without a verdict it stays as it
 // is, so an edit alone doesn't bring back a hidden post.
 pub fn update_visibility(edit state: State, id: Str) {
+  claim every other: Text {
+    state.posts.row(other)?.wording == (old state).posts.row(other)?.wording
+  }
+
   claim effects.only_applies_verdicts(old state, state)
 
   var post = state.posts.get(id) else panic("a post is saved before it's updated")
