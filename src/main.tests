@@ -2,7 +2,7 @@
 import tasks
 import server/access_test { Customer }
 import server/request_search
-import server/scenarios { anonymous, kill, power_loss, start, wait }
+import server/scenarios { anonymous, kill, power_loss, set_disk_fault, start, wait }
 import ./clients {
   actions, appeal, record_of, review_next, claim_as, client, decide, forum, insult, pills, queue,
   report, threat, token_settings, verdict_on,

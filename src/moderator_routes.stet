@@ -1,4 +1,5 @@
-// The routes that moderators call.
+// The routes that moderators call. Their writes may use the store's reserve, so that a flood of
+// reports that fills it doesn't stop small cases from being decided.
 
 import server/http { Request, Response }
 import server/verbs { Verbs }
@@ -29,6 +30,7 @@ fn show_case(_: Moderator, request: Request, id: CaseId) -> CaseView {
 
 fn claim_case(moderator: Moderator, request: Request) -> Response {
   database.write(request, moderator.caller, (state, tx) => {
+    tx.allow_when_full()
     id = review.claim_next(edit state, tx.user_id, tx.now) else return http.empty(204)
     http.json_of(200, views.case(state, id))
   })
@@ -36,6 +38,7 @@ fn claim_case(moderator: Moderator, request: Request) -> Response {
 
 fn release_case(moderator: Moderator, request: Request, id: CaseId) -> Response {
   database.write(request, moderator.caller, (state, tx) => {
+    tx.allow_when_full()
     review.release(edit state, id, tx.user_id)
     http.empty(204)
   })
@@ -43,6 +46,7 @@ fn release_case(moderator: Moderator, request: Request, id: CaseId) -> Response 
 
 fn decide_case(moderator: Moderator, request: Request, id: CaseId, ruling: Ruling) -> Response {
   database.write(request, moderator.caller, (state, tx) => {
+    tx.allow_when_full()
     var batch = Batch { now: tx.now }
     review.decide(edit state, id, ruling, tx.user_id, edit batch)
     http.json_of(200, views.case(state, id))

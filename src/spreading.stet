@@ -23,6 +23,7 @@ pub fn add_jobs(edit router: http.Router<Text>) {
 }
 
 fn spread_more(edit state: State, edit tx: Tx, id: WordingId) {
+  tx.allow_when_full()  // This finishes a moderator's decision.
   var batch = Batch { now: tx.now }
   spread(edit state, id, edit batch)
 }

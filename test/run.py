@@ -17,17 +17,22 @@ def token(name):
     return f"{name}-0123456789abcdef"
 
 
-def start():
+def start(**settings):
     env = dict(
         os.environ,
         FORUM_TOKENS=f"forum:{token('forum')}",
         MODERATOR_TOKENS=f"ann:{token('ann')},bo:{token('bo')}",
+        **settings,
     )
     server = subprocess.Popen(
         [os.environ["PROGRAM"]], env=env, stdout=subprocess.PIPE, stderr=open("server.log", "a")
     )
     assert server.stdout.readline(), "the server didn't start"
     return server
+
+
+class Refused(Exception):
+    pass
 
 
 def call(name, method, path, body=None):
@@ -37,7 +42,8 @@ def call(name, method, path, body=None):
     response = connection.getresponse()
     text = response.read()
     connection.close()
-    assert response.status < 300, (method, path, response.status, text)
+    if response.status >= 300:
+        raise Refused(response.status, method, path, text)
     return json.loads(text) if text else None
 
 
@@ -100,6 +106,29 @@ def try_costliest_texts():
     report("words", "a " * (LONGEST_TEXT // 2))
 
 
+def try_full_store():
+    """Once reports have filled the memory, a moderator can still decide a small case."""
+    report("threat", "I know where you live", reason="child_safety", views=MOST_VIEWS)
+    try:
+        for i in range(10_000):
+            text = random.Random(i).randbytes(LONGEST_TEXT // 2).hex()
+            report(f"flood-{i}", text)
+        raise AssertionError("the store never filled")
+    except Refused as refusal:
+        assert refusal.args[0] == 507, refusal
+    review("ann", "remove")
+    assert read_actions(0, 1) == [("hide", "threat")]
+
+
+def try_shared_credentials():
+    """The server won't start if the forum could be taken for a moderator."""
+    for moderators in [f"ann:{token('forum')}", f"forum:{token('ann')}"]:
+        env = dict(os.environ, FORUM_TOKENS=f"forum:{token('forum')}", MODERATOR_TOKENS=moderators)
+        ended = subprocess.run([os.environ["PROGRAM"]], env=env, capture_output=True, timeout=30)
+        assert ended.returncode == 2 and b"MODERATOR_TOKENS" in ended.stderr, ended
+
+
+try_shared_credentials()
 server = start()
 try:
     try_spam_wave()
@@ -107,5 +136,8 @@ try:
     try_costliest_texts()
     server.terminate()
     assert server.wait(30) == 0, "the server didn't stop cleanly"
+
+    server = start(DATA="small", STET_MEMORY="64M")
+    try_full_store()
 finally:
     server.kill()
