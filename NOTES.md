@@ -21,3 +21,23 @@
    they hold it.
 5. The forum hears of every post to hide or restore, in order, even across a crash.
 6. My reliability reflects the standing verdict on each of my reports, once each.
+
+## Other rules that a user would notice
+
+- A blank text is refused, since a verdict on it would cover every post that has only a picture.
+- A repeated report keeps its first reason. If the post's text has changed, it replaces the earlier
+  report, which then stops counting toward its old case and toward the reporter's record.
+- Other people's reports stay with the text that they reported, which stays in the queue.
+- A hidden post that's edited stays hidden until its new text has a verdict.
+- A post's view count is the highest that any report gave.
+- A later copy of a decided text takes the verdict at once and opens no case, even during an appeal.
+  Its report counts toward the reporter's reliability like any other.
+- An appeal covers one wording and all of its copies. Variants that were confirmed along with it
+  keep their verdict, and are appealed separately. Overturning a verdict also corrects reliability.
+- A moderator holds one case at a time. A lapsed claim is still good until someone else takes the
+  case, or its holder claims again.
+- Moderators see how many reports gave each reason, but not who made them.
+- A decision updates its first 500 posts and reports before it's answered, and the rest just after.
+- Finding variants is an estimate, so a borderline one may get a case of its own.
+- Asking for the actions after a number that doesn't exist yet, as after a restore from a backup,
+  gets 409 `cursor_ahead`. The forum should then read them again from 0.
