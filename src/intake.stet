@@ -41,7 +41,7 @@ pub fn submit(
 
   // Reporting the same text again changes no report and no reliability.
   claim if (old state).reports.row((submission.post, submission.reporter)) is some(first)
-      and state.posts.row(submission.post)?.wording == some(first.wording) {
+      and (old state).contents.row(first.wording)?.digest == some(content.digest) {
     identical(state.reports, old state.reports) and identical(state.reporters, old state.reporters)
   }
 

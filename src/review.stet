@@ -60,6 +60,19 @@ pub data Ruling is Json {
 }
 
 pub fn decide(edit state: State, id: CaseId, ruling: Ruling, moderator: Str, edit batch: Batch) {
+  // The verdict goes to the lead and to what the moderator confirmed, and to nothing else.
+  claim if succeeds {
+    every wording: Int {
+      if some(wording) == effects.lead_of(old state, id) or ruling.confirmed.has(wording) {
+        effects.decisions_on(state, wording) is some(all)
+          and all.last() is some(latest)
+          and latest.verdict == ruling.verdict
+      } else {
+        effects.decisions_on(state, wording) == effects.decisions_on(old state, wording)
+      }
+    }
+  }
+
   var case = held_case(state, id, moderator)
   variants = state.variants(id)
   check_marks(ruling.confirmed + ruling.different, variants)

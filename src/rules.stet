@@ -17,16 +17,23 @@ pub fn claims_are_respected(before: State, after: State, user: Str, time: Moment
   })
 }
 
+// This reads the stages itself, so that a slip in Case's methods can't weaken the rule too.
 fn respects_claim(was: Case?, case: Case, user: Str, now: Moment) -> Bool {
   earlier = was else return case.stage is :waiting
   if earlier.stage == case.stage { return true }
-  if earlier.stage is :decided(_, _) { return false }
-  match case.stage {
-    :decided(decision, _) => decision.moderator == user and earlier.is_held_by(user)
-    :waiting => earlier.is_held_by(user)
-    :claimed(holder, _) =>
-      holder == user and (earlier.is_held_by(user) or not earlier.is_reserved(now))
+  match earlier.stage {
+    :waiting => is_claimed_by(case, user)
+    :decided(_, _) => false
+    :claimed(holder, until) => match case.stage {
+      :waiting => holder == user
+      :claimed(taker, _) => taker == user and (holder == user or until <= now)
+      :decided(decision, _) => holder == user and decision.moderator == user
+    }
   }
+}
+
+fn is_claimed_by(case: Case, user: Str) -> Bool {
+  case.stage is :claimed(holder, _) and holder == user
 }
 
 pub fn holders_are_fresh(before: State, after: State) -> Bool {
@@ -37,7 +44,7 @@ pub fn holders_are_fresh(before: State, after: State) -> Bool {
 
 fn has_fresh_holder(before: State, was: Case?, case: Case) -> Bool {
   :claimed(holder, _) = case.stage else return true
-  if was is some(earlier) and earlier.is_held_by(holder) and earlier.lead == case.lead {
+  if was is some(earlier) and is_claimed_by(earlier, holder) and earlier.lead == case.lead {
     return true
   }
 
