@@ -37,7 +37,8 @@
 - A moderator holds one case at a time. A lapsed claim is still good until someone else takes the
   case, or its holder claims again.
 - Moderators see how many reports gave each reason, but not who made them.
-- A decision updates its first 500 posts and reports before it's answered, and the rest just after.
+- A decision updates 500 rows before it's answered, and the rest just after. Its posts come first,
+  then its reports, and then the weights of those reporters' other reports.
 - Finding variants is an estimate, so a borderline one may get a case of its own.
 - Asking for the actions after a number that doesn't exist yet, as after a restore from a backup,
   gets 409 `cursor_ahead`. The forum should then read them again from 0.

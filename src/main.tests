@@ -273,6 +273,21 @@ test "a verdict reaches more copies than one batch holds, despite a power loss" 
   })
 }
 
+test "a decision's posts don't wait for its reporter's other cases to be reranked" with scenarios {
+  set_time_limit(120s)
+  with_server(() => {
+    for i in 0..100 {
+      _ = report("variant{i}", "{pills} {i}", reason: "child_safety")
+    }
+
+    for i in 0..600 { _ = report("other{i}", insult) }
+    expect claim_as("ann") == 1
+    expect decide("ann", 1, "remove", confirmed: List.filled_by(99, i => i + 2)).status() == 200
+    expect actions() == List.filled_by(100, i => "hide variant{i}")
+    expect record_of("rita") == (100, 0, 98)
+  })
+}
+
 test "a verdict changes reliability, which reranks the cases that are waiting" with scenarios {
   with_server(() => {
     _ = report("p1", threat, "rita", "violence")

@@ -85,7 +85,7 @@ pub fn decide(edit state: State, id: CaseId, ruling: Ruling, moderator: Str, edi
   covered = Set.of([case.lead] + ruling.confirmed)
   record(edit state, covered, decision)
   requeue(edit state, variants, ruling)
-  spreading.spread_all(edit state, covered.keys(), edit batch)
+  spreading.spread(edit state, covered.keys(), edit batch)
 }
 
 fn check_marks(marked: [WordingId], variants: [WordingId]) {

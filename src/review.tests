@@ -171,7 +171,31 @@ fn World.review_case(edit self, moderator: Str, verdict: Verdict, first: Mark, o
   }
 
   @model.claims.retain(held => held.case != case)
+  (posts, reports) = @rows_behind(covered)
   @change(moderator, (state, batch) => decide(edit state, case, ruling, moderator, edit batch))
+
+  // The decision's own batch goes to its posts, and then to its reports, before anything else.
+  posts_done = min(posts, @batch_rows)
+  reports_done = min(reports, @batch_rows - posts_done)
+  expect @rows_behind(covered) == (posts - posts_done, reports - reports_done)
+}
+
+// How many of these texts' posts and reports don't match the model's verdict yet.
+fn World.rows_behind(self, texts: [Int]) -> (Int, Int) {
+  var posts = 0, reports = 0
+  for text in texts {
+    removes = @model.verdict(text) == some(:remove)
+    posts += @state.posts.all()
+      .values()
+      .count(post => { @text_of(post.wording) == text and post.is_hidden != removes })
+
+    reports += @state.reports.all().values().count(report => {
+      @text_of(report.wording) == text
+        and report.standing != if removes { :upheld } else { :dismissed }
+    })
+  }
+
+  (posts, reports)
 }
 
 fn World.appeal(edit self, post: Str) {
@@ -195,7 +219,7 @@ fn World.run_job(edit self) -> Bool {
   wording = @state.unspread.all().keys().first()
   reporter = copy @state.unweighed.all().keys().first()
   if wording is some(id) {
-    @change("", (state, batch) => spreading.spread(edit state, id, edit batch))
+    @change("", (state, batch) => spreading.spread(edit state, [id], edit batch))
   } else if reporter is some(id) {
     @change("", (state, batch) => spreading.reweigh(edit state, id, edit batch))
   }

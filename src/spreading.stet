@@ -25,7 +25,7 @@ pub fn add_jobs(edit router: http.Router<Text>) {
 fn spread_more(edit state: State, edit tx: Tx, id: WordingId) {
   tx.allow_when_full()  // This finishes a moderator's decision.
   var batch = Batch { now: tx.now }
-  spread(edit state, id, edit batch)
+  spread(edit state, [id], edit batch)
 }
 
 fn reweigh_more(edit state: State, edit tx: Tx, reporter: Str) {
@@ -33,37 +33,56 @@ fn reweigh_more(edit state: State, edit tx: Tx, reporter: Str) {
   reweigh(edit state, reporter, edit batch)
 }
 
-pub fn spread_all(edit state: State, wordings: [WordingId], edit batch: Batch) {
+// The budget goes first to the posts of all these wordings, since readers can see them. Then it
+// goes to their reports, and what's left to those reporters' other cases.
+pub fn spread(edit state: State, wordings: [WordingId], edit batch: Batch) {
   claim effects.same_reviews(old state, state)
   claim effects.keeps_reports(old state, state)
   claim effects.only_applies_verdicts(old state, state)
 
-  for id in wordings { spread(edit state, id, edit batch) }
+  for id in wordings { update_posts(edit state, id, edit batch) }
+
+  var reporters = List<Text>()
+  for id in wordings { reporters.append(judge_reports(edit state, id, edit batch)) }
+  for reporter in Set.of(reporters) { reweigh(edit state, reporter, edit batch) }
+
+  for id in wordings { update_backlog(edit state, id, batch.now) }
 }
 
-// Posts go first, since readers can see them.
-pub fn spread(edit state: State, id: WordingId, edit batch: Batch) {
-  claim effects.same_reviews(old state, state)
-  claim effects.keeps_reports(old state, state)
+fn is_removed(state: State, id: WordingId) -> Bool {
+  verdict = state.wording(id).verdict() else panic("only a decided wording is spread")
+  verdict is :remove
+}
+
+fn update_posts(edit state: State, id: WordingId, edit batch: Batch) {
   claim effects.only_applies_verdicts(old state, state)
 
-  verdict = state.wording(id).verdict() else panic("only a decided wording is spread")
-  removes = verdict is :remove
-  posts = state.posts.all_with_key(it => it.wording, (id, not removes)).limit(batch.rows).keys()
+  behind = state.posts.all_with_key(it => it.wording, (id, not is_removed(state, id)))
+  posts = behind.limit(batch.rows).keys()
   for post in posts { update_visibility(edit state, post) }
   batch.rows -= posts.size
+}
 
-  reports = state.reports.all_with_key(it => it.changed_by, (id, removes)).limit(batch.rows).keys()
+// Returns who made the reports that it judged.
+fn judge_reports(edit state: State, id: WordingId, edit batch: Batch) -> List<Text> {
+  claim effects.same_reviews(old state, state)
+  claim effects.keeps_reports(old state, state)
+
+  behind = state.reports.all_with_key(it => it.changed_by, (id, is_removed(state, id)))
+  reports = behind.limit(batch.rows).keys()
   refresh(edit state, reports, edit batch)
-  for reporter in Set.of(reports.map(key => key.1)) { reweigh(edit state, reporter, edit batch) }
+  reports.map(key => key.1)
+}
 
+fn update_backlog(edit state: State, id: WordingId, now: Moment) {
+  removes = is_removed(state, id)
   is_done = state.posts.count_by(it => it.wording, (id, not removes)) == 0
     and state.reports.count_by(it => it.changed_by, (id, removes)) == 0
 
   if is_done {
     state.unspread.remove(id)
   } else {
-    state.unspread.put(id, next_turn(state.unspread.get(id), batch.now))
+    state.unspread.put(id, next_turn(state.unspread.get(id), now))
   }
 }
 
