@@ -73,6 +73,14 @@ pub fn decide(edit state: State, id: CaseId, ruling: Ruling, moderator: Str, edi
     }
   }
 
+  // Only what was in the case can be confirmed.
+  claim if succeeds {
+    every wording in ruling.confirmed { (old state).wordings.row(wording)?.case == some(id) }
+  }
+
+  // It's refused only if the moderator doesn't hold the case, or the marks are wrong.
+  claim succeeds == may_decide(old state, id, ruling, moderator)
+
   var case = held_case(state, id, moderator)
   variants = state.variants(id)
   check_marks(ruling.confirmed + ruling.different, variants)
@@ -86,6 +94,19 @@ pub fn decide(edit state: State, id: CaseId, ruling: Ruling, moderator: Str, edi
   record(edit state, covered, decision)
   requeue(edit state, variants, ruling)
   spreading.spread(edit state, covered.keys(), edit batch)
+}
+
+spec fn may_decide(state: State, id: Int, ruling: Ruling, moderator: Str) -> Bool {
+  case = state.cases.row(id) else return false
+  marked = ruling.confirmed + ruling.different
+  case.stage is :claimed(holder, _)
+    and holder == moderator
+    and (every wording in marked {
+      wording != case.lead and state.wordings.row(wording)?.case == some(id)
+    })
+    and every j in 0..marked.size {
+      every i in 0..j { marked[i] != marked[j] }
+    }
 }
 
 fn check_marks(marked: [WordingId], variants: [WordingId]) {

@@ -73,7 +73,7 @@ fn has_only_reviewed_verdicts(
   closed = after.cases.get(latest.case) else return false
   :decided(decision, confirmed) = closed.stage else return false
   open.stage is :claimed(_, _)
-    and (id == open.lead or confirmed.has(id))
+    and (id == open.lead or (confirmed.has(id) and earlier.case == latest.case))
     and wording.decisions == earlier.decisions + [decision]
 }
 

@@ -95,6 +95,13 @@ test "a variant can't take a verdict unless it's confirmed" {
     == rule
 }
 
+test "a wording from another case can't be confirmed" {
+  expect refusal("bo", state => {
+    set_stage(edit state, 3, :decided(removal_by("bo"), [1]))
+    _ = state.wordings.update(1, wording => wording.decisions.push(removal_by("bo")))
+  }) == "a verdict covers only a case's lead and confirmed variants"
+}
+
 fn flip(edit state: State, post: Str) {
   _ = state.posts.update(post, row => { row.is_hidden = not row.is_hidden })
 }
