@@ -1,7 +1,7 @@
 // The tests behind `State.rules` in state.stet. Each compares the state before a change with the
 // state after it.
 
-import ./state { Action, Case, Post, Report, State, Wording, WordingId }
+import ./state { Action, Case, CaseId, Post, Report, State, Wording, WordingId }
 
 pub fn texts_stay(before: State, after: State) -> Bool {
   after.contents.all_old_rows(before.contents, _ => false)
@@ -75,6 +75,60 @@ fn has_only_reviewed_verdicts(
   open.stage is :claimed(_, _)
     and (id == open.lead or (confirmed.has(id) and earlier.case == latest.case))
     and wording.decisions == earlier.decisions + [decision]
+}
+
+// This is the harm that `holders_are_fresh` is there to stop, however the text got into the case.
+pub fn nobody_decides_twice(before: State, after: State) -> Bool {
+  after.wordings.all_changes(before.wordings, (_, was, now) => {
+    now is some(wording) and has_no_repeated_moderator(was, wording)
+  })
+}
+
+fn has_no_repeated_moderator(was: Wording?, wording: Wording) -> Bool {
+  earlier = was else return true
+  if wording.decisions == earlier.decisions { return true }
+  latest = wording.decisions.last() else return false
+  earlier.decisions.all(decision => decision.moderator != latest.moderator)
+}
+
+pub fn nothing_is_stranded(before: State, after: State) -> Bool {
+  wordings_are_queued = after.wordings.all_changes(before.wordings, (id, was, now) => {
+    now is some(wording)
+      and is_queued_or_decided(after, wording)
+      and keeps_lead(after, id, was, wording)
+  })
+
+  wordings_are_queued and after.cases.all_changes(before.cases, (id, was, now) => {
+    now is some(case) and strands_nothing(after, id, was, case)
+  })
+}
+
+fn is_queued_or_decided(state: State, wording: Wording) -> Bool {
+  case = state.cases.get(wording.case) else return false
+  case.stage is not :decided(_, _) or not wording.decisions.is_empty()
+}
+
+// An open case's lead can't be moved out of it. That's what keeps an appealed text in its appeal.
+fn keeps_lead(after: State, id: WordingId, was: Wording?, wording: Wording) -> Bool {
+  earlier = was else return true
+  if earlier.case == wording.case { return true }
+  left = after.cases.get(earlier.case) else return false
+  left.stage is :decided(_, _) or left.lead != id
+}
+
+fn strands_nothing(after: State, id: CaseId, was: Case?, case: Case) -> Bool {
+  if was is some(earlier) {
+    if earlier.lead != case.lead { return false }
+    if earlier.stage == case.stage { return true }
+  }
+
+  lead = after.wordings.get(case.lead) else return false
+  :decided(decision, _) = case.stage else return lead.case == id
+  lead.decisions.last() == some(decision)
+    and after.wordings
+      .all_with_key(it => it.case, id)
+      .values()
+      .all(wording => { not wording.decisions.is_empty() })
 }
 
 pub fn posts_follow_verdicts(before: State, after: State) -> Bool {

@@ -5,6 +5,7 @@ import ./intake { Submission }
 import ./review { Ruling }
 import ./spreading { Batch }
 import ./state { Appeal, Decision, Stage, Standing }
+import ./totals
 
 const start = Moment.epoch()
 
@@ -30,7 +31,10 @@ fn example() -> State {
 
 // Returns the name of the rule that refuses this edit of the example, or "" if none does.
 fn refusal(user: Str, make_edit: fn(edit State)) -> Text {
-  before = example()
+  refusal_from(example(), user, make_edit)
+}
+
+fn refusal_from(before: State, user: Str, make_edit: fn(edit State)) -> Text {
   var after = copy before, tx = saved_state.fake_tx(user, start)
   make_edit(edit after)
   saved_state.run_rules(before, after, edit tx)
@@ -82,9 +86,16 @@ test "an appeal can't be given to the moderator who decided" {
     == "no case goes to a moderator who has decided on its text"
 }
 
-fn decide_variant(edit state: State, confirmed: List<Int>) {
+// Closes Bo's case, and gives his verdict to the `covered` wordings.
+fn close_case(edit state: State, confirmed: List<Int>, covered: List<Int>) {
   set_stage(edit state, 3, :decided(removal_by("bo"), confirmed))
-  _ = state.wordings.update(3, wording => wording.decisions.push(removal_by("bo")))
+  for id in covered {
+    _ = state.wordings.update(id, wording => wording.decisions.push(removal_by("bo")))
+  }
+}
+
+fn decide_variant(edit state: State, confirmed: List<Int>) {
+  close_case(edit state, confirmed, covered: [2, 3])
 }
 
 test "a variant can't take a verdict unless it's confirmed" {
@@ -96,10 +107,36 @@ test "a variant can't take a verdict unless it's confirmed" {
 }
 
 test "a wording from another case can't be confirmed" {
-  expect refusal("bo", state => {
-    set_stage(edit state, 3, :decided(removal_by("bo"), [1]))
-    _ = state.wordings.update(1, wording => wording.decisions.push(removal_by("bo")))
-  }) == "a verdict covers only a case's lead and confirmed variants"
+  expect refusal("bo", state => close_case(edit state, [1, 3], covered: [1, 2, 3]))
+    == "a verdict covers only a case's lead and confirmed variants"
+}
+
+test "a moderator can't confirm a text that they've decided on, even if it's in their case" {
+  var before = example()
+  _ = before.wordings.update(1, wording => wording.decisions.push(removal_by("bo")))
+  totals.move_wording(edit before, 1, to: 3)
+  expect refusal_from(before, "bo", state => close_case(edit state, [1, 3], covered: [1, 2, 3]))
+    == "no moderator decides on a text twice"
+}
+
+test "an undecided or appealed text can't drop out of the queue" {
+  rule = "a text stays in an open case until it's decided"
+  expect refusal("bo", state => close_case(edit state, [], covered: [2])) == rule
+  expect refusal("", state => totals.move_wording(edit state, 3, to: 1)) == rule
+  expect refusal("", state => totals.move_wording(edit state, 1, to: 1)) == rule
+  expect refusal("", state => state.cases.put(4, Case { lead: 3 })) == rule
+  expect refusal("", state => {
+    _ = state.cases.update(2, case => { case.lead = 2 })
+  }) == rule
+
+  // Nor can an appeal be closed without a new verdict.
+  var before = example()
+  set_stage(edit before, 2, :claimed("cy", start))
+  expect refusal_from(
+    before,
+    "cy",
+    state => set_stage(edit state, 2, :decided(removal_by("cy"), [])),
+  ) == rule
 }
 
 fn flip(edit state: State, post: Str) {

@@ -270,5 +270,11 @@ pub State is saved_state.Stored {
       "actions are only added, in order, and agree with their posts",
       rules.actions_are_true(before, after),
     )
+
+    nobody_decides_twice = rules.nobody_decides_twice(before, after)
+    tx.guard_rule("no moderator decides on a text twice", nobody_decides_twice)
+
+    nothing_is_stranded = rules.nothing_is_stranded(before, after)
+    tx.guard_rule("a text stays in an open case until it's decided", nothing_is_stranded)
   }
 }
