@@ -6,6 +6,8 @@ pub spec fn stage_of(state: State, case: Int) -> Stage? { state.cases.row(case)?
 
 pub spec fn lead_of(state: State, case: Int) -> Int? { state.cases.row(case)?.lead }
 
+pub spec fn case_of(state: State, wording: Int) -> Int? { state.wordings.row(wording)?.case }
+
 pub spec fn decisions_on(state: State, wording: Int) -> List<Decision>? {
   state.wordings.row(wording)?.decisions
 }
@@ -18,18 +20,60 @@ pub spec fn same_cases(before: State, after: State) -> Bool {
 
 // The same, except that there may be new cases, which nobody has claimed.
 pub spec fn only_opens_cases(before: State, after: State) -> Bool {
-  every id: Int {
-    (stage_of(after, id) == stage_of(before, id) and lead_of(after, id) == lead_of(before, id))
-      or (stage_of(before, id) is none and stage_of(after, id) is some(:waiting))
-  }
+  every id: Int { is_same_or_new(before, after, id) }
+}
+
+pub spec fn is_same_or_new(before: State, after: State, case: Int) -> Bool {
+  (stage_of(after, case) == stage_of(before, case)
+      and lead_of(after, case) == lead_of(before, case))
+    or is_new_case(before, after, case)
+}
+
+// Just these wordings have moved, each to a new case. Each new case is led by one that moved to it.
+pub spec fn queues_again(before: State, after: State, moved: [Int]) -> Bool {
+  (every id: Int {
+    if moved.has(id) {
+      case_of(after, id) is some(case) and is_new_case(before, after, case)
+    } else {
+      case_of(after, id) == case_of(before, id)
+    }
+  })
+    and (every case: Int {
+      if is_new_case(before, after, case) {
+        lead_of(after, case) is some(lead)
+          and moved.has(lead)
+          and case_of(after, lead) == some(case)
+      }
+    })
+    and every case: Int {
+      if after.joinable.row(case) is not none {
+        before.joinable.row(case) is not none or is_new_case(before, after, case)
+      }
+    }
+}
+
+spec fn is_new_case(before: State, after: State, case: Int) -> Bool {
+  stage_of(before, case) is none and stage_of(after, case) is some(:waiting)
 }
 
 pub spec fn same_decisions(before: State, after: State) -> Bool {
   every id: Int { decisions_on(after, id) == decisions_on(before, id) }
 }
 
+// The same, except that there may be new wordings, which have no verdict.
+pub spec fn decides_nothing(before: State, after: State) -> Bool {
+  every id: Int {
+    decisions_on(after, id) == decisions_on(before, id)
+      or (decisions_on(before, id) is none and decisions_on(after, id) is some([]))
+  }
+}
+
+pub spec fn same_groups(before: State, after: State) -> Bool {
+  every id: Int { case_of(after, id) == case_of(before, id) }
+}
+
 pub spec fn same_reviews(before: State, after: State) -> Bool {
-  same_cases(before, after) and same_decisions(before, after)
+  same_cases(before, after) and same_decisions(before, after) and same_groups(before, after)
 }
 
 pub spec fn keeps_reports(before: State, after: State) -> Bool {

@@ -27,10 +27,20 @@ pub fn place(edit state: State, wording: WordingId) -> CaseId {
 pub fn split_off(edit state: State, wordings: [WordingId]) {
   claim effects.only_opens_cases(old state, state)
   claim effects.same_decisions(old state, state)
+  claim effects.queues_again(old state, state, wordings)
 
   lead = wordings.first() else return
   case = open_case(edit state, lead)
-  for wording in wordings { totals.move_wording(edit state, wording, case) }
+  spec opened = state
+  for done, wording in wordings {
+    invariant effects.same_cases(opened, state)
+    invariant every id: Int {
+      effects.case_of(state, id)
+        == if wordings[..done].has(id) { some(case) } else { effects.case_of(old state, id) }
+    }
+
+    totals.move_wording(edit state, wording, case)
+  }
 }
 
 fn open_case(edit state: State, lead: WordingId) -> CaseId {
@@ -41,6 +51,8 @@ fn open_case(edit state: State, lead: WordingId) -> CaseId {
 }
 
 fn closest_case(state: State, sketch: Sketch) -> CaseId? {
+  claim if result is some(case) { state.joinable.row(case) is not none }
+
   var close = Map<CaseId, Int>()
   for band in sketch.bands() {
     newest = state.joinable.all_with_key(it => it.band, band).reversed().limit(candidates_per_band)

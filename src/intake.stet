@@ -2,9 +2,11 @@
 
 import error
 import json { Json }
+import ./effects
 import ./grouping
 import ./normal_text
 import ./ranking { Reason }
+import ./invariants
 import ./similarity
 import ./spreading { Batch }
 import ./state { Content, Post, PostId, PostText, ReporterId, State, Views, Wording, WordingId }
@@ -45,6 +47,10 @@ pub fn submit(
     identical(state.reports, old state.reports) and identical(state.reporters, old state.reporters)
   }
 
+  claim effects.only_opens_cases(old state, state)
+  claim effects.decides_nothing(old state, state)
+  claim if invariants.cases_are_valid(old state) { invariants.cases_are_valid(state) }
+
   wording = find_or_add_wording(edit state, content)
   record_post(edit state, submission.post, wording, submission.views)
   spreading.update_visibility(edit state, submission.post)
@@ -62,6 +68,11 @@ pub fn submit(
 }
 
 fn find_or_add_wording(edit state: State, content: Content) -> WordingId {
+  claim state.contents.row(result)?.digest == some(content.digest)
+  claim effects.only_opens_cases(old state, state)
+  claim effects.decides_nothing(old state, state)
+  claim if invariants.cases_are_valid(old state) { invariants.cases_are_valid(state) }
+
   if state.contents.find(it => it.digest, content.digest) is some((known, _)) { return known }
 
   id = state.contents.size() + 1

@@ -4,6 +4,7 @@ import error
 import json { Json }
 import ./effects
 import ./grouping
+import ./invariants
 import ./spreading { Batch }
 import ./state { Appeal, Case, CaseId, Decision, State, Verdict, WordingId }
 import ./totals
@@ -13,6 +14,8 @@ const claim_duration = 15m
 // Gives the moderator the most pressing case that they may take, if there is one. A moderator holds
 // one case at a time, so asking again before their claim lapses renews it.
 pub fn claim_next(edit state: State, moderator: Str, now: Moment) -> CaseId? {
+  claim if succeeds and invariants.cases_are_valid(old state) { invariants.cases_are_valid(state) }
+
   if state.cases.find(it => it.holder, moderator) is some((held, case)) {
     if case.is_reserved(now) {
       hold(edit state, held, moderator, now)
@@ -81,6 +84,17 @@ pub fn decide(edit state: State, id: CaseId, ruling: Ruling, moderator: Str, edi
   // It's refused only if the moderator doesn't hold the case, or the marks are wrong.
   claim succeeds == may_decide(old state, id, ruling, moderator)
 
+  // It closes this case in the moderator's name, and leaves the other cases as they were.
+  claim if succeeds {
+    effects.stage_of(state, id) is some(:decided(decision, _))
+      and decision.moderator == moderator
+      and every other: Int {
+        other == id or effects.is_same_or_new(old state, state, other)
+      }
+  }
+
+  claim if succeeds and invariants.cases_are_valid(old state) { invariants.cases_are_valid(state) }
+
   var case = held_case(state, id, moderator)
   variants = state.variants(id)
   check_marks(ruling.confirmed + ruling.different, variants)
@@ -120,6 +134,7 @@ fn check_marks(marked: [WordingId], variants: [WordingId]) {
 }
 
 fn record(edit state: State, covered: Set<WordingId>, decision: Decision) {
+  claim effects.same_groups(old state, state)
   claim every id: Int {
     if covered.has(id) {
       effects.decisions_on(old state, id) is some(earlier)
@@ -138,14 +153,29 @@ fn record(edit state: State, covered: Set<WordingId>, decision: Decision) {
 }
 
 fn requeue(edit state: State, variants: [WordingId], ruling: Ruling) {
+  proved require ruling.different.all_distinct(v => v)
   claim effects.only_opens_cases(old state, state)
   claim effects.same_decisions(old state, state)
+  claim effects.queues_again(old state, state, ruling.different + unmarked(variants, ruling))
 
-  for variant in ruling.different { grouping.split_off(edit state, [variant]) }
+  for done, variant in ruling.different {
+    invariant effects.only_opens_cases(old state, state)
+    invariant effects.queues_again(old state, state, ruling.different[..done])
+
+    grouping.split_off(edit state, [variant])
+  }
 
   // These may have arrived after the moderator read the case, so silence doesn't confirm them.
-  unmarked = variants.filter(v => not ruling.confirmed.has(v) and not ruling.different.has(v))
-  grouping.split_off(edit state, unmarked)
+  grouping.split_off(edit state, unmarked(variants, ruling))
+}
+
+fn unmarked(variants: [WordingId], ruling: Ruling) -> List<WordingId> {
+  claim every v: Int {
+    result.has(v)
+      == (variants.has(v) and not ruling.confirmed.has(v) and not ruling.different.has(v))
+  }
+
+  variants.filter(v => not ruling.confirmed.has(v) and not ruling.different.has(v))
 }
 
 // Opens a case on the post's wording alone, so its outcome covers only identical copies.
@@ -154,6 +184,8 @@ pub fn open_appeal(edit state: State, appeal: Appeal) -> CaseId {
     (old state).posts.row(appeal.post) is some(post)
       and effects.lead_of(state, result) == some(post.wording)
   }
+
+  claim if succeeds and invariants.cases_are_valid(old state) { invariants.cases_are_valid(state) }
 
   lead = error.found(state.posts.get(appeal.post)).wording
   wording = state.wording(lead)

@@ -3,6 +3,7 @@
 import json { Json }
 import server/saved_state { Tx }
 import server/store
+import ./invariants
 import ./normal_text { Digest }
 import ./ranking { Reason, Reliability }
 import ./rules
@@ -213,6 +214,11 @@ pub fn State.reporter(self, id: Str) -> Reporter { @reporters.get(id) else Repor
 
 // The wordings in a case other than its lead, oldest first.
 pub fn State.variants(self, id: CaseId) -> List<WordingId> {
+  claim every wording: Int {
+    result.has(wording)
+      == (@wordings.row(wording)?.case == some(id) and @cases.row(id)?.lead != some(wording))
+  }
+
   lead = @case(id).lead
   @wordings.all_with_key(it => it.case, id).keys().filter(wording => wording != lead)
 }
@@ -276,5 +282,11 @@ pub State is saved_state.Stored {
 
     nothing_is_stranded = rules.nothing_is_stranded(before, after)
     tx.guard_rule("a text stays in an open case until it's decided", nothing_is_stranded)
+
+    // These proofs rely on what earlier changes left in the rows that this one doesn't read.
+    if not tx.skips_proof {
+      proved require if invariants.cases_are_valid(before) { invariants.cases_are_valid(after) }
+      proved require if invariants.cases_are_valid(before) { nobody_decides_twice }
+    }
   }
 }

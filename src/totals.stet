@@ -5,6 +5,8 @@ import ./ranking { Reason }
 import ./state { CaseId, Post, Report, ReportKey, Reporter, Standing, State, WordingId }
 
 pub fn put_post(edit state: State, id: Str, post: Post) {
+  claim effects.same_reviews(old state, state)
+
   if state.posts.get(id) is some(earlier) {
     add_to_wording(edit state, earlier.wording, views: -earlier.views)
   }
@@ -47,7 +49,11 @@ fn count(edit reporter: Reporter, standing: Standing, change: Int) {
 }
 
 pub fn move_wording(edit state: State, id: WordingId, to: CaseId) {
-  claim effects.same_reviews(old state, state)
+  claim effects.same_cases(old state, state) and effects.same_decisions(old state, state)
+  claim every other: Int {
+    effects.case_of(state, other)
+      == if other == id { some(to) } else { effects.case_of(old state, other) }
+  }
 
   var wording = state.wording(id)
   add_to_case(edit state, wording.case, -wording.weight, -wording.views)

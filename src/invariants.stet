@@ -1,0 +1,39 @@
+// What's true of all the rows at once. `State.rules` proves that a new server starts out this way,
+// and that every route and job keeps it so.
+
+import ./effects { case_of, decisions_on, lead_of, stage_of }
+import ./state { State }
+
+pub proof fn a_new_state_is_valid() { claim cases_are_valid(State {}) }
+
+pub spec fn cases_are_valid(state: State) -> Bool {
+  (every id: Int { is_placed(state, id) })
+    and (every id: Int { has_its_lead(state, id) })
+    and every id: Int {
+      if state.joinable.row(id) is not none { is_open(state, id) }
+    }
+}
+
+pub spec fn is_open(state: State, case: Int) -> Bool {
+  stage_of(state, case) is some(stage) and stage is not :decided(_, _)
+}
+
+// A wording with no verdict is in an open case. One that has a verdict is in an open case only as
+// its lead, so nobody can confirm it as a variant.
+pub spec fn is_placed(state: State, id: Int) -> Bool {
+  case = case_of(state, id) else return true
+  decisions = decisions_on(state, id) else return false
+  if decisions.is_empty() { return is_open(state, case) }
+  stage_of(state, case) is some(:decided(_, _)) or lead_of(state, case) == some(id)
+}
+
+// An open case has its lead in it, and whoever holds it has never decided on that text.
+pub spec fn has_its_lead(state: State, case: Int) -> Bool {
+  if not is_open(state, case) { return true }
+  lead = lead_of(state, case) else return false
+  decisions = decisions_on(state, lead) else return false
+  case_of(state, lead) == some(case)
+    and if stage_of(state, case) is some(:claimed(holder, _)) {
+      every decision in decisions { decision.moderator != holder }
+    }
+}
