@@ -1,5 +1,6 @@
 // Terms for the claims that say what a helper changes. The proofs of `State.rules` build on those.
 
+import ./normal_text
 import ./state { Action, Decision, Post, Stage, State }
 
 pub spec fn stage_of(state: State, case: Int) -> Stage? { state.cases.row(case)?.stage }
@@ -76,10 +77,32 @@ pub spec fn same_reviews(before: State, after: State) -> Bool {
   same_cases(before, after) and same_decisions(before, after) and same_groups(before, after)
 }
 
-pub spec fn keeps_reports(before: State, after: State) -> Bool {
-  every key: (Text, Text) {
-    if before.reports.row(key) is not none { after.reports.row(key) is not none }
+// The text that moderators read is the one that its copies are matched against.
+pub spec fn only_adds_true_digests(before: State, after: State) -> Bool {
+  every id: Int {
+    if before.contents.row(id) is none and after.contents.row(id) is some(content) {
+      normal_text.digest(content.text) == some(content.digest)
+    }
   }
+}
+
+// Whether it's filed as it was. It may have been hidden or restored.
+pub spec fn is_same_post(before: State, after: State, id: Text) -> Bool {
+  after.posts.row(id)?.wording == before.posts.row(id)?.wording
+}
+
+pub spec fn same_posts(before: State, after: State) -> Bool {
+  every id: Text { is_same_post(before, after, id) }
+}
+
+// Whether it's filed as it was. Its standing may have changed.
+pub spec fn is_same_report(before: State, after: State, key: (Text, Text)) -> Bool {
+  after.reports.row(key)?.wording == before.reports.row(key)?.wording
+    and after.reports.row(key)?.reason == before.reports.row(key)?.reason
+}
+
+pub spec fn same_reports(before: State, after: State) -> Bool {
+  every key: (Text, Text) { is_same_report(before, after, key) }
 }
 
 // Each post is as it was, or else now follows its verdict, and has a new action that says so.

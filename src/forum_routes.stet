@@ -21,10 +21,10 @@ pub fn add_routes(edit router: http.Router<Text>) {
 data Receipt is Json { is_repeat: Bool, post: PostView }
 
 fn submit_report(forum: Forum, request: Request, submission: Submission) -> Response {
-  content = intake.content_of(submission.text)
+  prepared = intake.prepare(submission)
   database.write(request, forum.caller, (state, tx) => {
     var batch = Batch { now: tx.now }
-    is_repeat = intake.submit(edit state, submission, content, edit batch)
+    is_repeat = intake.submit(edit state, prepared, edit batch)
     receipt = Receipt { is_repeat, post: views.post(state, submission.post) }
     http.json_of(if is_repeat { 200 } else { 201 }, receipt)
   })

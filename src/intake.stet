@@ -20,38 +20,54 @@ pub data Submission is Json {
   views: Views,
 }
 
+// A submission, with the digest and the sketch of its own text.
+pub type Prepared { pub readonly submission: Submission, content: Content }
+  claim @content.text == @submission.text
+  claim normal_text.digest(@submission.text) == some(@content.digest)
+
 // Call this before the change begins, so that other writers don't wait for it.
-pub fn content_of(text: Str) -> Content {
+pub fn prepare(submission: Submission) -> Prepared {
+  claim if succeeds { result.submission == submission }
+  claim fails == (normal_text.digest(submission.text) is none)
+
+  text = submission.text
   digest = error.check_field("text", normal_text.digest(text), "can't be blank")
-  Content { text, digest, sketch: similarity.sketch(text) }
+  Prepared { submission, content: Content { text, digest, sketch: similarity.sketch(text) } }
 }
 
-// `content` is that of the submission's text. Returns whether this person had already reported the
-// post.
-pub fn submit(
-  edit state: State,
-  submission: Submission,
-  content: Content,
-  edit batch: Batch,
-) -> Bool {
-  claim result == ((old state).reports.row((submission.post, submission.reporter)) is not none)
-  claim state.reports.row((submission.post, submission.reporter)) is not none
+// Returns whether this person had already reported the post.
+pub fn submit(edit state: State, prepared: Prepared, edit batch: Batch) -> Bool {
+  spec sent = prepared.submission
+  claim result == ((old state).reports.row((sent.post, sent.reporter)) is not none)
 
-  // A post is only ever filed with identical copies.
-  claim state.posts.row(submission.post) is some(post)
-    and state.contents.row(post.wording)?.digest == some(content.digest)
+  // The post and the report are filed with identical copies of the text that was sent.
+  claim state.posts.row(sent.post) is some(post)
+    and state.reports.row((sent.post, sent.reporter))?.wording == some(post.wording)
+    and state.contents.row(post.wording)?.digest == normal_text.digest(sent.text)
+
+  // No other post or report is filed anew.
+  claim every id: Text {
+    id == sent.post or effects.is_same_post(old state, state, id)
+  }
+
+  claim every other: (Text, Text) {
+    (other.0 == sent.post and other.1 == sent.reporter)
+      or effects.is_same_report(old state, state, other)
+  }
 
   // Reporting the same text again changes no report and no reliability.
-  claim if (old state).reports.row((submission.post, submission.reporter)) is some(first)
-      and (old state).contents.row(first.wording)?.digest == some(content.digest) {
+  claim if (old state).reports.row((sent.post, sent.reporter)) is some(first)
+      and (old state).contents.row(first.wording)?.digest == normal_text.digest(sent.text) {
     identical(state.reports, old state.reports) and identical(state.reporters, old state.reporters)
   }
 
   claim effects.only_opens_cases(old state, state)
   claim effects.decides_nothing(old state, state)
   claim if invariants.cases_are_valid(old state) { invariants.cases_are_valid(state) }
+  claim effects.only_adds_true_digests(old state, state)
 
-  wording = find_or_add_wording(edit state, content)
+  submission = prepared.submission
+  wording = find_or_add_wording(edit state, prepared.content)
   record_post(edit state, submission.post, wording, submission.views)
   spreading.update_visibility(edit state, submission.post)
 
@@ -69,6 +85,15 @@ pub fn submit(
 
 fn find_or_add_wording(edit state: State, content: Content) -> WordingId {
   claim state.contents.row(result)?.digest == some(content.digest)
+  claim every id: Int {
+    if (old state).contents.row(id)?.digest == some(content.digest) { result == id }
+  }
+
+  claim every id: Int {
+    state.contents.row(id) == (old state).contents.row(id)
+      or ((old state).contents.row(id) is none and state.contents.row(id) == some(content))
+  }
+
   claim effects.only_opens_cases(old state, state)
   claim effects.decides_nothing(old state, state)
   claim if invariants.cases_are_valid(old state) { invariants.cases_are_valid(state) }

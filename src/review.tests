@@ -114,8 +114,8 @@ fn World.report(edit self, submission: Submission, text: Int, severity: Int) {
   }
 
   @change("forum", (state, batch) => {
-    content = intake.content_of(submission.text)
-    expect intake.submit(edit state, submission, content, edit batch) == (earlier is not none)
+    expect intake.submit(edit state, intake.prepare(submission), edit batch)
+      == (earlier is not none)
   })
 }
 

@@ -12,7 +12,7 @@ const start = Moment.epoch()
 fn report(edit state: State, post: Str, text: Str) {
   var batch = Batch { now: start }
   submission = Submission { post, text, reason: :spam, reporter: "rita", views: 1 }
-  _ = intake.submit(edit state, submission, intake.content_of(text), edit batch)
+  _ = intake.submit(edit state, intake.prepare(submission), edit batch)
 }
 
 // Ann has removed the post "hidden", whose wording 1 is under appeal in case 2. Bo holds case 3,

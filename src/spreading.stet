@@ -37,7 +37,8 @@ fn reweigh_more(edit state: State, edit tx: Tx, reporter: Str) {
 // goes to their reports, and what's left to those reporters' other cases.
 pub fn spread(edit state: State, wordings: [WordingId], edit batch: Batch) {
   claim effects.same_reviews(old state, state)
-  claim effects.keeps_reports(old state, state)
+  claim effects.same_reports(old state, state)
+  claim effects.same_posts(old state, state)
   claim effects.only_applies_verdicts(old state, state)
 
   for id in wordings { update_posts(edit state, id, edit batch) }
@@ -55,6 +56,7 @@ fn is_removed(state: State, id: WordingId) -> Bool {
 }
 
 fn update_posts(edit state: State, id: WordingId, edit batch: Batch) {
+  claim effects.same_posts(old state, state)
   claim effects.only_applies_verdicts(old state, state)
 
   behind = state.posts.all_with_key(it => it.wording, (id, not is_removed(state, id)))
@@ -66,7 +68,7 @@ fn update_posts(edit state: State, id: WordingId, edit batch: Batch) {
 // Returns who made the reports that it judged.
 fn judge_reports(edit state: State, id: WordingId, edit batch: Batch) -> List<Text> {
   claim effects.same_reviews(old state, state)
-  claim effects.keeps_reports(old state, state)
+  claim effects.same_reports(old state, state)
 
   behind = state.reports.all_with_key(it => it.changed_by, (id, is_removed(state, id)))
   reports = behind.limit(batch.rows).keys()
@@ -89,7 +91,7 @@ fn update_backlog(edit state: State, id: WordingId, now: Moment) {
 // Weighs a person's pending reports by their present reliability.
 pub fn reweigh(edit state: State, reporter: Str, edit batch: Batch) {
   claim effects.same_reviews(old state, state)
-  claim effects.keeps_reports(old state, state)
+  claim effects.same_reports(old state, state)
 
   // One of them may turn out to have a verdict already, which changes the reliability again.
   loop {
@@ -119,7 +121,7 @@ fn misweighed_reports(state: State, reporter: Str, limit: Int) -> List<ReportKey
 
 fn refresh(edit state: State, reports: [ReportKey], edit batch: Batch) {
   claim effects.same_reviews(old state, state)
-  claim effects.keeps_reports(old state, state)
+  claim effects.same_reports(old state, state)
 
   for key in reports {
     report = state.reports.get(key) else panic("an index's key names a report")
@@ -137,10 +139,7 @@ fn next_turn(last: Moment?, now: Moment) -> Moment {
 // Hides or restores a post, as the verdict on its text requires. Without a verdict it stays as it
 // is, so an edit alone doesn't bring back a hidden post.
 pub fn update_visibility(edit state: State, id: Str) {
-  claim every other: Text {
-    state.posts.row(other)?.wording == (old state).posts.row(other)?.wording
-  }
-
+  claim effects.same_posts(old state, state)
   claim effects.only_applies_verdicts(old state, state)
 
   var post = state.posts.get(id) else panic("a post is saved before it's updated")

@@ -3,6 +3,7 @@
 import json { Json }
 import server/saved_state { Tx }
 import server/store
+import ./effects
 import ./invariants
 import ./normal_text { Digest }
 import ./ranking { Reason, Reliability }
@@ -283,8 +284,11 @@ pub State is saved_state.Stored {
     nothing_is_stranded = rules.nothing_is_stranded(before, after)
     tx.guard_rule("a text stays in an open case until it's decided", nothing_is_stranded)
 
-    // These proofs rely on what earlier changes left in the rows that this one doesn't read.
     if not tx.skips_proof {
+      // This is only proved, since normalizing the text again would hold up other writers.
+      proved require effects.only_adds_true_digests(before, after)
+
+      // These rely on what earlier changes left in the rows that this one doesn't read.
       proved require if invariants.cases_are_valid(before) { invariants.cases_are_valid(after) }
       proved require if invariants.cases_are_valid(before) { nobody_decides_twice }
     }

@@ -19,7 +19,10 @@ pub fn put_post(edit state: State, id: Str, post: Post) {
 // replaces any earlier report with that key, which stops counting.
 pub fn put_report(edit state: State, key: ReportKey, wording: WordingId, reason: Reason) {
   claim effects.same_reviews(old state, state)
-  claim effects.keeps_reports(old state, state)
+  claim state.reports.differs_only_at(old state.reports, key)
+  claim state.reports.row(key) is some(report)
+    and report.wording == wording
+    and report.reason == reason
 
   var reporter = state.reporter(key.1)
   if state.reports.get(key) is some(earlier) {
