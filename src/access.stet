@@ -6,9 +6,10 @@ import settings
 import server/auth
 import server/config
 import server/http { SignedIn }
+import server/saved_state { Tx }
 import server/verbs
 
-const forum_role = 1
+pub const forum_role = 1
 const moderator_role = 2
 
 pub type Credentials { forum: config.Tokens, moderators: config.Tokens }
@@ -44,6 +45,8 @@ pub Forum is verbs.Caller<Text> {
     Forum { caller: by }
   }
 }
+
+pub fn is_by_forum(tx: Tx) -> Bool { tx.role == forum_role }
 
 pub check Moderator { pub caller: SignedIn<Text> }
 

@@ -1,6 +1,8 @@
 // The callers that the scenes use.
 import json
+import server/saved_state { Tx }
 import server/scenarios { Reply, TestClient, as_user }
+import ./access
 
 pub fn token_settings() -> List<Text> {
   moderators = ["ann", "bo", "cy"].map(name => "{name}:{token_of(name)}").join(",")
@@ -14,6 +16,11 @@ pub fn client(name: Str) -> TestClient {
 }
 
 pub fn forum() -> TestClient { client("forum") }
+
+// For tests that run the rules with no server.
+pub fn change_by(user: Str, now: Moment) -> Tx {
+  saved_state.fake_tx(user, now, role: if user == "forum" { access.forum_role } else { 0 })
+}
 
 pub const pills = "Buy cheap pills now at our online store"
 pub const threat = "I know where you live, and I will find you"

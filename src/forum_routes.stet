@@ -23,6 +23,9 @@ data Receipt is Json { is_repeat: Bool, post: PostView }
 fn submit_report(forum: Forum, request: Request, submission: Submission) -> Response {
   prepared = intake.prepare(submission)
   database.write(request, forum.caller, (state, tx) => {
+    // The proof of `State.rules` can't see that `tx` has the caller's role.
+    if not access.is_by_forum(tx) { panic("only the forum is admitted to this route") }
+
     var batch = Batch { now: tx.now }
     is_repeat = intake.submit(edit state, prepared, edit batch)
     receipt = Receipt { is_repeat, post: views.post(state, submission.post) }

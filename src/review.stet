@@ -93,6 +93,7 @@ pub fn decide(edit state: State, id: CaseId, ruling: Ruling, moderator: Str, edi
       }
   }
 
+  claim effects.same_posts(old state, state) and effects.same_reports(old state, state)
   claim if succeeds and invariants.cases_are_valid(old state) { invariants.cases_are_valid(state) }
 
   var case = held_case(state, id, moderator)
@@ -185,6 +186,7 @@ pub fn open_appeal(edit state: State, appeal: Appeal) -> CaseId {
       and effects.lead_of(state, result) == some(post.wording)
   }
 
+  claim identical(state.posts, old state.posts) and identical(state.reports, old state.reports)
   claim if succeeds and invariants.cases_are_valid(old state) { invariants.cases_are_valid(state) }
 
   lead = error.found(state.posts.get(appeal.post)).wording

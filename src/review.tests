@@ -1,6 +1,7 @@
 // Runs generated steps on the real state and on a plain model, written from README.md. The model
 // takes the grouping of variants as given, and works out everything else from scratch.
 import server/saved_state
+import ./clients { change_by }
 import ./intake { Submission }
 import ./ranking { Reason }
 import ./views
@@ -80,7 +81,7 @@ data World {
 // Makes one change, which has to pass the rules, and to leave undecided posts as they were.
 fn World.change(edit self, user: Str, make: fn(edit State, edit Batch)) {
   before = copy @state
-  var batch = Batch { now: @now, rows: @batch_rows }, tx = saved_state.fake_tx(user, @now)
+  var batch = Batch { now: @now, rows: @batch_rows }, tx = change_by(user, @now)
   make(edit @state, edit batch)
   saved_state.run_rules(before, @state, edit tx)
   expect tx.broken_rule is none and batch.rows >= 0

@@ -146,6 +146,36 @@ fn matches_verdict(state: State, post: Post) -> Bool {
   post.is_hidden == (latest.verdict is :remove)
 }
 
+pub fn nothing_is_filed(before: State, after: State) -> Bool {
+  after.posts.all_changes(before.posts, (_, was, now) => was?.wording == now?.wording)
+    and after.reports.all_changes(before.reports, (_, was, now) => was?.wording == now?.wording)
+}
+
+// A report is filed under its post's wording, and keeps its first reason while it's there.
+pub fn reports_follow_posts(before: State, after: State) -> Bool {
+  after.reports.all_changes(before.reports, (key, was, now) => {
+    if was?.wording == now?.wording {
+      was?.reason == now?.reason
+    } else {
+      after.posts.get(key.0)?.wording == now?.wording
+    }
+  })
+}
+
+pub fn posts_follow_reports(before: State, after: State) -> Bool {
+  after.posts.all_changes(before.posts, (id, was, now) => {
+    now is some(post)
+      and (was?.wording == some(post.wording) or was_reported_as(after, id, post.wording))
+  })
+}
+
+// Every report is in this index under one verdict or both, so a much-reported post costs no more.
+fn was_reported_as(state: State, post: Str, wording: WordingId) -> Bool {
+  [true, false].any(removes => {
+    state.reports.all_with_key(it => it.changed_by, (wording, removes)).under(post).count() > 0
+  })
+}
+
 pub fn reports_follow_verdicts(before: State, after: State) -> Bool {
   after.reports.all_changes(before.reports, (_, _, now) => {
     now is some(report) and has_right_standing(after, report)

@@ -1,6 +1,7 @@
 // These tests break each rule on purpose. The routes never do, so nothing else would notice if a
 // rule were weakened or removed.
 import server/saved_state
+import ./clients { change_by }
 import ./intake { Submission }
 import ./review { Ruling }
 import ./spreading { Batch }
@@ -35,7 +36,7 @@ fn refusal(user: Str, make_edit: fn(edit State)) -> Text {
 }
 
 fn refusal_from(before: State, user: Str, make_edit: fn(edit State)) -> Text {
-  var after = copy before, tx = saved_state.fake_tx(user, start)
+  var after = copy before, tx = change_by(user, start)
   make_edit(edit after)
   saved_state.run_rules(before, after, edit tx)
   if tx.broken_rule is some(broken) { "{broken.text()}" } else { "" }
@@ -137,6 +138,35 @@ test "an undecided or appealed text can't drop out of the queue" {
     "cy",
     state => set_stage(edit state, 2, :decided(removal_by("cy"), [])),
   ) == rule
+}
+
+fn move_post(edit state: State, id: Str, to: Int) {
+  post = state.posts.get(id) else panic("the example has this post")
+  totals.put_post(edit state, id, Post { ..post, wording: to })
+}
+
+test "a variant's post can't be moved to the lead, to be hidden with it" {
+  expect refusal("bo", state => {
+    var batch = Batch { now: start }
+    move_post(edit state, "variant", to: 2)
+    totals.put_report(edit state, ("variant", "rita"), 2, :spam)
+    review.decide(edit state, 3, Ruling { verdict: :remove }, "bo", edit batch)
+  }) == "only the forum says which text a post has, or what was reported"
+
+  expect refusal("forum", state => move_post(edit state, "variant", to: 2))
+    == "a post is filed under a text that was reported for it"
+}
+
+test "only the forum adds a report, and it stays as it was made" {
+  expect refusal("forum", state => totals.put_report(edit state, ("lead", "sam"), 2, :spam)) == ""
+  expect refusal("", state => totals.put_report(edit state, ("lead", "sam"), 2, :spam))
+    == "only the forum says which text a post has, or what was reported"
+
+  rule = "a report changes only to follow an edit of its post"
+  expect refusal("forum", state => totals.put_report(edit state, ("lead", "rita"), 2, :hate))
+    == rule
+  expect refusal("forum", state => totals.put_report(edit state, ("lead", "rita"), 3, :spam))
+    == rule
 }
 
 fn flip(edit state: State, post: Str) {

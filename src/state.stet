@@ -3,6 +3,7 @@
 import json { Json }
 import server/saved_state { Tx }
 import server/store
+import ./access
 import ./effects
 import ./invariants
 import ./normal_text { Digest }
@@ -276,6 +277,23 @@ pub State is saved_state.Stored {
     tx.guard_rule(
       "actions are only added, in order, and agree with their posts",
       rules.actions_are_true(before, after),
+    )
+
+    only_the_forum_files = tx.keeps_rule(
+      "only the forum says which text a post has, or what was reported",
+      access.is_by_forum(tx) or rules.nothing_is_filed(before, after),
+    )
+    proved require only_the_forum_files
+
+    reports_are_filed_once = tx.keeps_rule(
+      "a report changes only to follow an edit of its post",
+      rules.reports_follow_posts(before, after),
+    )
+    proved require reports_are_filed_once
+
+    tx.guard_rule(
+      "a post is filed under a text that was reported for it",
+      rules.posts_follow_reports(before, after),
     )
 
     nobody_decides_twice = rules.nobody_decides_twice(before, after)
