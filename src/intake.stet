@@ -64,6 +64,7 @@ pub fn submit(edit state: State, prepared: Prepared, edit batch: Batch) -> Bool 
   claim effects.only_opens_cases(old state, state)
   claim effects.decides_nothing(old state, state)
   claim if invariants.cases_are_valid(old state) { invariants.cases_are_valid(state) }
+  claim if invariants.records_are_true(old state) { invariants.records_are_true(state) }
   claim effects.only_adds_true_digests(old state, state)
 
   submission = prepared.submission

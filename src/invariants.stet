@@ -2,9 +2,12 @@
 // and that every route and job keeps it so.
 
 import ./effects { case_of, decisions_on, lead_of, stage_of }
-import ./state { State }
+import ./state { Standing, State }
 
-pub proof fn a_new_state_is_valid() { claim cases_are_valid(State {}) }
+pub proof fn a_new_state_is_valid() {
+  claim cases_are_valid(State {})
+  claim records_are_true(State {})
+}
 
 pub spec fn cases_are_valid(state: State) -> Bool {
   (every id: Int { is_placed(state, id) })
@@ -36,4 +39,16 @@ pub spec fn has_its_lead(state: State, case: Int) -> Bool {
     and if stage_of(state, case) is some(:claimed(holder, _)) {
       every decision in decisions { decision.moderator != holder }
     }
+}
+
+// Each reporter's counts are the numbers of their reports that are upheld and dismissed.
+pub spec fn records_are_true(state: State) -> Bool {
+  every id: Text {
+    (state.reporters.row(id)?.upheld else 0) == judged(state, id, :upheld)
+      and (state.reporters.row(id)?.dismissed else 0) == judged(state, id, :dismissed)
+  }
+}
+
+spec fn judged(state: State, reporter: Text, standing: Standing) -> Int {
+  state.reports.entries().count(entry => entry.0.1 == reporter and entry.1.standing == standing)
 }

@@ -1,7 +1,7 @@
 // The tests behind `State.rules` in state.stet. Each compares the state before a change with the
 // state after it.
 
-import ./state { Action, Case, CaseId, Post, Report, State, Wording, WordingId }
+import ./state { Action, Case, CaseId, Post, Report, Standing, State, Wording, WordingId }
 
 pub fn texts_stay(before: State, after: State) -> Bool {
   after.contents.all_old_rows(before.contents, _ => false)
@@ -249,4 +249,32 @@ pub fn cases_add_up(before: State, after: State) -> Bool {
       totals_before: before.cases,
       total: case => case.views,
     )
+}
+
+// How far a reporter's reports have moved from their counts in one change.
+data Drift { upheld: Int = 0, dismissed: Int = 0 }
+
+fn Drift.add(edit self, standing: Standing?, amount: Int) {
+  if standing is some(:upheld) { @upheld += amount }
+  if standing is some(:dismissed) { @dismissed += amount }
+}
+
+// `totals_match` can't do this, since a report's reporter is in its key.
+pub fn records_add_up(before: State, after: State) -> Bool {
+  var drifts = Map<Text, Drift>()
+  _ = after.reports.all_changes(before.reports, (key, was, now) => {
+    edit drift = drifts.get_or_insert(key.1, Drift {})
+    drift.add(was?.standing, -1)
+    drift.add(now?.standing, 1)
+    true
+  })
+
+  _ = after.reporters.all_changes(before.reporters, (id, was, now) => {
+    edit drift = drifts.get_or_insert(id, Drift {})
+    drift.add(:upheld, (was?.upheld else 0) - (now?.upheld else 0))
+    drift.add(:dismissed, (was?.dismissed else 0) - (now?.dismissed else 0))
+    true
+  })
+
+  drifts.all((_, drift) => drift == Drift {})
 }

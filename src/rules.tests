@@ -5,7 +5,7 @@ import ./clients { change_by }
 import ./intake { Submission }
 import ./review { Ruling }
 import ./spreading { Batch }
-import ./state { Appeal, Decision, Stage, Standing }
+import ./state { Appeal, Decision, Reporter, Stage, Standing }
 import ./totals
 
 const start = Moment.epoch()
@@ -192,4 +192,17 @@ test "an action can't be false, out of order or withdrawn" {
   expect refusal("", state => state.actions.put(2, Action { post: "lead", hides: true })) == rule
   expect refusal("", state => state.actions.put(3, Action { post: "hidden", hides: true })) == rule
   expect refusal("", state => state.actions.remove(1)) == rule
+}
+
+test "a reporter's counts can't drift from their reports" {
+  rule = "a reporter's record counts each of their reports once"
+  for (upheld, dismissed) in [(0, 0), (2, 0), (1, 1)] {
+    expect refusal("", state => state.reporters.put("rita", Reporter { upheld, dismissed })) == rule
+  }
+
+  expect refusal("", state => state.reporters.remove("rita")) == rule
+  expect refusal("", state => state.reporters.put("sam", Reporter { upheld: 1 })) == rule
+  expect refusal("forum", state => {
+    state.reports.put(("hidden", "sam"), Report { wording: 1, reason: :spam, standing: :upheld })
+  }) == rule
 }

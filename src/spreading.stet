@@ -9,6 +9,7 @@ import server/http
 import server/jobs
 import server/saved_state { Tx }
 import ./effects
+import ./invariants
 import ./state { Action, ReportKey, State, WordingId, database }
 import ./totals
 
@@ -38,6 +39,7 @@ fn reweigh_more(edit state: State, edit tx: Tx, reporter: Str) {
 pub fn spread(edit state: State, wordings: [WordingId], edit batch: Batch) {
   claim effects.same_reviews(old state, state)
   claim effects.same_reports(old state, state)
+  claim if invariants.records_are_true(old state) { invariants.records_are_true(state) }
   claim effects.same_posts(old state, state)
   claim effects.only_applies_verdicts(old state, state)
 
@@ -69,6 +71,7 @@ fn update_posts(edit state: State, id: WordingId, edit batch: Batch) {
 fn judge_reports(edit state: State, id: WordingId, edit batch: Batch) -> List<Text> {
   claim effects.same_reviews(old state, state)
   claim effects.same_reports(old state, state)
+  claim if invariants.records_are_true(old state) { invariants.records_are_true(state) }
 
   behind = state.reports.all_with_key(it => it.changed_by, (id, is_removed(state, id)))
   reports = behind.limit(batch.rows).keys()
@@ -92,6 +95,7 @@ fn update_backlog(edit state: State, id: WordingId, now: Moment) {
 pub fn reweigh(edit state: State, reporter: Str, edit batch: Batch) {
   claim effects.same_reviews(old state, state)
   claim effects.same_reports(old state, state)
+  claim if invariants.records_are_true(old state) { invariants.records_are_true(state) }
 
   // One of them may turn out to have a verdict already, which changes the reliability again.
   loop {
@@ -122,6 +126,7 @@ fn misweighed_reports(state: State, reporter: Str, limit: Int) -> List<ReportKey
 fn refresh(edit state: State, reports: [ReportKey], edit batch: Batch) {
   claim effects.same_reviews(old state, state)
   claim effects.same_reports(old state, state)
+  claim if invariants.records_are_true(old state) { invariants.records_are_true(state) }
 
   for key in reports {
     report = state.reports.get(key) else panic("an index's key names a report")

@@ -302,6 +302,11 @@ pub State is saved_state.Stored {
     nothing_is_stranded = rules.nothing_is_stranded(before, after)
     tx.guard_rule("a text stays in an open case until it's decided", nothing_is_stranded)
 
+    tx.guard_rule(
+      "a reporter's record counts each of their reports once",
+      rules.records_add_up(before, after),
+    )
+
     if not tx.skips_proof {
       // This is only proved, since normalizing the text again would hold up other writers.
       proved require effects.only_adds_true_digests(before, after)
@@ -309,6 +314,7 @@ pub State is saved_state.Stored {
       // These rely on what earlier changes left in the rows that this one doesn't read.
       proved require if invariants.cases_are_valid(before) { invariants.cases_are_valid(after) }
       proved require if invariants.cases_are_valid(before) { nobody_decides_twice }
+      proved require if invariants.records_are_true(before) { invariants.records_are_true(after) }
     }
   }
 }

@@ -1,6 +1,7 @@
 // Saving a post, a report or a wording along with the totals that it counts toward.
 
 import ./effects
+import ./invariants
 import ./ranking { Reason }
 import ./state { CaseId, Post, Report, ReportKey, Reporter, Standing, State, WordingId }
 
@@ -23,6 +24,7 @@ pub fn put_report(edit state: State, key: ReportKey, wording: WordingId, reason:
   claim state.reports.row(key) is some(report)
     and report.wording == wording
     and report.reason == reason
+  claim if invariants.records_are_true(old state) { invariants.records_are_true(state) }
 
   var reporter = state.reporter(key.1)
   if state.reports.get(key) is some(earlier) {
