@@ -2,11 +2,12 @@
 // and that every route and job keeps it so.
 
 import ./effects { case_of, decisions_on, lead_of, stage_of }
-import ./state { Standing, State }
+import ./state { Standing, State, Verdict }
 
 pub proof fn a_new_state_is_valid() {
   claim cases_are_valid(State {})
   claim records_are_true(State {})
+  claim all_are_spread(State {})
 }
 
 pub spec fn cases_are_valid(state: State) -> Bool {
@@ -51,4 +52,51 @@ pub spec fn records_are_true(state: State) -> Bool {
 
 spec fn judged(state: State, reporter: Text, standing: Standing) -> Int {
   state.reports.entries().count(entry => entry.0.1 == reporter and entry.1.standing == standing)
+}
+
+pub spec fn all_are_spread(state: State) -> Bool {
+  every wording: Int { is_spread(state, wording) }
+}
+
+// The wording's posts and reports all match its verdict, or else it's in the backlog.
+pub spec fn is_spread(state: State, wording: Int) -> Bool {
+  state.unspread.row(wording) is not none
+    or (posts_match(state, wording) and reports_match(state, wording))
+}
+
+pub spec fn posts_match(state: State, wording: Int) -> Bool {
+  every id: Text {
+    if state.posts.row(id) is some(post)
+        and post.wording == wording
+        and verdict_on(state, wording) is some(verdict) {
+      post.is_hidden == (verdict is :remove)
+    }
+  }
+}
+
+pub spec fn reports_match(state: State, wording: Int) -> Bool {
+  every key: (Text, Text) {
+    if state.reports.row(key) is some(report) and report.wording == wording {
+      fits(report.standing, verdict_on(state, wording))
+    }
+  }
+}
+
+pub spec fn fits(standing: Standing, verdict: Verdict?) -> Bool {
+  match verdict {
+    some(:remove) => standing is :upheld
+    some(:keep) => standing is :dismissed
+    none => standing is :pending(_)
+  }
+}
+
+pub spec fn verdict_on(state: State, wording: Int) -> Verdict? {
+  decisions = decisions_on(state, wording) else return none
+  decisions.last()?.verdict
+}
+
+pub spec fn stay_spread(before: State, after: State) -> Bool {
+  every wording: Int {
+    if is_spread(before, wording) { is_spread(after, wording) }
+  }
 }

@@ -67,9 +67,11 @@ pub fn decide(edit state: State, id: CaseId, ruling: Ruling, moderator: Str, edi
   claim if succeeds {
     every wording: Int {
       if some(wording) == effects.lead_of(old state, id) or ruling.confirmed.has(wording) {
-        effects.decisions_on(state, wording) is some(all)
-          and all.last() is some(latest)
-          and latest.verdict == ruling.verdict
+        effects.stage_of(state, id) is some(:decided(decision, _))
+          and decision.verdict == ruling.verdict
+          and effects.decisions_on(old state, wording) is some(earlier)
+          and effects.decisions_on(state, wording) is some(all)
+          and all == earlier + [decision]
       } else {
         effects.decisions_on(state, wording) == effects.decisions_on(old state, wording)
       }
@@ -86,14 +88,18 @@ pub fn decide(edit state: State, id: CaseId, ruling: Ruling, moderator: Str, edi
 
   // It closes this case in the moderator's name, and leaves the other cases as they were.
   claim if succeeds {
-    effects.stage_of(state, id) is some(:decided(decision, _))
-      and decision.moderator == moderator
+    effects.stage_of(state, id) is some(:decided(decision, confirmed))
+      and (decision.case == id
+        and decision.moderator == moderator
+        and confirmed == ruling.confirmed)
       and every other: Int {
         other == id or effects.is_same_or_new(old state, state, other)
       }
   }
 
   claim if invariants.records_are_true(old state) { invariants.records_are_true(state) }
+  claim if succeeds and invariants.all_are_spread(old state) { invariants.all_are_spread(state) }
+  claim effects.only_applies_verdicts(old state, state)
   claim effects.same_posts(old state, state) and effects.same_reports(old state, state)
   claim if succeeds and invariants.cases_are_valid(old state) { invariants.cases_are_valid(state) }
 

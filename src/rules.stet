@@ -278,3 +278,26 @@ pub fn records_add_up(before: State, after: State) -> Bool {
 
   drifts.all((_, drift) => drift == Drift {})
 }
+
+// A report that's saved has to match its verdict already, by `reports_follow_verdicts`.
+pub fn verdicts_are_spread(before: State, after: State, time: Moment) -> Bool {
+  after.posts.all_changes(before.posts, (_, _, now) => {
+    now is some(post) and is_spread_or_waiting(after, post.wording)
+  })
+    and after.wordings.all_changes(before.wordings, (id, _, _) => is_spread_or_waiting(after, id))
+    and after.unspread.all_changes(before.unspread, (id, _, turn) => {
+      is_spread_or_waiting(after, id) and is_prompt(turn, time)
+    })
+}
+
+fn is_spread_or_waiting(state: State, id: WordingId) -> Bool {
+  if state.unspread.has(id) { return true }
+  wording = state.wordings.get(id) else return false
+  latest = wording.decisions.last() else return true
+  removes = latest.verdict is :remove
+  state.posts.count_by(it => it.wording, (id, not removes)) == 0
+    and state.reports.count_by(it => it.changed_by, (id, removes)) == 0
+}
+
+// Work that's put off to some later time would be in the backlog, and yet not get done.
+fn is_prompt(turn: Moment?, now: Moment) -> Bool { (turn else now) <= now + 1ms }

@@ -92,6 +92,7 @@ fn close_case(edit state: State, confirmed: List<Int>, covered: List<Int>) {
   set_stage(edit state, 3, :decided(removal_by("bo"), confirmed))
   for id in covered {
     _ = state.wordings.update(id, wording => wording.decisions.push(removal_by("bo")))
+    state.unspread.put(id, start)
   }
 }
 
@@ -205,4 +206,23 @@ test "a reporter's counts can't drift from their reports" {
   expect refusal("forum", state => {
     state.reports.put(("hidden", "sam"), Report { wording: 1, reason: :spam, standing: :upheld })
   }) == rule
+}
+
+test "a post or a report that lags behind its verdict can't be left out of the backlog" {
+  rule = "what a verdict hasn't reached is in the backlog"
+  expect refusal("bo", state => {
+    decide_variant(edit state, [3])
+    state.unspread.remove(3)
+  }) == rule
+
+  expect refusal("forum", state => {
+    totals.put_post(edit state, "copy", Post { wording: 1, views: 0 })
+    totals.put_report(edit state, ("copy", "sam"), 1, :spam)
+  }) == rule
+
+  // A batch of one row hides the lead's post, and leaves its report.
+  var before = example(), batch = Batch { now: start, rows: 1 }
+  review.decide(edit before, 3, Ruling { verdict: :remove }, "bo", edit batch)
+  expect refusal_from(before, "", state => state.unspread.remove(2)) == rule
+  expect refusal_from(before, "", state => state.unspread.put(2, start + 1h)) == rule
 }

@@ -40,6 +40,8 @@ pub fn spread(edit state: State, wordings: [WordingId], edit batch: Batch) {
   claim effects.same_reviews(old state, state)
   claim effects.same_reports(old state, state)
   claim if invariants.records_are_true(old state) { invariants.records_are_true(state) }
+  claim invariants.stay_spread(old state, state)
+  claim every id in wordings { invariants.is_spread(state, id) }
   claim effects.same_posts(old state, state)
   claim effects.only_applies_verdicts(old state, state)
 
@@ -60,6 +62,7 @@ fn is_removed(state: State, id: WordingId) -> Bool {
 fn update_posts(edit state: State, id: WordingId, edit batch: Batch) {
   claim effects.same_posts(old state, state)
   claim effects.only_applies_verdicts(old state, state)
+  claim invariants.stay_spread(old state, state)
 
   behind = state.posts.all_with_key(it => it.wording, (id, not is_removed(state, id)))
   posts = behind.limit(batch.rows).keys()
@@ -72,6 +75,7 @@ fn judge_reports(edit state: State, id: WordingId, edit batch: Batch) -> List<Te
   claim effects.same_reviews(old state, state)
   claim effects.same_reports(old state, state)
   claim if invariants.records_are_true(old state) { invariants.records_are_true(state) }
+  claim invariants.stay_spread(old state, state)
 
   behind = state.reports.all_with_key(it => it.changed_by, (id, is_removed(state, id)))
   reports = behind.limit(batch.rows).keys()
@@ -80,6 +84,9 @@ fn judge_reports(edit state: State, id: WordingId, edit batch: Batch) -> List<Te
 }
 
 fn update_backlog(edit state: State, id: WordingId, now: Moment) {
+  claim invariants.stay_spread(old state, state)
+  claim invariants.is_spread(state, id)
+
   removes = is_removed(state, id)
   is_done = state.posts.count_by(it => it.wording, (id, not removes)) == 0
     and state.reports.count_by(it => it.changed_by, (id, removes)) == 0
@@ -96,6 +103,7 @@ pub fn reweigh(edit state: State, reporter: Str, edit batch: Batch) {
   claim effects.same_reviews(old state, state)
   claim effects.same_reports(old state, state)
   claim if invariants.records_are_true(old state) { invariants.records_are_true(state) }
+  claim invariants.stay_spread(old state, state)
 
   // One of them may turn out to have a verdict already, which changes the reliability again.
   loop {
@@ -127,6 +135,7 @@ fn refresh(edit state: State, reports: [ReportKey], edit batch: Batch) {
   claim effects.same_reviews(old state, state)
   claim effects.same_reports(old state, state)
   claim if invariants.records_are_true(old state) { invariants.records_are_true(state) }
+  claim invariants.stay_spread(old state, state)
 
   for key in reports {
     report = state.reports.get(key) else panic("an index's key names a report")
@@ -146,6 +155,15 @@ fn next_turn(last: Moment?, now: Moment) -> Moment {
 pub fn update_visibility(edit state: State, id: Str) {
   claim effects.same_posts(old state, state)
   claim effects.only_applies_verdicts(old state, state)
+  claim invariants.stay_spread(old state, state)
+  claim every other: Text {
+    other == id or state.posts.row(other) == (old state).posts.row(other)
+  }
+
+  claim if state.posts.row(id) is some(post)
+      and invariants.verdict_on(state, post.wording) is some(verdict) {
+    post.is_hidden == (verdict is :remove)
+  }
 
   var post = state.posts.get(id) else panic("a post is saved before it's updated")
   verdict = state.wording(post.wording).verdict() else return

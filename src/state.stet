@@ -307,6 +307,11 @@ pub State is saved_state.Stored {
       rules.records_add_up(before, after),
     )
 
+    tx.guard_rule(
+      "what a verdict hasn't reached is in the backlog",
+      rules.verdicts_are_spread(before, after, tx.now),
+    )
+
     if not tx.skips_proof {
       // This is only proved, since normalizing the text again would hold up other writers.
       proved require effects.only_adds_true_digests(before, after)
@@ -315,6 +320,7 @@ pub State is saved_state.Stored {
       proved require if invariants.cases_are_valid(before) { invariants.cases_are_valid(after) }
       proved require if invariants.cases_are_valid(before) { nobody_decides_twice }
       proved require if invariants.records_are_true(before) { invariants.records_are_true(after) }
+      proved require if invariants.all_are_spread(before) { invariants.all_are_spread(after) }
     }
   }
 }
