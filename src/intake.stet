@@ -66,6 +66,7 @@ pub fn submit(edit state: State, prepared: Prepared, edit batch: Batch) -> Bool 
   claim if invariants.cases_are_valid(old state) { invariants.cases_are_valid(state) }
   claim if invariants.records_are_true(old state) { invariants.records_are_true(state) }
   claim if invariants.all_are_spread(old state) { invariants.all_are_spread(state) }
+  claim if invariants.all_are_weighed(old state) { invariants.all_are_weighed(state) }
   claim effects.only_adds_true_digests(old state, state)
 
   submission = prepared.submission

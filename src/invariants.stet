@@ -2,12 +2,14 @@
 // and that every route and job keeps it so.
 
 import ./effects { case_of, decisions_on, lead_of, stage_of }
+import ./ranking
 import ./state { Standing, State, Verdict }
 
 pub proof fn a_new_state_is_valid() {
   claim cases_are_valid(State {})
   claim records_are_true(State {})
   claim all_are_spread(State {})
+  claim all_are_weighed(State {})
 }
 
 pub spec fn cases_are_valid(state: State) -> Bool {
@@ -98,5 +100,34 @@ pub spec fn verdict_on(state: State, wording: Int) -> Verdict? {
 pub spec fn stay_spread(before: State, after: State) -> Bool {
   every wording: Int {
     if is_spread(before, wording) { is_spread(after, wording) }
+  }
+}
+
+pub spec fn all_are_weighed(state: State) -> Bool {
+  every reporter: Text { is_weighed(state, reporter) }
+}
+
+// The reporter's pending reports all have their present reliability, or else they're in the
+// backlog.
+pub spec fn is_weighed(state: State, reporter: Text) -> Bool {
+  state.unweighed.row(reporter) is not none or weights_match(state, reporter)
+}
+
+pub spec fn weights_match(state: State, reporter: Text) -> Bool {
+  every key: (Text, Text) {
+    if key.1 == reporter and state.reports.row(key)?.standing is some(:pending(reliability)) {
+      reliability == reliability_of(state, reporter)
+    }
+  }
+}
+
+pub spec fn reliability_of(state: State, reporter: Text) -> Int {
+  record = state.reporters.row(reporter)
+  ranking.exact_reliability(record?.upheld else 0, record?.dismissed else 0)
+}
+
+pub spec fn stay_weighed(before: State, after: State, except: [Text]) -> Bool {
+  every reporter: Text {
+    if is_weighed(before, reporter) and not except.has(reporter) { is_weighed(after, reporter) }
   }
 }

@@ -22,7 +22,15 @@ pub type Reliability = Int where 1 <= it <= 99
 // The share of someone's reports that were upheld, as if they began with one of each kind. So a
 // newcomer has 50, and one verdict doesn't settle the matter.
 pub fn reliability(upheld: Size, dismissed: Size) -> Reliability {
+  claim result == exact_reliability(upheld, dismissed)
+
   1 + Int(98 * i128(upheld + 1) / i128(upheld + dismissed + 2))
+}
+
+// The formula in README.md.
+pub spec fn exact_reliability(upheld: Size, dismissed: Size) -> Int {
+  opaque
+  1 + 98 * (upheld + 1) / (upheld + dismissed + 2)
 }
 
 // Being right never costs a reporter, and being wrong never helps one.

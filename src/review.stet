@@ -99,6 +99,7 @@ pub fn decide(edit state: State, id: CaseId, ruling: Ruling, moderator: Str, edi
 
   claim if invariants.records_are_true(old state) { invariants.records_are_true(state) }
   claim if succeeds and invariants.all_are_spread(old state) { invariants.all_are_spread(state) }
+  claim if invariants.all_are_weighed(old state) { invariants.all_are_weighed(state) }
   claim effects.only_applies_verdicts(old state, state)
   claim effects.same_posts(old state, state) and effects.same_reports(old state, state)
   claim if succeeds and invariants.cases_are_valid(old state) { invariants.cases_are_valid(state) }

@@ -299,5 +299,25 @@ fn is_spread_or_waiting(state: State, id: WordingId) -> Bool {
     and state.reports.count_by(it => it.changed_by, (id, removes)) == 0
 }
 
+pub fn reports_are_weighed(before: State, after: State, time: Moment) -> Bool {
+  after.reports.all_changes(before.reports, (key, _, now) => {
+    now?.standing is not some(:pending(_)) or is_weighed_or_waiting(after, key.1)
+  })
+    and after.reporters.all_changes(
+      before.reporters,
+      (id, _, _) => is_weighed_or_waiting(after, id),
+    )
+    and after.unweighed.all_changes(before.unweighed, (id, _, turn) => {
+      is_weighed_or_waiting(after, id) and is_prompt(turn, time)
+    })
+}
+
+fn is_weighed_or_waiting(state: State, reporter: Str) -> Bool {
+  if state.unweighed.has(reporter) { return true }
+  pending = state.reports.all_by(it => it.pending_by_reporter).under(reporter).count()
+  reliability = state.reporter(reporter).reliability()
+  pending == state.reports.count_by(it => it.pending_by_reporter, (reporter, reliability))
+}
+
 // Work that's put off to some later time would be in the backlog, and yet not get done.
 fn is_prompt(turn: Moment?, now: Moment) -> Bool { (turn else now) <= now + 1ms }

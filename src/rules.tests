@@ -226,3 +226,27 @@ test "a post or a report that lags behind its verdict can't be left out of the b
   expect refusal_from(before, "", state => state.unspread.remove(2)) == rule
   expect refusal_from(before, "", state => state.unspread.put(2, start + 1h)) == rule
 }
+
+test "a report that lags behind its reporter's reliability can't be left out of the backlog" {
+  rule = "a pending report has its reporter's reliability, or is in the backlog"
+
+  // The batch has no room to weigh Rita's report on the variant again.
+  decide_lead = Ruling { verdict: :remove }
+  expect refusal("bo", state => {
+    var batch = Batch { now: start, rows: 2 }
+    review.decide(edit state, 3, decide_lead, "bo", edit batch)
+    state.unweighed.remove("rita")
+  }) == rule
+
+  var before = example(), batch = Batch { now: start, rows: 2 }
+  review.decide(edit before, 3, decide_lead, "bo", edit batch)
+  expect refusal_from(before, "", state => state.unweighed.remove("rita")) == rule
+  expect refusal_from(before, "", state => state.unweighed.put("rita", start + 1h)) == rule
+
+  // Sam's report is weighed as if he had a record.
+  expect refusal("forum", state => {
+    state.reporters.put("sam", Reporter { upheld: 9 })
+    totals.put_report(edit state, ("lead", "sam"), 2, :spam)
+    state.reporters.remove("sam")
+  }) == rule
+}

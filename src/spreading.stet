@@ -42,16 +42,31 @@ pub fn spread(edit state: State, wordings: [WordingId], edit batch: Batch) {
   claim if invariants.records_are_true(old state) { invariants.records_are_true(state) }
   claim invariants.stay_spread(old state, state)
   claim every id in wordings { invariants.is_spread(state, id) }
+  claim invariants.stay_weighed(old state, state, except: [])
   claim effects.same_posts(old state, state)
   claim effects.only_applies_verdicts(old state, state)
 
   for id in wordings { update_posts(edit state, id, edit batch) }
 
   var reporters = List<Text>()
-  for id in wordings { reporters.append(judge_reports(edit state, id, edit batch)) }
-  for reporter in Set.of(reporters) { reweigh(edit state, reporter, edit batch) }
+  for id in wordings {
+    invariant invariants.stay_weighed(old state, state, except: reporters)
 
-  for id in wordings { update_backlog(edit state, id, batch.now) }
+    reporters.append(judge_reports(edit state, id, edit batch))
+  }
+
+  to_reweigh = Set.of(reporters).keys()
+  for done, reporter in to_reweigh {
+    invariant invariants.stay_weighed(old state, state, except: to_reweigh[done..])
+
+    reweigh(edit state, reporter, edit batch)
+  }
+
+  for id in wordings {
+    invariant invariants.stay_weighed(old state, state, except: [])
+
+    update_backlog(edit state, id, batch.now)
+  }
 }
 
 fn is_removed(state: State, id: WordingId) -> Bool {
@@ -76,6 +91,7 @@ fn judge_reports(edit state: State, id: WordingId, edit batch: Batch) -> List<Te
   claim effects.same_reports(old state, state)
   claim if invariants.records_are_true(old state) { invariants.records_are_true(state) }
   claim invariants.stay_spread(old state, state)
+  claim invariants.stay_weighed(old state, state, except: result)
 
   behind = state.reports.all_with_key(it => it.changed_by, (id, is_removed(state, id)))
   reports = behind.limit(batch.rows).keys()
@@ -104,6 +120,8 @@ pub fn reweigh(edit state: State, reporter: Str, edit batch: Batch) {
   claim effects.same_reports(old state, state)
   claim if invariants.records_are_true(old state) { invariants.records_are_true(state) }
   claim invariants.stay_spread(old state, state)
+  claim invariants.stay_weighed(old state, state, except: [reporter])
+  claim invariants.is_weighed(state, reporter)
 
   // One of them may turn out to have a verdict already, which changes the reliability again.
   loop {
@@ -120,6 +138,9 @@ pub fn reweigh(edit state: State, reporter: Str, edit batch: Batch) {
 }
 
 fn misweighed_reports(state: State, reporter: Str, limit: Int) -> List<ReportKey> {
+  claim every key in result { key.1 == reporter }
+  claim if result.is_empty() and limit > 0 { invariants.weights_match(state, reporter) }
+
   right: (Text, Int) = (reporter, state.reporter(reporter).reliability())
   too_light = state.reports
     .all_by(it => it.pending_by_reporter)
@@ -136,6 +157,7 @@ fn refresh(edit state: State, reports: [ReportKey], edit batch: Batch) {
   claim effects.same_reports(old state, state)
   claim if invariants.records_are_true(old state) { invariants.records_are_true(state) }
   claim invariants.stay_spread(old state, state)
+  claim invariants.stay_weighed(old state, state, except: reports.map(key => key.1))
 
   for key in reports {
     report = state.reports.get(key) else panic("an index's key names a report")

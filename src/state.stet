@@ -312,6 +312,11 @@ pub State is saved_state.Stored {
       rules.verdicts_are_spread(before, after, tx.now),
     )
 
+    tx.guard_rule(
+      "a pending report has its reporter's reliability, or is in the backlog",
+      rules.reports_are_weighed(before, after, tx.now),
+    )
+
     if not tx.skips_proof {
       // This is only proved, since normalizing the text again would hold up other writers.
       proved require effects.only_adds_true_digests(before, after)
@@ -321,6 +326,7 @@ pub State is saved_state.Stored {
       proved require if invariants.cases_are_valid(before) { nobody_decides_twice }
       proved require if invariants.records_are_true(before) { invariants.records_are_true(after) }
       proved require if invariants.all_are_spread(before) { invariants.all_are_spread(after) }
+      proved require if invariants.all_are_weighed(before) { invariants.all_are_weighed(after) }
     }
   }
 }

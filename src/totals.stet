@@ -26,6 +26,7 @@ pub fn put_report(edit state: State, key: ReportKey, wording: WordingId, reason:
     and report.reason == reason
   claim if invariants.records_are_true(old state) { invariants.records_are_true(state) }
   claim invariants.stay_spread(old state, state)
+  claim invariants.stay_weighed(old state, state, except: [key.1])
 
   var reporter = state.reporter(key.1)
   if state.reports.get(key) is some(earlier) {
