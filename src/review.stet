@@ -14,6 +14,18 @@ const claim_duration = 15m
 // Gives the moderator the most pressing case that they may take, if there is one. A moderator holds
 // one case at a time, so asking again before their claim lapses renews it.
 pub fn claim_next(edit state: State, moderator: Str, now: Moment) -> CaseId? {
+  claim succeeds
+  claim if succeeds and result is some(id) {
+    effects.stage_of(state, id) is some(:claimed(holder, until))
+      and holder == moderator
+      and until == now + 15m
+  }
+
+  // They get none only if there's none that they may take.
+  claim if succeeds and result is none {
+    every id: Int { not is_available(state, id, moderator, now) }
+  }
+
   claim if succeeds and invariants.cases_are_valid(old state) { invariants.cases_are_valid(state) }
 
   if state.cases.find(it => it.holder, moderator) is some((held, case)) {
@@ -30,7 +42,19 @@ pub fn claim_next(edit state: State, moderator: Str, now: Moment) -> CaseId? {
   id
 }
 
+spec fn is_available(state: State, id: Int, moderator: Str, now: Moment) -> Bool {
+  case = state.cases.row(id) else return false
+  decisions = effects.decisions_on(state, case.lead) else return false
+  is_free = case.stage is :waiting or (case.stage is :claimed(_, until) and until <= now)
+  is_free and every decision in decisions { decision.moderator != moderator }
+}
+
 fn most_pressing(state: State, moderator: Str, now: Moment) -> CaseId? {
+  claim if result is some(id) { is_available(state, id, moderator, now) }
+  claim if result is none {
+    every id: Int { not is_available(state, id, moderator, now) }
+  }
+
   for row in state.cases.all_by(it => it.queue) {
     if may_take(state, row.value(), moderator, now) { return row.key() }
   }

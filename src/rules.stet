@@ -36,6 +36,29 @@ fn is_claimed_by(case: Case, user: Str) -> Bool {
   case.stage is :claimed(holder, _) and holder == user
 }
 
+pub fn claims_go_in_order(before: State, after: State, time: Moment) -> Bool {
+  after.cases.all_changes(before.cases, (id, was, now) => {
+    if now?.stage == was?.stage { return true }
+    some(:claimed(taker, _)) = now?.stage else return true
+    is_renewal = was?.stage is some(:claimed(holder, until)) and holder == taker and time < until
+    is_renewal or is_first_for(after, id, taker, time)
+  })
+}
+
+// Whether each case that's ahead of this one is under a claim, or about a text that they've
+// decided.
+fn is_first_for(state: State, id: CaseId, moderator: Str, now: Moment) -> Bool {
+  for row in state.cases.all_by(it => it.queue) {
+    if row.key() == id { return true }
+    case = row.value()
+    if case.stage is :claimed(_, until) and now < until { continue }
+    lead = state.wordings.get(case.lead) else return false
+    if lead.decisions.all(decision => decision.moderator != moderator) { return false }
+  }
+
+  false
+}
+
 pub fn holders_are_fresh(before: State, after: State) -> Bool {
   after.cases.all_changes(before.cases, (_, was, now) => {
     now is some(case) and has_fresh_holder(before, was, case)

@@ -87,6 +87,15 @@ test "an appeal can't be given to the moderator who decided" {
     == "no case goes to a moderator who has decided on its text"
 }
 
+test "a moderator can't skip a more pressing case, unless they may not take it" {
+  var before = example()
+  set_stage(edit before, 3, :waiting)
+  expect refusal_from(before, "ann", state => set_stage(edit state, 3, :claimed("ann", start)))
+    == ""
+  expect refusal_from(before, "cy", state => set_stage(edit state, 3, :claimed("cy", start)))
+    == "a moderator is given the most pressing case that they may take"
+}
+
 // Closes Bo's case, and gives his verdict to the `covered` wordings.
 fn close_case(edit state: State, confirmed: List<Int>, covered: List<Int>) {
   set_stage(edit state, 3, :decided(removal_by("bo"), confirmed))

@@ -317,6 +317,11 @@ pub State is saved_state.Stored {
       rules.reports_are_weighed(before, after, tx.now),
     )
 
+    tx.guard_rule(
+      "a moderator is given the most pressing case that they may take",
+      rules.claims_go_in_order(before, after, tx.now),
+    )
+
     if not tx.skips_proof {
       // This is only proved, since normalizing the text again would hold up other writers.
       proved require effects.only_adds_true_digests(before, after)
