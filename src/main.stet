@@ -10,6 +10,7 @@ import server/saved_state
 import ./access
 import ./forum_routes
 import ./moderator_routes
+import ./privacy
 import ./spreading
 import ./state { database }
 

@@ -3,6 +3,7 @@ import tasks
 import server/access_test { Customer }
 import server/request_search
 import server/scenarios { anonymous, kill, power_loss, set_disk_fault, start, wait }
+import server/two_worlds
 import ./clients {
   actions, appeal, record_of, review_next, claim_as, client, decide, forum, insult, pills, queue,
   report, threat, token_settings, verdict_on,
@@ -425,6 +426,28 @@ fn set_up_customer(name: Str) -> Customer {
 test "the forum and the moderators can't use each other's routes" with scenarios {
   set_time_limit(5m)
   access_test.run(with_server, set_up_customer, [:shared("/*")])
+}
+
+test "moderators can't tell who reported" with scenarios {
+  set_time_limit(120s)
+  two_worlds.run(with_server, worlds => {
+    _ = report("p1", pills)
+    _ = worlds.secretly_either(
+      owner: forum(),
+      outsiders: [client("ann"), client("bo")],
+      () => report("p2", "{pills}!", reporter: "rita"),
+      () => report("p2", "{pills}!", reporter: "sam"),
+    )
+
+    _ = (forum().get("/reporters/rita"), queue(), client("ann").get("/cases/1"))
+    expect decide("bo", 1, "keep").status() == 409 and claim_as("bo") == 1
+    expect ["ann", "bo"].map(name => client(name).delete("/cases/1/claim").status()) == [409, 204]
+    expect claim_as("ann") == 1
+    expect decide("ann", 1, "remove", confirmed: [1]).status() == 400
+    expect decide("ann", 1, "remove", confirmed: [2]).status() == 200
+    expect appeal("p2").status() == 201 and claim_as("bo") == 2
+    worlds.also_get(["/cases?limit=1"])
+  })
 }
 
 // This sends thousands of generated requests, and fails if one breaks a rule, panics or gets a 500.

@@ -85,13 +85,22 @@ fn decision(made: Decision) -> DecisionView {
   DecisionView { case: made.case, verdict: made.verdict, moderator: made.moderator, at: made.at }
 }
 
-fn wording(state: State, id: WordingId) -> WordingView {
-  var reports = Map<Text, Int>()
-  for reason in Reason.all {
-    count = state.reports.count_by(it => it.reason, (id, reason.name))
-    if count > 0 { reports[reason.name] = count }
+// This is all that a moderator's views read of the reports.
+pub fn report_count(state: State, id: WordingId, reason: Reason) -> Int {
+  state.reports.count_by(it => it.reason, (id, reason.name))
+}
+
+fn given_reasons(counts: [Int]) -> Map<Text, Int> {
+  var given = Map<Text, Int>()
+  for at, reason in Reason.all {
+    if counts[at] > 0 { given[reason.name] = counts[at] }
   }
 
+  given
+}
+
+pub fn wording(state: State, id: WordingId) -> WordingView {
+  reports = given_reasons(Reason.all.map(reason => report_count(state, id, reason)))
   WordingView {
     id,
     text: state.content(id).text,
