@@ -323,9 +323,14 @@ fn is_spread_or_waiting(state: State, id: WordingId) -> Bool {
 }
 
 pub fn reports_are_weighed(before: State, after: State, time: Moment) -> Bool {
-  after.reports.all_changes(before.reports, (key, _, now) => {
-    now?.standing is not some(:pending(_)) or is_weighed_or_waiting(after, key.1)
+  // A batch may weigh hundreds of one person's reports, and one look covers them all.
+  var reporters = Set<Text>()
+  _ = after.reports.all_changes(before.reports, (key, _, now) => {
+    if now?.standing is some(:pending(_)) { reporters.add(key.1) }
+    true
   })
+
+  reporters.all(id => is_weighed_or_waiting(after, id))
     and after.reporters.all_changes(
       before.reporters,
       (id, _, _) => is_weighed_or_waiting(after, id),

@@ -299,8 +299,10 @@ pub State is saved_state.Stored {
     nobody_decides_twice = rules.nobody_decides_twice(before, after)
     tx.guard_rule("no moderator decides on a text twice", nobody_decides_twice)
 
-    nothing_is_stranded = rules.nothing_is_stranded(before, after)
-    tx.guard_rule("a text stays in an open case until it's decided", nothing_is_stranded)
+    tx.guard_rule(
+      "a text stays in an open case until it's decided",
+      rules.nothing_is_stranded(before, after),
+    )
 
     tx.guard_rule(
       "a reporter's record counts each of their reports once",
