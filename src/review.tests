@@ -228,10 +228,24 @@ fn World.run_job(edit self) -> Bool {
   wording is not none or reporter is not none
 }
 
+// Reads the actions as the forum does, a few at a time.
+fn World.all_actions(self) -> List<views.ActionView> {
+  var all = List<views.ActionView>(), after = 0
+  loop {
+    page = views.actions(@state, after, @batch_rows)
+    all.extend(page.actions)
+    after = page.next
+    if not page.has_more { break }
+  }
+
+  expect all.map(action => action.number) == List.filled_by(@state.actions.size(), i => i + 1)
+  all
+}
+
 fn World.compare(self) {
   // This is what the forum has hidden, once it has applied each action.
   var hidden = Set<Text>()
-  for action in views.actions(@state, 0, 1000).actions {
+  for action in @all_actions() {
     expect hidden.has(action.post) == (action.action is :restore)
     if action.action is :hide {
       hidden.add(action.post)

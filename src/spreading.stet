@@ -16,6 +16,8 @@ import ./totals
 // What's left of one change's budget.
 pub data Batch { now: Moment, rows: Int = 500 }
 
+expect Batch { now: Moment.epoch() }.rows == 500  // NOTES.md promises this many.
+
 pub fn add_jobs(edit router: http.Router<Text>) {
   router.background(() => jobs.when_due(database, s => s.unspread.times(it => it.due), spread_more))
   router.background(
