@@ -10,6 +10,9 @@
 - **What about a variant that a decision doesn't mention?** It isn't confirmed, so it goes back to
   the queue. It may have joined the case after the moderator read it.
 - **What about a post that's edited?** It's judged by the text in its latest report.
+- **May a moderator learn a reporter's reliability?** They're never shown who reported. But the spec
+  ranks by reliability, so the priority of a case with one report gives that number away, and cases
+  that move together after a verdict probably share a reporter. I left the priorities visible.
 
 ## Rules that must always hold
 
@@ -21,6 +24,8 @@
    they hold it.
 5. The forum hears of every post to hide or restore, in order, even across a crash.
 6. My reliability reflects the standing verdict on each of my reports, once each.
+7. A text that I report or appeal stays in the queue until a moderator decides on it.
+8. Moderators see how many reports gave each reason, but not that I made one.
 
 ## Other rules that a user would notice
 
@@ -36,7 +41,6 @@
   keep their verdict, and are appealed separately. Overturning a verdict also corrects reliability.
 - A moderator holds one case at a time. A lapsed claim is still good until someone else takes the
   case, or its holder claims again.
-- Moderators see how many reports gave each reason, but not who made them.
 - A decision updates 500 rows before it's answered, and the rest just after. Its posts come first,
   then its reports, and then the weights of those reporters' other reports.
 - Finding variants is an estimate, so a borderline one may get a case of its own.
