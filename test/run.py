@@ -1,9 +1,11 @@
 #!/usr/bin/env python3
 """Tries the built server with its largest inputs, on real sockets and files."""
+import asyncio
 import http.client
 import json
 import os
 import random
+import re
 import subprocess
 import time
 from concurrent.futures import ThreadPoolExecutor
@@ -11,6 +13,7 @@ from concurrent.futures import ThreadPoolExecutor
 LONGEST_TEXT = 40_000
 MOST_VIEWS = 10_000_000_000
 WAVE = 5_000
+BUSY_DAY = 101_000  # By default, the library allows one caller 100,000 keys in a day.
 
 
 def token(name):
@@ -106,6 +109,31 @@ def try_costliest_texts():
     report("words", "a " * (LONGEST_TEXT // 2))
 
 
+def try_busy_day():
+    """The forum can send an idempotency key with every report, however many it has."""
+
+    async def send(numbers):
+        reader, writer = await asyncio.open_connection("127.0.0.1", int(os.environ["PORT"]))
+        for i in numbers:
+            report = {"post": f"busy-{i}", "text": "Hi", "reporter": "rita", "reason": "other"}
+            body = json.dumps(dict(report, views=0))
+            writer.write(
+                f"POST /reports HTTP/1.1\r\nhost: localhost\r\nidempotency-key: report-{i}\r\n"
+                f"authorization: Bearer {token('forum')}\r\ncontent-type: application/json\r\n"
+                f"content-length: {len(body)}\r\n\r\n{body}".encode()
+            )
+            head = await reader.readuntil(b"\r\n\r\n")
+            reply = await reader.readexactly(int(re.search(rb"(?i)content-length: (\d+)", head)[1]))
+            assert head.split()[1] == b"201", (i, head, reply)
+        writer.close()
+
+    async def send_all():
+        await asyncio.gather(*(send(range(first, BUSY_DAY, 64)) for first in range(64)))
+        await send([0])  # A retry gets the first reply, where a repeated report would get 200.
+
+    asyncio.run(send_all())
+
+
 def try_full_store():
     """Once reports have filled the memory, a moderator can still decide a small case."""
     report("threat", "I know where you live", reason="child_safety", views=MOST_VIEWS)
@@ -134,6 +162,7 @@ try:
     try_spam_wave()
     try_fullest_case()
     try_costliest_texts()
+    try_busy_day()
     server.terminate()
     assert server.wait(30) == 0, "the server didn't stop cleanly"
 
