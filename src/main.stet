@@ -30,9 +30,12 @@ fn main() {
   // The longest text fits, even if each of its bytes is sent as a six-byte JSON escape.
   http_config = http.Config { max_body: 256 << 10 }
 
+  // One caller makes every report, so a limit on its keys would be a limit on the whole forum.
+  store_options = saved_state.Options { max_idempotency_keys_per_caller: system.no_limit }
+
   // Check the settings first, since opening the data may upgrade it, and that can't be undone.
   http_config.validate(host)
-  with saved_state.Store = database.open() {
+  with saved_state.Store = database.open(store_options) {
     cores.each(config.core_count(port), _ => {
       http.serve(
         host,
