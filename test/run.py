@@ -2,6 +2,7 @@
 """Tries the built server with its largest inputs, on real sockets and files."""
 import asyncio
 import http.client
+import itertools
 import json
 import os
 import random
@@ -134,18 +135,31 @@ def try_busy_day():
     asyncio.run(send_all())
 
 
+flood = itertools.count()
+
+
+def fill_store():
+    """Sends reports until not even a short one fits."""
+    for size in [LONGEST_TEXT, 2_000, 40]:
+        try:
+            for i in itertools.islice(flood, 10_000):
+                report(f"flood-{i}", random.Random(i).randbytes(size // 2).hex(), reason="other")
+            raise AssertionError("the store never filled")
+        except Refused as refusal:
+            assert refusal.args[0] == 507, refusal
+
+
 def try_full_store():
-    """Once reports have filled the memory, a moderator can still decide a small case."""
+    """Once reports have filled the memory, a spam wave doesn't block the threat behind it."""
+    posts = [f"wave-{i}" for i in range(1_000)]
+    with ThreadPoolExecutor(16) as pool:
+        list(pool.map(lambda post: report(post, reporter=post, views=1_000), posts))
     report("threat", "I know where you live", reason="child_safety", views=MOST_VIEWS)
-    try:
-        for i in range(10_000):
-            text = random.Random(i).randbytes(LONGEST_TEXT // 2).hex()
-            report(f"flood-{i}", text)
-        raise AssertionError("the store never filled")
-    except Refused as refusal:
-        assert refusal.args[0] == 507, refusal
+    fill_store()
     review("ann", "remove")
-    assert read_actions(0, 1) == [("hide", "threat")]
+    assert sorted(read_actions(0, len(posts))) == sorted(("hide", post) for post in posts)
+    review("ann", "remove")
+    assert read_actions(len(posts), 1) == [("hide", "threat")]
 
 
 def try_shared_credentials():
