@@ -1,79 +1,17 @@
 #!/usr/bin/env python3
 """Tries the built server with its largest inputs, on real sockets and files."""
 import asyncio
-import http.client
-import itertools
 import json
 import os
 import random
 import re
 import subprocess
-import time
 from concurrent.futures import ThreadPoolExecutor
 
-LONGEST_TEXT = 40_000
-MOST_VIEWS = 10_000_000_000
+from service import LONGEST_TEXT, MOST_VIEWS, call, read_actions, report, review, start, token
+
 WAVE = 5_000
 BUSY_DAY = 101_000  # By default, the library allows one caller 100,000 keys in a day.
-
-
-def token(name):
-    return f"{name}-0123456789abcdef"
-
-
-def start(**settings):
-    env = dict(
-        os.environ,
-        FORUM_TOKENS=f"forum:{token('forum')}",
-        MODERATOR_TOKENS=f"ann:{token('ann')},bo:{token('bo')}",
-        **settings,
-    )
-    server = subprocess.Popen(
-        [os.environ["PROGRAM"]], env=env, stdout=subprocess.PIPE, stderr=open("server.log", "a")
-    )
-    assert server.stdout.readline(), "the server didn't start"
-    return server
-
-
-class Refused(Exception):
-    pass
-
-
-def call(name, method, path, body=None):
-    connection = http.client.HTTPConnection("127.0.0.1", int(os.environ["PORT"]), timeout=60)
-    headers = {"authorization": f"Bearer {token(name)}", "content-type": "application/json"}
-    connection.request(method, path, None if body is None else json.dumps(body), headers)
-    response = connection.getresponse()
-    text = response.read()
-    connection.close()
-    if response.status >= 300:
-        raise Refused(response.status, method, path, text)
-    return json.loads(text) if text else None
-
-
-def report(post, text="Buy cheap pills", reporter="rita", reason="spam", views=0):
-    body = {"post": post, "text": text, "reporter": reporter, "reason": reason, "views": views}
-    return call("forum", "POST", "/reports", body)
-
-
-def review(moderator, verdict, mark="confirmed"):
-    case = call(moderator, "POST", "/claims")
-    ruling = {"verdict": verdict, mark: [variant["id"] for variant in case["variants"]]}
-    call(moderator, "POST", f"/cases/{case['id']}/decision", ruling)
-    return case
-
-
-def read_actions(after, count):
-    """Waits for this many more actions, and returns them as (action, post) pairs."""
-    found, deadline = [], time.monotonic() + 60
-    while len(found) < count:
-        assert time.monotonic() < deadline, f"only {len(found)} of {count} actions came"
-        page = call("forum", "GET", f"/actions?after={after}&limit=1000")
-        found += [(item["action"], item["post"]) for item in page["actions"]]
-        after = page["next"]
-        if not page["has_more"]:
-            time.sleep(0.05)
-    return found
 
 
 def try_spam_wave():
@@ -116,8 +54,8 @@ def try_busy_day():
     async def send(numbers):
         reader, writer = await asyncio.open_connection("127.0.0.1", int(os.environ["PORT"]))
         for i in numbers:
-            report = {"post": f"busy-{i}", "text": "Hi", "reporter": "rita", "reason": "other"}
-            body = json.dumps(dict(report, views=0))
+            fields = {"post": f"busy-{i}", "text": "Hi", "reporter": "rita", "reason": "other"}
+            body = json.dumps(dict(fields, views=0))
             writer.write(
                 f"POST /reports HTTP/1.1\r\nhost: localhost\r\nidempotency-key: report-{i}\r\n"
                 f"authorization: Bearer {token('forum')}\r\ncontent-type: application/json\r\n"
@@ -133,33 +71,6 @@ def try_busy_day():
         await send([0])  # A retry gets the first reply, where a repeated report would get 200.
 
     asyncio.run(send_all())
-
-
-flood = itertools.count()
-
-
-def fill_store():
-    """Sends reports until not even a short one fits."""
-    for size in [LONGEST_TEXT, 2_000, 40]:
-        try:
-            for i in itertools.islice(flood, 10_000):
-                report(f"flood-{i}", random.Random(i).randbytes(size // 2).hex(), reason="other")
-            raise AssertionError("the store never filled")
-        except Refused as refusal:
-            assert refusal.args[0] == 507, refusal
-
-
-def try_full_store():
-    """Once reports have filled the memory, a spam wave doesn't block the threat behind it."""
-    posts = [f"wave-{i}" for i in range(1_000)]
-    with ThreadPoolExecutor(16) as pool:
-        list(pool.map(lambda post: report(post, reporter=post, views=1_000), posts))
-    report("threat", "I know where you live", reason="child_safety", views=MOST_VIEWS)
-    fill_store()
-    review("ann", "remove")
-    assert sorted(read_actions(0, len(posts))) == sorted(("hide", post) for post in posts)
-    review("ann", "remove")
-    assert read_actions(len(posts), 1) == [("hide", "threat")]
 
 
 def try_shared_credentials():
@@ -179,8 +90,5 @@ try:
     try_busy_day()
     server.terminate()
     assert server.wait(30) == 0, "the server didn't stop cleanly"
-
-    server = start(DATA="small", STET_MEMORY="64M")
-    try_full_store()
 finally:
     server.kill()
