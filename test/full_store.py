@@ -2,9 +2,10 @@
 """Tries the built server once reports have filled its memory, which a scene can't do."""
 import itertools
 import random
+import time
 from concurrent.futures import ThreadPoolExecutor
 
-from service import LONGEST_TEXT, MOST_VIEWS, Refused, read_actions, report, review, start
+from service import LONGEST_TEXT, MOST_VIEWS, Refused, call, read_actions, report, review, start
 
 flood = itertools.count()
 
@@ -33,8 +34,49 @@ def try_full_store():
     assert read_actions(len(posts), 1) == [("hide", "threat")]
 
 
-server = start(STET_MEMORY="64M")
-try:
-    try_full_store()
-finally:
-    server.kill()
+def try_every_shape_when_full():
+    """With the memory full, each shape of case can be decided, and its verdict does all its work.
+
+    No variants are marked, since marks may not fit. Ids are as long as they can be, and each
+    reporter has another report, which has to be weighed again.
+    """
+    shapes = list(itertools.product([1, 100, 500], [1, 100, 500], [0, 99]))
+    waiting = report("waiting", "Hi", "walt", "other")["post"]["case"]
+    call("bo", "POST", "/claims")  # so that Ann isn't given it
+    all_posts, weight_left = [], 50
+    for shape, (post_count, reporter_count, variant_count) in enumerate(shapes):
+        text = random.Random(f"case {shape}").randbytes(40).hex()
+        posts = [f"{shape}-{i}".ljust(200, "p") for i in range(post_count)]
+        reporters = [f"{shape}-{i}".ljust(200, "r") for i in range(reporter_count)]
+
+        def report_copy(i):
+            post, reporter = posts[i % post_count], reporters[i % reporter_count]
+            report(post, text, reporter, "child_safety", MOST_VIEWS)
+
+        with ThreadPoolExecutor(16) as pool:
+            list(pool.map(report_copy, range(max(post_count, reporter_count))))
+            list(pool.map(lambda reporter: report("waiting", "Hi", reporter, "other"), reporters))
+        for i in range(variant_count):
+            report(f"variant-{shape}-{i}", f"{text} {i}", "vic", "other")
+        all_posts += posts
+        upheld = max(post_count, reporter_count) // reporter_count
+        weight_left += reporter_count * (1 + 98 * (upheld + 1) // (upheld + 2))
+
+    for _ in shapes:
+        fill_store()
+        review("ann", "remove", mark=None)
+    assert sorted(read_actions(0, len(all_posts))) == sorted(("hide", post) for post in all_posts)
+
+    deadline = time.monotonic() + 60
+    while call("ann", "GET", f"/cases/{waiting}")["priority"] != weight_left:
+        assert time.monotonic() < deadline, "the reporters' other case wasn't ranked again"
+        time.sleep(0.05)
+
+
+for memory, try_it in [("256M", try_every_shape_when_full), ("64M", try_full_store)]:
+    server = start(DATA=memory, STET_MEMORY=memory)
+    try:
+        try_it()
+    finally:
+        server.kill()
+        server.wait()

@@ -50,7 +50,9 @@ def report(post, text="Buy cheap pills", reporter="rita", reason="spam", views=0
 
 def review(moderator, verdict, mark="confirmed"):
     case = call(moderator, "POST", "/claims")
-    ruling = {"verdict": verdict, mark: [variant["id"] for variant in case["variants"]]}
+    ruling = {"verdict": verdict}
+    if mark:
+        ruling[mark] = [variant["id"] for variant in case["variants"]]
     call(moderator, "POST", f"/cases/{case['id']}/decision", ruling)
     return case
 
