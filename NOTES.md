@@ -41,8 +41,9 @@
   keep their verdict, and are appealed separately. Overturning a verdict also corrects reliability.
 - A moderator holds one case at a time. A lapsed claim is still good until someone else takes the
   case, or its holder claims again.
-- A decision updates 500 rows before it's answered, and the rest just after. Its posts come first,
-  then its reports, and then the weights of those reporters' other reports.
+- A decision updates 500 rows before it's answered, or none if the store has no room for them, and
+  the rest just after. Its posts come first, then its reports, and then the weights of those
+  reporters' other reports.
 - Finding variants is an estimate, so a borderline one may get a case of its own.
 - Asking for the actions after a number that doesn't exist yet, as after a restore from a backup,
   gets 409 `cursor_ahead`. The forum should then read them again from 0.

@@ -1,11 +1,12 @@
 // The routes that moderators call. Their writes may use the store's reserve, so that a flood of
-// reports that fills it doesn't stop small cases from being decided.
+// reports that fills it doesn't stop cases from being decided.
 
+import error
 import server/http { Request, Response }
 import server/verbs { Verbs }
 import ./access { Moderator }
 import ./review { Ruling }
-import ./spreading { Batch }
+import ./spreading { Batch, batch_rows }
 import ./state { CaseId, database }
 import ./views { CaseView, QueueView }
 
@@ -45,9 +46,23 @@ fn release_case(moderator: Moderator, request: Request, id: CaseId) -> Response 
 }
 
 fn decide_case(moderator: Moderator, request: Request, id: CaseId, ruling: Ruling) -> Response {
+  save_decision(moderator, request, id, ruling, batch_rows) catch error.Error { status: 507, .. } {
+    // A full store lets a request add only a few KB, and a case that can't be decided would block
+    // those behind it. So save just the verdict, and leave its spreading to the job.
+    save_decision(moderator, request, id, ruling, rows: 0)
+  }
+}
+
+fn save_decision(
+  moderator: Moderator,
+  request: Request,
+  id: CaseId,
+  ruling: Ruling,
+  rows: Int,
+) -> Response {
   database.write(request, moderator.caller, (state, tx) => {
     tx.allow_when_full()
-    var batch = Batch { now: tx.now }
+    var batch = Batch { now: tx.now, rows }
     review.decide(edit state, id, ruling, tx.user_id, edit batch)
     http.json_of(200, views.case(state, id))
   })

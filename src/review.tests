@@ -14,7 +14,7 @@ type Mark = confirmed | different | unmarked
 type Step =
   | report(post: Sample, text: Sample, reporter: Few, is_severe: Bool, views: Few)
   | claim_case(moderator: Few)
-  | review_case(moderator: Few, verdict: Verdict, first: Mark, others: Mark)
+  | review_case(moderator: Few, verdict: Verdict, first: Mark, others: Mark, is_store_full: Bool)
   | appeal(post: Sample)
   | run_jobs
   | wait
@@ -152,7 +152,14 @@ fn World.claim_case(edit self, moderator: Str) -> CaseId? {
   expected
 }
 
-fn World.review_case(edit self, moderator: Str, verdict: Verdict, first: Mark, others: Mark) {
+fn World.review_case(
+  edit self,
+  moderator: Str,
+  verdict: Verdict,
+  first: Mark,
+  others: Mark,
+  rows: Int,
+) {
   case = @claim_case(moderator) else return
   var ruling = Ruling { verdict }, covered: List<Int> = [@texts_in(case)[0]]
   for at, variant in views.case(@state, case).variants {
@@ -173,11 +180,14 @@ fn World.review_case(edit self, moderator: Str, verdict: Verdict, first: Mark, o
 
   @model.claims.retain(held => held.case != case)
   (posts, reports) = @rows_behind(covered)
-  @change(moderator, (state, batch) => decide(edit state, case, ruling, moderator, edit batch))
+  @change(moderator, (state, batch) => {
+    batch.rows = rows
+    decide(edit state, case, ruling, moderator, edit batch)
+  })
 
   // The decision's own batch goes to its posts, and then to its reports, before anything else.
-  posts_done = min(posts, @batch_rows)
-  reports_done = min(reports, @batch_rows - posts_done)
+  posts_done = min(posts, rows)
+  reports_done = min(reports, rows - posts_done)
   expect @rows_behind(covered) == (posts - posts_done, reports - reports_done)
 }
 
@@ -296,8 +306,13 @@ fn World.take_step(edit self, step: Step) {
       @report(submission, wording, if is_severe { 20 } else { 2 })
     }
     :claim_case(moderator) => _ = @claim_case("m{moderator}")
-    :review_case(moderator, verdict, first, others) =>
-      @review_case("m{moderator}", verdict, first, others)
+    :review_case(moderator, verdict, first, others, is_store_full) => @review_case(
+      "m{moderator}",
+      verdict,
+      first,
+      others,
+      if is_store_full { 0 } else { @batch_rows },
+    )
     :appeal(post) => @appeal("p{post}")
     :run_jobs => _ = @run_job()
     :wait => @now += 8m

@@ -13,8 +13,10 @@ import ./invariants
 import ./state { Action, ReportKey, State, WordingId, database }
 import ./totals
 
+pub const batch_rows = 500
+
 // What's left of one change's budget.
-pub data Batch { now: Moment, rows: Int = 500 }
+pub data Batch { now: Moment, rows: Int = batch_rows }
 
 expect Batch { now: Moment.epoch() }.rows == 500  // NOTES.md promises this many.
 
