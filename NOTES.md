@@ -3,13 +3,31 @@
 ## Open questions about the spec
 
 - **What is "normalized" text?** Only differences that can't change the meaning are ignored, since a
-  decision spreads to the copies unseen. Punctuation, accents, digits and the case of a link all count.
+  decision spreads to the copies unseen. Punctuation, accents and digits count, and so does the case
+  of a word with a slash. But case is ignored in a link that has none, so `example.com?v=aB` takes the
+  verdict on `example.com?v=Ab`. Telling those apart would mean migrating the saved digests.
 - **Who may appeal, and how often?** Either verdict can be appealed, since a mistaken "keep" would
   otherwise protect a text forever. A verdict is final once an appeal has upheld it. One that was
   overturned can be appealed again, to a third moderator, and waits if there is none.
 - **What about a variant that a decision doesn't mention?** It isn't confirmed, so it goes back to
   the queue. It may have joined the case after the moderator read it.
-- **What about a post that's edited?** It's judged by the text in its latest report.
+- **What about a post that's edited?** It's judged by the text in the last report to arrive, even a
+  repeat. Say that a kept post is edited into a threat, reported and removed. A late report of its old
+  text, or a retry with no idempotency key, then restores it. Ignoring repeats would instead let an
+  author dodge a verdict by editing a post and changing it back. To tell the two apart, the forum
+  would have to send a revision number with each report.
+- **Should an appeal follow its post through an edit?** It stays with the text. So if the post is
+  edited and reported meanwhile, winning the appeal doesn't restore it. The new text is an ordinary
+  case, which may go to the moderator who removed the old one, and can be appealed once it's decided.
+- **Should new reports reopen a text that was kept?** They don't, whatever their number or reason, and
+  each counts against its reporter. An appeal is the only way back, and it weighs the same for
+  `child_safety` as for `spam`. The alternative is to reopen a text for a graver reason than it had.
+- **May a moderator skip a case?** One that they give back is handed to them again. So when memory is
+  full, a case that's too large for a reply blocks the queue (README.md). Skipping, or a limit on the
+  total text in a case, would cure that.
+- **Does the forum have to notice a restore from a backup by itself?** It gets `cursor_ahead` only if
+  it asks before new actions have reached its `after`, and otherwise misses them with no error. Nor is
+  it told to undo the actions that were lost. Curing that would take a cursor that isn't a plain count.
 - **May a moderator learn a reporter's reliability?** They're never shown who reported. But the spec
   ranks by reliability, so the priority of a case with one report gives that number away, and cases
   that move together after a verdict probably share a reporter. I left the priorities visible.
@@ -45,5 +63,7 @@
   the rest just after. Its posts come first, then its reports, and then the weights of those
   reporters' other reports.
 - Finding variants is an estimate, so a borderline one may get a case of its own.
-- Asking for the actions after a number that doesn't exist yet, as after a restore from a backup,
-  gets 409 `cursor_ahead`. The forum should then read them again from 0.
+- Asking for the actions after a number that doesn't exist yet gets 409 `cursor_ahead`. The forum
+  should then read them again from 0, as it should after any restore from a backup.
+- A post or a reporter can be reported under an id that a path can't hold, such as `..` or one with a
+  control character. It's handled like any other, but `GET /posts` and `GET /reporters` get 400 for it.
