@@ -32,8 +32,10 @@ pub fn report(
   reporter: Str = "rita",
   reason: Str = "spam",
   views: Int = 0,
+  revision: Int? = none,
 ) -> Reply {
-  body = json.object().put("post", post).put("text", text).put("reporter", reporter)
+  var body = json.object().put("post", post).put("text", text).put("reporter", reporter)
+  if revision is some(number) { body = body.put("revision", number) }
   forum().post("/reports", body.put("reason", reason).put("views", views).finish())
 }
 

@@ -9,7 +9,9 @@ import ./ranking { Reason }
 import ./invariants
 import ./similarity
 import ./spreading { Batch }
-import ./state { Content, Post, PostId, PostText, ReporterId, State, Views, Wording, WordingId }
+import ./state {
+  Content, Post, PostId, PostText, ReporterId, Revision, State, Views, Wording, WordingId,
+}
 import ./totals
 
 pub data Submission is Json {
@@ -18,6 +20,7 @@ pub data Submission is Json {
   reason: Reason,
   reporter: ReporterId,
   views: Views,
+  revision: Revision = 0,
 }
 
 // A submission, with the digest and the sketch of its own text.
@@ -71,7 +74,7 @@ pub fn submit(edit state: State, prepared: Prepared, edit batch: Batch) -> Bool 
 
   submission = prepared.submission
   wording = find_or_add_wording(edit state, prepared.content)
-  record_post(edit state, submission.post, wording, submission.views)
+  record_post(edit state, submission, wording)
   spreading.update_visibility(edit state, submission.post)
 
   key = (submission.post, submission.reporter)
@@ -110,9 +113,10 @@ fn find_or_add_wording(edit state: State, content: Content) -> WordingId {
   id
 }
 
-fn record_post(edit state: State, id: Str, wording: WordingId, views: Views) {
-  var post = state.posts.get(id) else Post { wording, views }
+fn record_post(edit state: State, submission: Submission, wording: WordingId) {
+  var post = state.posts.get(submission.post) else Post { wording, views: 0 }
   post.wording = wording
-  post.views = max(post.views, views)  // Reports can arrive out of order.
-  totals.put_post(edit state, id, post)
+  post.revision = max(post.revision, submission.revision)
+  post.views = max(post.views, submission.views)  // Reports can arrive out of order.
+  totals.put_post(edit state, submission.post, post)
 }

@@ -60,6 +60,31 @@ test "a post has its latest text and its highest view count" with scenarios {
   })
 }
 
+test "a revision is a whole number from 0 to 10^15" with scenarios {
+  with_server(() => {
+    fields = `"post":"p3","text":"Hi","reason":"spam","reporter":"rita","views":3`
+    for revision in ["-1", "1.5", "1000000000000001", `"1"`, "null"] {
+      reply = forum().post("/reports", "\{{fields},\"revision\":{revision}}")
+      expect reply.status() == 400 and reply.text_at("field") == "revision"
+    }
+
+    expect forum().get("/posts/p3").status() == 404
+    for reporter in ["rita", "sam"] {
+      expect report("p3", "Hi", reporter, revision: 1_000_000_000_000_000).status() == 201
+    }
+  })
+}
+
+test "each reply that shows a post has its revision, which a repeat can raise" with scenarios {
+  with_server(() => {
+    expect report("p1").int_at("post.revision") == 0
+    expect report("p1", revision: 7).int_at("post.revision") == 7
+    review_next("ann", "remove")
+    expect forum().get("/posts/p1").int_at("revision") == 7
+    expect appeal("p1").int_at("revision") == 7
+  })
+}
+
 test "the queue is ranked by severity, audience and the number of reporters" with scenarios {
   with_server(() => {
     _ = report("p1", pills, views: 10)

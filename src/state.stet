@@ -17,6 +17,7 @@ pub type ReporterId = Text where 1 <= it.size <= 200
 pub type PostText = Text where it.size <= 40_000
 pub type Statement = Text where it.size <= 4_000
 pub type Views = Int where 0 <= it <= 10_000_000_000
+pub type Revision = Int where 0 <= it <= 1_000_000_000_000_000
 
 // A wording is one normalized text, which all of its identical copies share. A case is a group of
 // wordings that one moderator reviews together. Both are numbered from 1.
@@ -106,13 +107,14 @@ pub SketchIndexes is store.Indexes<CaseId, Sketch> {
   }
 }
 
-// `wording` is from the post's latest report, and `views` is the highest count in any of them.
-// `last_action` is the number of the action that last hid or restored it.
+// `wording` is from the post's latest report, and `views` and `revision` are the highest in any of
+// them. `last_action` is the number of the action that last hid or restored it.
 pub data Post {
   wording: WordingId,
   views: Views,
   is_hidden: Bool = false,
   last_action: Int? = none,
+  revision: Revision = 0,
 }
 
 pub data PostIndexes { wording: store.Index<(WordingId, Bool)> }

@@ -8,6 +8,7 @@ import ./state { Case, CaseId, Decision, State, Verdict, WordingId }
 
 pub data PostView {
   id: Text,
+  revision: Int,
   wording: WordingId,
   case: CaseId,
   verdict: Verdict?,
@@ -26,6 +27,7 @@ pub fn post(state: State, id: Str) -> PostView {
   latest_case = state.case(judged.case)
   PostView {
     id,
+    revision: found.revision,
     wording: found.wording,
     case: judged.case,
     verdict: judged.verdict(),
