@@ -1,8 +1,9 @@
 // These tests run the real server on a simulated network, disk and clock.
+import json
 import tasks
 import server/access_test { Customer }
 import server/request_search
-import server/scenarios { anonymous, kill, power_loss, set_disk_fault, start, wait }
+import server/scenarios { Reply, anonymous, kill, power_loss, set_disk_fault, start, wait }
 import server/two_worlds
 import ./clients {
   actions, appeal, record_of, review_next, claim_as, client, decide, forum, insult, pills, queue,
@@ -283,6 +284,53 @@ test "an edited post follows the verdict on its new text" with scenarios {
     expect actions() == ["hide late"]
     review_next("ann", "keep")
     expect actions() == ["hide late", "restore late"]
+  })
+}
+
+// A post's revision, views and reports, and whether it's hidden.
+fn summary_of(post: Str) -> (Int, Int, Int, Bool) {
+  shown = forum().get("/posts/{post}")
+  is_hidden = shown.json_at("is_hidden") == "true"
+  (shown.int_at("revision"), shown.int_at("views"), shown.int_at("reports"), is_hidden)
+}
+
+fn is_stale(reply: Reply) -> Bool {
+  reply.status() == 409 and reply.text_at("error") == "stale_revision"
+}
+
+test "a late report doesn't restore a removed post, but an edit that's undone does" with scenarios {
+  with_server(() => {
+    (nice, nasty) = ("Nice weather today", "I know where you live")
+    keyed = forum().with_header("idempotency-key", "report-1")
+    body = json.object().put("post", "p1").put("text", nice).put("reporter", "rita")
+    ritas = body.put("reason", "spam").put("views", 3).put("revision", 1).finish()
+    first = keyed.post("/reports", ritas)
+    review_next("ann", "keep")
+    _ = report("p1", nasty, "sam", "violence", views: 9, revision: 2)
+    review_next("ann", "remove")
+
+    late = report("p1", nice, "rita", views: 50, revision: 1)
+    expect actions() == ["hide p1"] and summary_of("p1") == (2, 9, 2, true)
+    expect is_stale(late)
+
+    retry = keyed.post("/reports", ritas)
+    expect retry.status() == 201 and retry.body == first.body
+    expect actions() == ["hide p1"] and summary_of("p1") == (2, 9, 2, true)
+
+    kill()
+    start(token_settings())
+    expect is_stale(report("p1", "Something else entirely", "tom", views: 3, revision: 1))
+    expect is_stale(report("p1", "Something else entirely", "tom", views: 3))
+    expect queue().is_empty() and forum().get("/reporters/tom").status() == 404
+
+    expect report("p1", nice, "rita", views: 3, revision: 3).status() == 200
+    expect is_stale(report("p1", nasty, "sam", "violence", views: 9, revision: 2))
+    expect actions() == ["hide p1", "restore p1"] and summary_of("p1") == (3, 9, 2, false)
+    expect record_of("rita") == (0, 1, 33) and record_of("sam") == (1, 0, 66)
+
+    // With no revisions, the last report to arrive says what the text is.
+    expect [nasty, nice].map(text => report("p2", text, "uma", views: 3).status()) == [201, 200]
+    expect actions(after: 2) == ["hide p2", "restore p2"] and summary_of("p2") == (0, 3, 1, false)
   })
 }
 
