@@ -89,6 +89,7 @@ pub spec fn only_adds_true_digests(before: State, after: State) -> Bool {
 // Whether it's filed as it was. It may have been hidden or restored.
 pub spec fn is_same_post(before: State, after: State, id: Text) -> Bool {
   after.posts.row(id)?.wording == before.posts.row(id)?.wording
+    and after.posts.row(id)?.revision == before.posts.row(id)?.revision
 }
 
 pub spec fn same_posts(before: State, after: State) -> Bool {

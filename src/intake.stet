@@ -41,12 +41,24 @@ pub fn prepare(submission: Submission) -> Prepared {
 // Returns whether this person had already reported the post.
 pub fn submit(edit state: State, prepared: Prepared, edit batch: Batch) -> Bool {
   spec sent = prepared.submission
-  claim result == ((old state).reports.row((sent.post, sent.reporter)) is not none)
 
-  // The post and the report are filed with identical copies of the text that was sent.
-  claim state.posts.row(sent.post) is some(post)
-    and state.reports.row((sent.post, sent.reporter))?.wording == some(post.wording)
-    and state.contents.row(post.wording)?.digest == normal_text.digest(sent.text)
+  // A report of an older revision changes nothing at all, and no other is refused.
+  spec is_stale = (old state).posts.row(sent.post) is some(known) and sent.revision < known.revision
+  claim if is_stale { identical(state, old state) }
+  claim fails == is_stale
+
+  claim if succeeds {
+    result == ((old state).reports.row((sent.post, sent.reporter)) is not none)
+  }
+
+  // The post takes the revision that was sent. It and the report are filed with identical copies of
+  // the text that was sent.
+  claim if succeeds {
+    state.posts.row(sent.post) is some(post)
+      and post.revision == sent.revision
+      and state.reports.row((sent.post, sent.reporter))?.wording == some(post.wording)
+      and state.contents.row(post.wording)?.digest == normal_text.digest(sent.text)
+  }
 
   // No other post or report is filed anew.
   claim every id: Text {

@@ -9,10 +9,11 @@ import ./views
 type Few = Int where 0 <= it <= 2
 type Sample = Int where 0 <= it <= 4
 type BatchSize = Int where 1 <= it <= 4
+type Edits = Int where -1 <= it <= 2  // How far a report's revision is ahead of its post's.
 type Mark = confirmed | different | unmarked
 
 type Step =
-  | report(post: Sample, text: Sample, reporter: Few, is_severe: Bool, views: Few)
+  | report(post: Sample, text: Sample, reporter: Few, is_severe: Bool, views: Few, edits: Edits)
   | claim_case(moderator: Few)
   | review_case(moderator: Few, verdict: Verdict, first: Mark, others: Mark, is_store_full: Bool)
   | appeal(post: Sample)
@@ -28,7 +29,7 @@ const samples: List<(Text, Int)> = [
   ("I know where you live", 3),
 ]
 
-data ModelPost { text: Int, views: Int }
+data ModelPost { text: Int, views: Int, revision: Int }
 data ModelReport { post: Text, reporter: Text, text: Int, severity: Int }
 data ModelDecision { text: Int, moderator: Text, verdict: Verdict }
 data ModelClaim { case: Int, moderator: Text, until: Moment }
@@ -40,6 +41,8 @@ data Model {
   appealed: Set<Int> = Set(),
   claims: List<ModelClaim> = [],
 }
+
+fn Model.revision(self, post: Str) -> Int { @posts.get(post)?.revision else 0 }
 
 fn Model.history(self, text: Int) -> List<ModelDecision> { @decisions.filter(d => d.text == text) }
 
@@ -105,8 +108,10 @@ fn World.texts_in(self, case: CaseId) -> List<Int> {
 
 fn World.report(edit self, submission: Submission, text: Int, severity: Int) {
   (post, reporter) = (submission.post, submission.reporter)
-  views_before = @model.posts.get(post)?.views else 0
-  @model.posts[post] = ModelPost { text, views: max(views_before, submission.views) }
+  if submission.revision < @model.revision(post) { return @report_late(submission) }
+
+  most_views = max(@model.posts.get(post)?.views else 0, submission.views)
+  @model.posts[post] = ModelPost { text, views: most_views, revision: submission.revision }
   earlier = @model.reports.find_where(report => report.post == post and report.reporter == reporter)
   report = ModelReport { post, reporter, text, severity }
   match earlier {
@@ -117,6 +122,13 @@ fn World.report(edit self, submission: Submission, text: Int, severity: Int) {
   @change("forum", (state, batch) => {
     expect intake.submit(edit state, intake.prepare(submission), edit batch)
       == (earlier is not none)
+  })
+}
+
+// The model stays as it is, so `compare` finds anything that the report changed.
+fn World.report_late(edit self, submission: Submission) {
+  @change("forum", (state, batch) => {
+    _ = intake.submit(edit state, intake.prepare(submission), edit batch)
   })
 }
 
@@ -267,6 +279,9 @@ fn World.compare(self) {
   for id, post in @model.posts {
     shown = views.post(@state, id)
     verdict = @model.verdict(post.text)
+    expect (@text_of(shown.wording), shown.views, shown.revision)
+      == (post.text, post.views, post.revision)
+    expect shown.reports == @model.reports.count(report => report.post == id)
     expect shown.verdict == verdict and shown.is_hidden == hidden.has(id)
     if verdict is not none { expect hidden.has(id) == (verdict == some(:remove)) }
   }
@@ -292,7 +307,7 @@ fn World.compare(self) {
 
 fn World.take_step(edit self, step: Step) {
   match step {
-    :report(post, sample, reporter, is_severe, audience) => {
+    :report(post, sample, reporter, is_severe, audience, edits) => {
       (text, wording) = samples[sample]
       reason: Reason = if is_severe { :harassment } else { :spam }
       submission = Submission {
@@ -301,6 +316,7 @@ fn World.take_step(edit self, step: Step) {
         reason,
         reporter: "r{reporter}",
         views: audience * 5,
+        revision: max(@model.revision("p{post}") + edits, 0),
       }
 
       @report(submission, wording, if is_severe { 20 } else { 2 })
@@ -324,7 +340,7 @@ test "the queue agrees with a plain model" (batch_rows: BatchSize, steps: List<S
   var world = World { batch_rows }
 
   // Without some reports to begin with, most steps would have nothing to do.
-  for i in 0..5 { world.take_step(:report(i, i, i % 2, false, 1)) }
+  for i in 0..5 { world.take_step(:report(i, i, i % 2, false, 1, min(i, 2))) }
   for step in steps {
     world.take_step(step)
     if world.state.unspread.size() + world.state.unweighed.size() == 0 { world.compare() }

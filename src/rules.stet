@@ -170,8 +170,15 @@ fn matches_verdict(state: State, post: Post) -> Bool {
 }
 
 pub fn nothing_is_filed(before: State, after: State) -> Bool {
-  after.posts.all_changes(before.posts, (_, was, now) => was?.wording == now?.wording)
-    and after.reports.all_changes(before.reports, (_, was, now) => was?.wording == now?.wording)
+  after.posts.all_changes(before.posts, (_, was, now) => {
+    was?.wording == now?.wording and was?.revision == now?.revision
+  }) and after.reports.all_changes(before.reports, (_, was, now) => was?.wording == now?.wording)
+}
+
+pub fn revisions_never_fall(before: State, after: State) -> Bool {
+  after.posts.all_changes(before.posts, (_, was, now) => {
+    now is some(post) and post.revision >= (was?.revision else 0)
+  })
 }
 
 // A report is filed under its post's wording, and keeps its first reason while it's there.

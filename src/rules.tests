@@ -5,7 +5,7 @@ import ./clients { change_by }
 import ./intake { Submission }
 import ./review { Ruling }
 import ./spreading { Batch }
-import ./state { Appeal, Decision, Reporter, Stage, Standing }
+import ./state { Appeal, Decision, Reporter, Revision, Stage, Standing }
 import ./totals
 
 const start = Moment.epoch()
@@ -177,6 +177,20 @@ test "only the forum adds a report, and it stays as it was made" {
     == rule
   expect refusal("forum", state => totals.put_report(edit state, ("lead", "rita"), 3, :spam))
     == rule
+}
+
+fn set_revision(edit state: State, post: Str, revision: Revision) {
+  _ = state.posts.update(post, row => { row.revision = revision })
+}
+
+test "a post's revision only goes up, and only when the forum says so" {
+  var before = example()
+  set_revision(edit before, "lead", 2)
+  expect refusal_from(before, "forum", state => set_revision(edit state, "lead", 3)) == ""
+  expect refusal_from(before, "forum", state => set_revision(edit state, "lead", 1))
+    == "a post's revision never goes down"
+  expect refusal_from(before, "bo", state => set_revision(edit state, "lead", 3))
+    == "only the forum says which text a post has, or what was reported"
 }
 
 fn flip(edit state: State, post: Str) {

@@ -287,6 +287,10 @@ pub State is saved_state.Stored {
     )
     proved require only_the_forum_files
 
+    revisions_never_fall =
+      tx.keeps_rule("a post's revision never goes down", rules.revisions_never_fall(before, after))
+    proved require revisions_never_fall
+
     reports_are_filed_once = tx.keeps_rule(
       "a report changes only to follow an edit of its post",
       rules.reports_follow_posts(before, after),
