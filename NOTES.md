@@ -11,11 +11,6 @@
   overturned can be appealed again, to a third moderator, and waits if there is none.
 - **What about a variant that a decision doesn't mention?** It isn't confirmed, so it goes back to
   the queue. It may have joined the case after the moderator read it.
-- **What about a post that's edited?** It's judged by the text in the last report to arrive, even a
-  repeat. Say that a kept post is edited into a threat, reported and removed. A late report of its old
-  text, or a retry with no idempotency key, then restores it. Ignoring repeats would instead let an
-  author dodge a verdict by editing a post and changing it back. To tell the two apart, the forum
-  would have to send a revision number with each report.
 - **Should an appeal follow its post through an edit?** It stays with the text. So if the post is
   edited and reported meanwhile, winning the appeal doesn't restore it. The new text is an ordinary
   case, which may go to the moderator who removed the old one, and can be appealed once it's decided.
@@ -44,15 +39,19 @@
 6. My reliability reflects the standing verdict on each of my reports, once each.
 7. A text that I report or appeal stays in the queue until a moderator decides on it.
 8. Moderators see how many reports gave each reason, but not that I made one.
+9. A report of an older revision of my post never hides it, restores it or changes which text it's
+   judged by, even after a crash.
+10. A post's revision never goes down.
 
 ## Other rules that a user would notice
 
 - A blank text is refused, since a verdict on it would cover every post that has only a picture.
+- A malformed report, such as a blank one, gets 400 even if its revision is stale too.
 - A repeated report keeps its first reason. If the post's text has changed, it replaces the earlier
   report, which then stops counting toward its old case and toward the reporter's record.
 - Other people's reports stay with the text that they reported, which stays in the queue.
 - A hidden post that's edited stays hidden until its new text has a verdict.
-- A post's view count is the highest that any report gave.
+- A post's view count is the highest that any accepted report gave.
 - A later copy of a decided text takes the verdict at once and opens no case, even during an appeal.
   Its report counts toward the reporter's reliability like any other.
 - An appeal covers one wording and all of its copies. Variants that were confirmed along with it

@@ -85,6 +85,10 @@ pub fn submit(edit state: State, prepared: Prepared, edit batch: Batch) -> Bool 
   claim effects.only_adds_true_digests(old state, state)
 
   submission = prepared.submission
+  if state.posts.get(submission.post) is some(post) and submission.revision < post.revision {
+    fail error.conflict("A later revision of this post has been reported.", code: "stale_revision")
+  }
+
   wording = find_or_add_wording(edit state, prepared.content)
   record_post(edit state, submission, wording)
   spreading.update_visibility(edit state, submission.post)
@@ -128,7 +132,7 @@ fn find_or_add_wording(edit state: State, content: Content) -> WordingId {
 fn record_post(edit state: State, submission: Submission, wording: WordingId) {
   var post = state.posts.get(submission.post) else Post { wording, views: 0 }
   post.wording = wording
-  post.revision = max(post.revision, submission.revision)
+  post.revision = submission.revision
   post.views = max(post.views, submission.views)  // Reports can arrive out of order.
   totals.put_post(edit state, submission.post, post)
 }

@@ -334,6 +334,23 @@ test "a late report doesn't restore a removed post, but an edit that's undone do
   })
 }
 
+test "a post ends up with its newest revision's text, whichever report wins a race" with scenarios {
+  with_server(() => {
+    _ = report("kept", insult)
+    review_next("ann", "keep")
+    _ = report("removed", threat)
+    review_next("ann", "remove")
+    texts = [pills, insult, threat]
+    replies = simulate(only: [], () => {
+      tasks.map_index(3, i => report("p1", texts[i], "reader{i}", revision: i))
+    })
+
+    accepted = replies.count(reply => reply.status() == 201)
+    expect replies[2].status() == 201 and accepted + replies.count(reply => is_stale(reply)) == 3
+    expect summary_of("p1") == (2, 0, accepted, true) and actions(after: 1) == ["hide p1"]
+  })
+}
+
 test "a verdict reaches more copies than one batch holds, despite a power loss" with scenarios {
   set_time_limit(120s)
   with_server(() => {

@@ -125,10 +125,13 @@ fn World.report(edit self, submission: Submission, text: Int, severity: Int) {
   })
 }
 
-// The model stays as it is, so `compare` finds anything that the report changed.
+// The model stays as it is, so `compare` would find anything that the report changed.
 fn World.report_late(edit self, submission: Submission) {
   @change("forum", (state, batch) => {
-    _ = intake.submit(edit state, intake.prepare(submission), edit batch)
+    expect intake.submit(edit state, intake.prepare(submission), edit batch) fails error.Error {
+      status: 409,
+      ..,
+    }
   })
 }
 
