@@ -5,20 +5,7 @@ import random
 import time
 from concurrent.futures import ThreadPoolExecutor
 
-from service import LONGEST_TEXT, MOST_VIEWS, Refused, call, read_actions, report, review, start
-
-flood = itertools.count()
-
-
-def fill_store():
-    """Sends reports until not even a short one fits."""
-    for size in [LONGEST_TEXT, 2_000, 40]:
-        try:
-            for i in itertools.islice(flood, 10_000):
-                report(f"flood-{i}", random.Random(i).randbytes(size // 2).hex(), reason="other")
-            raise AssertionError("the store never filled")
-        except Refused as refusal:
-            assert refusal.args[0] == 507, refusal
+from service import MOST_VIEWS, call, fill_store, read_actions, report, review, start
 
 
 def try_full_store():

@@ -1,7 +1,9 @@
 """Starting the built server and calling it, for the scripts in this folder."""
 import http.client
+import itertools
 import json
 import os
+import random
 import subprocess
 import time
 
@@ -46,6 +48,20 @@ def call(name, method, path, body=None):
 def report(post, text="Buy cheap pills", reporter="rita", reason="spam", views=0):
     body = {"post": post, "text": text, "reporter": reporter, "reason": reason, "views": views}
     return call("forum", "POST", "/reports", body)
+
+
+flood = itertools.count()
+
+
+def fill_store():
+    """Sends reports until not even a short one fits."""
+    for size in [LONGEST_TEXT, 2_000, 40]:
+        try:
+            for i in itertools.islice(flood, 10_000):
+                report(f"flood-{i}", random.Random(i).randbytes(size // 2).hex(), reason="other")
+            raise AssertionError("the store never filled")
+        except Refused as refusal:
+            assert refusal.args[0] == 507, refusal
 
 
 def review(moderator, verdict, mark="confirmed"):
