@@ -1,7 +1,9 @@
 // The tests behind `State.rules` in state.stet. Each compares the state before a change with the
 // state after it.
 
-import ./state { Action, Case, CaseId, Post, Report, Standing, State, Wording, WordingId }
+import ./state {
+  Action, Case, CaseId, Post, Report, Standing, State, Wording, WordingId, max_case_bytes,
+}
 
 pub fn texts_stay(before: State, after: State) -> Bool {
   after.contents.all_old_rows(before.contents, _ => false)
@@ -152,6 +154,23 @@ fn strands_nothing(after: State, id: CaseId, was: Case?, case: Case) -> Bool {
       .all_with_key(it => it.case, id)
       .values()
       .all(wording => { not wording.decisions.is_empty() })
+}
+
+// A case that gains a wording has to be within the limit. One that was saved before there was a
+// limit may be over it, and so may a new case that's made only of that one's wordings.
+pub fn cases_stay_readable(before: State, after: State) -> Bool {
+  var grown = Set<CaseId>()
+  _ = after.wordings.all_changes(before.wordings, (_, was, now) => {
+    if now is some(wording) and was?.case != some(wording.case) { grown.add(wording.case) }
+    true
+  })
+
+  grown.all(id => {
+    wordings = after.wordings.all_with_key(it => it.case, id).keys()
+    origins = Set.of(wordings.map(wording => before.wordings.get(wording)?.case))
+    (origins.size == 1 and not origins.has(none))
+      or wordings.sum(wording => after.content(wording).text.size) <= max_case_bytes
+  })
 }
 
 pub fn posts_follow_verdicts(before: State, after: State) -> Bool {

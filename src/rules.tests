@@ -150,6 +150,25 @@ test "an undecided or appealed text can't drop out of the queue" {
   ) == rule
 }
 
+test "a case can't grow past 200,000 bytes of text" {
+  // Case 4 is full, and case 5 has the one wording 9.
+  var before = example()
+  for i in 0..5 {
+    report(edit before, "long{i}", "Nice weather today {i}".pad_end(40_000, '!'))
+  }
+
+  report(edit before, "short", "Hi")
+  expect before.variants(4) == [5, 6, 7, 8]
+
+  rule = "a case's texts fit in a reply"
+  expect refusal_from(before, "", state => totals.move_wording(edit state, 3, to: 5)) == ""
+  expect refusal_from(before, "", state => totals.move_wording(edit state, 3, to: 4)) == rule
+  expect refusal_from(before, "forum", state => {
+    report(edit state, "new", "Buy cheap pills?")
+    totals.move_wording(edit state, 10, to: 4)
+  }) == rule
+}
+
 fn move_post(edit state: State, id: Str, to: Int) {
   post = state.posts.get(id) else panic("the example has this post")
   totals.put_post(edit state, id, Post { ..post, wording: to })

@@ -24,6 +24,10 @@ pub type Revision = Int where 0 <= it <= 1_000_000_000_000_000
 pub type WordingId = Int
 pub type CaseId = Int
 
+// The most text that a case's wordings may have between them. JSON can make it six times as long,
+// and that reply still has to fit in what's left once the store is full.
+pub const max_case_bytes = 200_000
+
 // The text of a wording, as it was first reported. It never changes.
 pub data Content { text: Text, digest: Digest, sketch: Sketch }
 
@@ -309,6 +313,8 @@ pub State is saved_state.Stored {
       "a text stays in an open case until it's decided",
       rules.nothing_is_stranded(before, after),
     )
+
+    tx.guard_rule("a case's texts fit in a reply", rules.cases_stay_readable(before, after))
 
     tx.guard_rule(
       "a reporter's record counts each of their reports once",

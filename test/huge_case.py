@@ -1,6 +1,7 @@
 #!/usr/bin/env python3
 """Tries the built server on variants with megabytes of text, once its memory is full."""
 import random
+from concurrent.futures import ThreadPoolExecutor
 
 from service import Refused, call, fill_store, read_actions, report, start
 
@@ -33,9 +34,33 @@ def try_huge_case():
     assert sorted(read_actions(0, 101)) == sorted(("hide", post) for post in posts + ["threat"])
 
 
-server = start(STET_MEMORY="256M")
-try:
-    try_huge_case()
-finally:
-    server.kill()
-    server.wait()
+def try_longest_replies():
+    """Two moderators at once can claim, read and decide variants of any size.
+
+    The texts are control characters, each of which takes six bytes in a reply.
+    """
+    posts = []
+    for size, count in [(2_000, 100), (2_001, 100), (9_000, 100), (40_000, 100)]:
+        text = "".join(random.Random(size).choices([chr(c) for c in range(14, 28)], k=size - 2))
+        for i in range(count):
+            posts.append(f"{size}-{i}")
+            report(posts[-1], f"{text}{i:02}", reporter=posts[-1], reason="child_safety")
+    fill_store()
+
+    def work(moderator):
+        while "child_safety" in (case := call(moderator, "POST", "/claims"))["lead"]["reports"]:
+            assert call(moderator, "GET", f"/cases/{case['id']}")["variants"] == case["variants"]
+            remove(moderator, case)
+
+    with ThreadPoolExecutor(2) as pool:
+        list(pool.map(work, ["ann", "bo"]))
+    assert sorted(read_actions(0, len(posts))) == sorted(("hide", post) for post in posts)
+
+
+for try_it in [try_huge_case, try_longest_replies]:
+    server = start(DATA=try_it.__name__, STET_MEMORY="256M")
+    try:
+        try_it()
+    finally:
+        server.kill()
+        server.wait()
