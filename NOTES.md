@@ -17,9 +17,7 @@
 - **Should new reports reopen a text that was kept?** They don't, whatever their number or reason, and
   each counts against its reporter. An appeal is the only way back, and it weighs the same for
   `child_safety` as for `spam`. The alternative is to reopen a text for a graver reason than it had.
-- **May a moderator skip a case?** One that they give back is handed to them again. So when memory is
-  full, a case that's too large for a reply blocks the queue (README.md). Skipping, or a limit on the
-  total text in a case, would cure that.
+- **May a moderator skip a case?** One that they give back is handed to them again.
 - **Does the forum have to notice a restore from a backup by itself?** It gets `cursor_ahead` only if
   it asks before new actions have reached its `after`, and otherwise misses them with no error. Nor is
   it told to undo the actions that were lost. Curing that would take a cursor that isn't a plain count.
@@ -42,6 +40,7 @@
 9. A report of an older revision of my post never hides it, restores it or changes which text it's
    judged by, even after a crash.
 10. A post's revision never goes down.
+11. No text that's reported drops out of the queue because its case was too large.
 
 ## Other rules that a user would notice
 
@@ -61,6 +60,10 @@
 - A decision updates 500 rows before it's answered, or none if the store has no room for them, and
   the rest just after. Its posts come first, then its reports, and then the weights of those
   reporters' other reports.
+- A case's text is counted once for each wording, as it was first reported. Once a variant hasn't fit
+  in a case, that case takes no more, even short ones.
+- A case that was saved with more than 200,000 bytes takes no more variants. Those that its decision
+  leaves unmarked are still queued again together, so their new case may be over the limit too.
 - Finding variants is an estimate, so a borderline one may get a case of its own.
 - Asking for the actions after a number that doesn't exist yet gets 409 `cursor_ahead`. The forum
   should then read them again from 0, as it should after any restore from a backup.

@@ -2,25 +2,28 @@
 
 import ./effects
 import ./similarity { Sketch }
-import ./state { Case, CaseId, State, WordingId }
+import ./state { Case, CaseId, State, WordingId, max_case_bytes }
 import ./totals
 
-// A case stays short enough to read. Once it's full, further variants start another.
+// A case stays short enough to read. Once it has this many wordings, or a variant would take it
+// past `max_case_bytes`, it's full, and further variants start another.
 const max_wordings = 100
 
 // Unrelated texts can share a band that comes from a common phrase, so only a band's newest cases
 // are compared. That bounds the work for each report.
 const candidates_per_band = 32
 
-// Returns the case for a new wording: the one with the closest lead, or else a case of its own.
+// Returns the case for a new wording: the closest that has room for it, or else a case of its own.
 pub fn place(edit state: State, wording: WordingId) -> CaseId {
-  case =
-    closest_case(state, state.content(wording).sketch) else return open_case(edit state, wording)
-  if state.wordings.count_by(it => it.case, case) + 1 >= max_wordings {
-    state.joinable.remove(case)
+  content = state.content(wording)
+  for case in close_cases(state, content.sketch) {
+    members = state.wordings.all_with_key(it => it.case, case).keys()
+    fits = members.sum(id => state.content(id).text.size) + content.text.size <= max_case_bytes
+    if not fits or members.size + 1 >= max_wordings { state.joinable.remove(case) }
+    if fits { return case }
   }
 
-  case
+  open_case(edit state, wording)
 }
 
 // Moves these wordings to a new case, which the first of them leads.
@@ -50,8 +53,9 @@ fn open_case(edit state: State, lead: WordingId) -> CaseId {
   id
 }
 
-fn closest_case(state: State, sketch: Sketch) -> CaseId? {
-  claim if result is some(case) { state.joinable.row(case) is not none }
+// The one with the closest lead comes first, and a tie goes to the older.
+fn close_cases(state: State, sketch: Sketch) -> List<CaseId> {
+  claim every case in result { state.joinable.row(case) is not none }
 
   var close = Map<CaseId, Int>()
   for band in sketch.bands() {
@@ -61,5 +65,5 @@ fn closest_case(state: State, sketch: Sketch) -> CaseId? {
     }
   }
 
-  close.entry_list().max_by(entry => (entry.value, -entry.key))?.key
+  close.entry_list().sorted_by(entry => (-entry.value, entry.key)).map(entry => entry.key)
 }

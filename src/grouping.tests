@@ -1,7 +1,9 @@
 import server/saved_state
 import ./clients { change_by, pills }
 import ./intake { Submission }
+import ./review { Ruling }
 import ./spreading { Batch }
+import ./state { Decision }
 import ./views
 
 const start = Moment.epoch()
@@ -57,4 +59,38 @@ test "100 wordings of 2,000 bytes share a case, unless one has a byte more" {
   for _ in 0..199 { report_variant(edit state, 2_000) }
   report_variant(edit state, 2_001)
   expect queued_sizes(state) == [List.filled(100, 2_000), List.filled(99, 2_000), [2_001]]
+}
+
+fn decide_next(edit state: State, ruling: Ruling) {
+  case = review.claim_next(edit state, "ann", start) else panic("there's a case to review")
+  before = copy state
+  var batch = Batch { now: start }, tx = change_by("ann", start)
+  review.decide(edit state, case, ruling, "ann", edit batch)
+  saved_state.run_rules(before, state, edit tx)
+  expect tx.broken_rule is none
+}
+
+test "variants that are queued again still count toward the limit" {
+  var state = State {}
+  for size in [60, 40_000, 40_000, 40_000, 40_000, 39_000] { report_variant(edit state, size) }
+  decide_next(edit state, Ruling { verdict: :keep })
+  for size in [1_000, 60] { report_variant(edit state, size) }
+  expect queued_sizes(state) == [[40_000, 40_000, 40_000, 40_000, 39_000, 1_000], [60]]
+}
+
+test "a case that was saved before the limit doesn't grow, and can be decided" {
+  // This puts a seven-wording case together from two, and leaves it open to more.
+  var state = State {}
+  for _ in 0..7 { report_variant(edit state, 40_000) }
+  split_off(edit state, [1, 2, 3, 4, 5, 6, 7])
+  for emptied in [1, 2] {
+    state.joinable.remove(emptied)
+    decision = Decision { case: emptied, verdict: :keep, moderator: "bo", at: start }
+    _ = state.cases.update(emptied, case => { case.stage = :decided(decision, []) })
+  }
+
+  report_variant(edit state, 60)
+  expect queued_sizes(state) == [List.filled(7, 40_000), [60]]
+  decide_next(edit state, Ruling { verdict: :remove })
+  expect queued_sizes(state) == [[60], List.filled(6, 40_000)]
 }

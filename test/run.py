@@ -32,13 +32,15 @@ def try_spam_wave():
     assert sorted(read_actions(WAVE, WAVE)) == sorted(("restore", post) for post in posts)
 
 
-def try_fullest_case():
-    """A case of 100 of the longest texts can be read, and split up."""
-    text = "".join(random.Random(1).choices("abcdefghijklmnopqrstuvwxyz ", k=LONGEST_TEXT - 3))
+def try_fullest_case(size, case_count):
+    """100 variants of this size fill so many cases, each of which can be read, and split up."""
+    text = "".join(random.Random(size).choices("abcdefghijklmnopqrstuvwxyz ", k=size - 3))
     for i in range(100):
-        report(f"{i:0200}", f"{text}{i:03}", "r" * 200, "child_safety", MOST_VIEWS)
-    assert len(review("ann", "remove", mark="different")["variants"]) == 99
-    assert len(call("ann", "GET", "/cases?limit=200")["cases"]) == 99
+        report(f"{size}-{i}".ljust(200, "p"), f"{text}{i:03}", "r" * 200, "child_safety", MOST_VIEWS)
+    for _ in range(case_count):
+        assert len(review("ann", "remove", mark="different")["variants"]) == 100 // case_count - 1
+    queue = call("ann", "GET", "/cases?limit=200")["cases"]
+    assert sum(case["excerpt"] == text[:200] for case in queue) == 100 - case_count
 
 
 def try_costliest_texts():
@@ -85,7 +87,8 @@ try_shared_credentials()
 server = start()
 try:
     try_spam_wave()
-    try_fullest_case()
+    try_fullest_case(2_000, case_count=1)
+    try_fullest_case(LONGEST_TEXT, case_count=20)
     try_costliest_texts()
     try_busy_day()
     server.terminate()
