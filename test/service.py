@@ -54,11 +54,12 @@ flood = itertools.count()
 
 
 def fill_store():
-    """Sends reports until not even a short one fits."""
+    """Sends reports until not even a short one fits. Padding is stored, but is quick to compare."""
     for size in [LONGEST_TEXT, 2_000, 40]:
         try:
             for i in itertools.islice(flood, 10_000):
-                report(f"flood-{i}", random.Random(i).randbytes(size // 2).hex(), reason="other")
+                text = random.Random(i).randbytes(20).hex().ljust(size)
+                report(f"flood-{i}", text, reason="other")
             raise AssertionError("the store never filled")
         except Refused as refusal:
             assert refusal.args[0] == 507, refusal
