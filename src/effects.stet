@@ -117,6 +117,17 @@ pub spec fn only_applies_verdicts(before: State, after: State) -> Bool {
     }
 }
 
+// The same for a change that also files posts, and so is only about those that it hides or
+// restores.
+pub spec fn only_flips_by_verdict(before: State, after: State) -> Bool {
+  every id: Text {
+    if after.posts.row(id) is some(post)
+        and post.is_hidden != (before.posts.row(id)?.is_hidden else false) {
+      is_newly_applied(before, after, id, post)
+    }
+  }
+}
+
 spec fn is_newly_applied(before: State, after: State, id: Text, post: Post) -> Bool {
   decisions_on(after, post.wording) is some(decisions)
     and decisions.last() is some(latest)

@@ -59,11 +59,19 @@ fn close_cases(state: State, sketch: Sketch) -> List<CaseId> {
 
   var close = Map<CaseId, Int>()
   for band in sketch.bands() {
+    invariant every id: CaseId {
+      if close.has(id) { state.joinable.row(id) is not none }
+    }
+
     newest = state.joinable.all_with_key(it => it.band, band).reversed().limit(candidates_per_band)
     for (case, lead) in newest.to_list() {
+      invariant every id: CaseId {
+        if close.has(id) { state.joinable.row(id) is not none }
+      }
+
       if sketch.closeness(lead) is some(closeness) { close[case] = closeness }
     }
   }
 
-  close.entry_list().sorted_by(entry => (-entry.value, entry.key)).map(entry => entry.key)
+  close.keys().sorted_by(case => (-close[case], case))
 }

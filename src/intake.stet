@@ -83,6 +83,7 @@ pub fn submit(edit state: State, prepared: Prepared, edit batch: Batch) -> Bool 
   claim if invariants.all_are_spread(old state) { invariants.all_are_spread(state) }
   claim if invariants.all_are_weighed(old state) { invariants.all_are_weighed(state) }
   claim effects.only_adds_true_digests(old state, state)
+  claim effects.only_flips_by_verdict(old state, state)
 
   submission = prepared.submission
   if state.posts.get(submission.post) is some(post) and submission.revision < post.revision {
