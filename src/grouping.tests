@@ -8,12 +8,12 @@ import ./views
 
 const start = Moment.epoch()
 
-// Reports a new variant of exactly this size. They differ only in punctuation, so each is as close
-// to one case as to another.
-fn report_variant(edit state: State, size: Int) {
+// Reports a new variant of exactly this size. Those with the same words differ only in
+// punctuation, so they're as close as can be.
+fn report_variant(edit state: State, size: Int, words: Str = pills) {
   number = state.contents.size() + 1
   marks = number.to_radix(2, 12).replace("0", ".").replace("1", ",")
-  text = "{pills}{marks}".pad_end(size, '!')
+  text = "{words}{marks}".pad_end(size, '!')
   submission = Submission { post: "p{number}", text, reason: :spam, reporter: "rita", views: 0 }
 
   before = copy state
@@ -76,6 +76,15 @@ test "variants that are queued again still count toward the limit" {
   decide_next(edit state, Ruling { verdict: :keep })
   for size in [1_000, 60] { report_variant(edit state, size) }
   expect queued_sizes(state) == [[40_000, 40_000, 40_000, 40_000, 39_000, 1_000], [60]]
+}
+
+test "a variant joins the closest case that has room for it" {
+  var state = State {}
+  for size in [60, 61] { report_variant(edit state, size) }
+  report_variant(edit state, 40_000, "Never {pills}")
+  decide_next(edit state, Ruling { verdict: :keep, different: [2, 3] })
+  for _ in 0..5 { report_variant(edit state, 40_000, "Never {pills}") }
+  expect queued_sizes(state) == [[61, 40_000], List.filled(5, 40_000)]
 }
 
 test "a case that was saved before the limit doesn't grow, and can be decided" {
