@@ -4,26 +4,18 @@
 
 - **What is "normalized" text?** Only differences that can't change the meaning are ignored, since a
   decision spreads to the copies unseen. Punctuation, accents and digits count, and so does the case
-  of a word with a slash. But case is ignored in a link that has none, so `example.com?v=aB` takes the
-  verdict on `example.com?v=Ab`. Telling those apart would mean migrating the saved digests.
+  of a word with a slash.
 - **Who may appeal, and how often?** Either verdict can be appealed, since a mistaken "keep" would
   otherwise protect a text forever. A verdict is final once an appeal has upheld it. One that was
   overturned can be appealed again, to a third moderator, and waits if there is none.
 - **What about a variant that a decision doesn't mention?** It isn't confirmed, so it goes back to
   the queue. It may have joined the case after the moderator read it.
-- **Should an appeal follow its post through an edit?** It stays with the text. So if the post is
-  edited and reported meanwhile, winning the appeal doesn't restore it. The new text is an ordinary
-  case, which may go to the moderator who removed the old one, and can be appealed once it's decided.
 - **Should new reports reopen a text that was kept?** They don't, whatever their number or reason, and
   each counts against its reporter. An appeal is the only way back, and it weighs the same for
   `child_safety` as for `spam`. The alternative is to reopen a text for a graver reason than it had.
-- **May a moderator skip a case?** One that they give back is handed to them again.
-- **Does the forum have to notice a restore from a backup by itself?** It gets `cursor_ahead` only if
-  it asks before new actions have reached its `after`, and otherwise misses them with no error. Nor is
-  it told to undo the actions that were lost. Curing that would take a cursor that isn't a plain count.
-- **May a moderator learn a reporter's reliability?** They're never shown who reported. But the spec
-  ranks by reliability, so the priority of a case with one report gives that number away, and cases
-  that move together after a verdict probably share a reporter. I left the priorities visible.
+  The owner has left this as it is for now.
+- **May a moderator skip a case?** One that they give back is handed to them again. The owner has left
+  this as it is for now.
 
 ## Rules that must always hold
 
@@ -44,6 +36,18 @@
 
 ## Other rules that a user would notice
 
+The owner has settled these four:
+- Priorities stay visible, even where one gives away a reliability, as that of a case with one report
+  does. Only who reported is kept from moderators.
+- An appeal stays with the text that was appealed, so winning it doesn't restore a post that has been
+  edited and reported since. The new text is an ordinary case, which may go to the same moderator.
+- Case is ignored in a word with no slash, even if it's a link. So `example.com?v=aB` takes the
+  verdict on `example.com?v=Ab`.
+- The cursor for actions is a plain count. Asking for those after a number that doesn't exist yet gets
+  409 `cursor_ahead`, and the forum should then read them again from 0. A restored backup may give no
+  such error, so README.md says what to do then.
+
+The rest are as built:
 - A blank text is refused, since a verdict on it would cover every post that has only a picture.
 - A malformed report, such as a blank one, gets 400 even if its revision is stale too.
 - A repeated report keeps its first reason. If the post's text has changed, it replaces the earlier
@@ -65,7 +69,5 @@
 - A case that was saved with more than 200,000 bytes takes no more variants. Those that its decision
   leaves unmarked are still queued again together, so their new case may be over the limit too.
 - Finding variants is an estimate, so a borderline one may get a case of its own.
-- Asking for the actions after a number that doesn't exist yet gets 409 `cursor_ahead`. The forum
-  should then read them again from 0, as it should after any restore from a backup.
 - A post or a reporter can be reported under an id that a path can't hold, such as `..` or one with a
   control character. It's handled like any other, but `GET /posts` and `GET /reporters` get 400 for it.
