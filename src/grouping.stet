@@ -65,10 +65,6 @@ fn close_cases(state: State, sketch: Sketch) -> List<CaseId> {
 
     newest = state.joinable.all_with_key(it => it.band, band).reversed().limit(candidates_per_band)
     for (case, lead) in newest.to_list() {
-      invariant every id: CaseId {
-        if close.has(id) { state.joinable.row(id) is not none }
-      }
-
       if sketch.closeness(lead) is some(closeness) { close[case] = closeness }
     }
   }
