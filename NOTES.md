@@ -6,14 +6,13 @@
   decision spreads to the copies unseen. Punctuation, accents and digits count, and so does the case
   of a word with a slash.
 - **Who may appeal, and how often?** Either verdict can be appealed, since a mistaken "keep" would
-  otherwise protect a text forever. A verdict is final once an appeal has upheld it. One that was
-  overturned can be appealed again, to a third moderator, and waits if there is none.
+  otherwise protect a text forever. A verdict is final once an appeal or a reopened case has upheld
+  it. One that was overturned can be appealed again, to a third moderator, and waits if there is none.
 - **What about a variant that a decision doesn't mention?** It isn't confirmed, so it goes back to
   the queue. It may have joined the case after the moderator read it.
-- **Should new reports reopen a text that was kept?** They don't, whatever their number or reason, and
-  each counts against its reporter. An appeal is the only way back, and it weighs the same for
-  `child_safety` as for `spam`. The alternative is to reopen a text for a graver reason than it had.
-  The owner has left this as it is for now.
+- **What if every moderator has decided on a text?** Its reopened case waits for a new moderator, and
+  it can't be appealed meanwhile. One person can bring that about, by giving a graver reason on another
+  copy after each keep.
 - **May a moderator skip a case?** One that they give back is handed to them again. The owner has left
   this as it is for now.
 
@@ -22,17 +21,25 @@
 1. Reporting a post again doesn't make my report count twice.
 2. My post is hidden or restored only by a moderator's verdict on its own text: either on an
    identical copy, or on a variant that the moderator confirmed.
-3. My appeal never goes to a moderator who has already decided on that text.
+3. My appeal, or a reopened case, never goes to a moderator who has already decided on that text.
 4. A moderator is given the most pressing case that they may take, and nobody else decides it while
    they hold it.
 5. The forum hears of every post to hide or restore, in order, even across a crash.
-6. My reliability reflects the standing verdict on each of my reports, once each.
+6. My reliability reflects the standing verdict on each of my reports that has been judged, once each.
+   A keep doesn't judge a report that comes after it, unless it's final and the reason is answered.
 7. A text that I report or appeal stays in the queue until a moderator decides on it.
 8. Moderators see how many reports gave each reason, but not that I made one.
 9. A report of an older revision of my post never hides it, restores it or changes which text it's
    judged by, even after a crash.
 10. A post's revision never goes down.
 11. No text that's reported drops out of the queue because its case was too large.
+12. If my report of a kept text is filed with a reason that no keep has answered, that text is in the
+    queue until another moderator decides on it, even across a crash.
+13. While my report waits, it counts neither for nor against me.
+14. Reopening a text never hides or restores a post. Only the verdict does.
+15. A reason that a keep has answered stays answered.
+16. A kept text is reopened only by a report that starts to wait, and only if its reason isn't answered
+    or five different people's reports are waiting.
 
 ## Other rules that a user would notice
 
@@ -55,8 +62,13 @@ The rest are as built:
 - Other people's reports stay with the text that they reported, which stays in the queue.
 - A hidden post that's edited stays hidden until its new text has a verdict.
 - A post's view count is the highest that any accepted report gave.
-- A later copy of a decided text takes the verdict at once and opens no case, even during an appeal.
-  Its report counts toward the reporter's reliability like any other.
+- A later copy of a decided text takes the verdict at once and opens no case of its own, even during
+  an appeal or a reopened case.
+- A report that follows an edit back to a kept text waits like a new one, though that keep had
+  dismissed it before. One that follows an edit away no longer counts toward the five people.
+- A keep of a text whose reports have all followed edits away answers nothing.
+- A keep that was saved before texts could be reopened answers every report that was saved under its
+  text, even one that came after it.
 - An appeal covers one wording and all of its copies. Variants that were confirmed along with it
   keep their verdict, and are appealed separately. Overturning a verdict also corrects reliability.
 - A moderator holds one case at a time. A lapsed claim is still good until someone else takes the
