@@ -99,11 +99,22 @@ pub fn submit(edit state: State, prepared: Prepared, edit batch: Batch) -> Bool 
 
   // If the post has been edited, this report takes the place of the earlier one.
   if earlier?.wording != some(wording) {
+    if earlier is some(moving) { settle_answered(edit state, moving.wording) }
+    settle_answered(edit state, wording)
     totals.put_report(edit state, key, wording, submission.reason)
     spreading.reweigh(edit state, submission.reporter, edit batch)
   }
 
   earlier is not none
+}
+
+// Writes down what an older build's keep answered, before the reports that show it change.
+fn settle_answered(edit state: State, id: WordingId) {
+  var wording = state.wording(id)
+  if wording.answered is none and wording.was_kept() {
+    wording.answered = state.answered_severity(id)
+    state.wordings.put(id, wording)
+  }
 }
 
 fn find_or_add_wording(edit state: State, content: Content) -> WordingId {

@@ -180,6 +180,10 @@ fn record(edit state: State, covered: Set<WordingId>, decision: Decision) {
 
   for id in covered {
     var wording = state.wording(id)
+    if decision.verdict is :keep {
+      wording.answered = max(state.answered_severity(id), state.highest_severity(id))
+    }
+
     wording.decisions.push(decision)
     state.wordings.put(id, wording)
   }

@@ -1,6 +1,7 @@
 // The tests behind `State.rules` in state.stet. Each compares the state before a change with the
 // state after it.
 
+import ./ranking { Reason }
 import ./state {
   Action, Case, CaseId, Post, Report, Standing, State, Wording, WordingId, max_case_bytes,
 }
@@ -235,6 +236,40 @@ fn has_right_standing(state: State, report: Report) -> Bool {
   wording = state.wordings.get(report.wording) else return false
   latest = wording.decisions.last() else return report.standing is :pending(_)
   report.standing == if latest.verdict is :remove { :upheld } else { :dismissed }
+}
+
+pub fn only_keeps_answer(before: State, after: State) -> Bool {
+  after.wordings.all_changes(before.wordings, (id, _, _) => has_right_answer(before, after, id))
+    and after.reports.all_changes(before.reports, (_, was, now) => {
+      was?.wording == now?.wording
+        or [was, now].all(
+          row => row is not some(report) or has_right_answer(before, after, report.wording)
+        )
+    })
+}
+
+fn has_right_answer(before: State, after: State, id: WordingId) -> Bool {
+  wording = after.wordings.get(id) else return false
+  is_newly_kept = wording.decisions.last()?.verdict is some(:keep)
+    and wording.decisions.size > (before.wordings.get(id)?.decisions.size else 0)
+  newly_answered = if is_newly_kept { gravest(before, id) } else { 0 }
+  answered(after, id) == max(answered(before, id), newly_answered)
+}
+
+// These two read the rows themselves, so that a slip in State's methods can't weaken the rules too.
+fn answered(state: State, id: WordingId) -> Int {
+  wording = state.wordings.get(id) else return 0
+  if wording.decisions.all(decision => decision.verdict is :remove) {
+    wording.answered else 0
+  } else {
+    wording.answered else gravest(state, id)
+  }
+}
+
+fn gravest(state: State, id: WordingId) -> Int {
+  given =
+    Reason.all.filter(reason => state.reports.count_by(it => it.reason, (id, reason.name)) > 0)
+  given.map(reason => reason.severity).max() else 0
 }
 
 pub fn forum_is_told(before: State, after: State) -> Bool {

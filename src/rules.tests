@@ -10,9 +10,9 @@ import ./totals
 
 const start = Moment.epoch()
 
-fn report(edit state: State, post: Str, text: Str) {
+fn report(edit state: State, post: Str, text: Str, reporter: Str = "rita", reason: Reason = :spam) {
   var batch = Batch { now: start }
-  submission = Submission { post, text, reason: :spam, reporter: "rita", views: 1 }
+  submission = Submission { post, text, reason, reporter, views: 1 }
   _ = intake.submit(edit state, intake.prepare(submission), edit batch)
 }
 
@@ -291,4 +291,50 @@ test "a report that lags behind its reporter's reliability can't be left out of 
     totals.put_report(edit state, ("lead", "sam"), 2, :spam)
     state.reporters.remove("sam")
   }) == rule
+}
+
+fn keep_lead(edit state: State) {
+  var batch = Batch { now: start }
+  review.decide(edit state, 3, Ruling { verdict: :keep }, "bo", edit batch)
+}
+
+// Bo has gone on to keep wording 2, which was reported for spam. The variant is now in case 4.
+fn kept_example() -> State {
+  var state = example()
+  keep_lead(edit state)
+  state
+}
+
+fn set_answered(edit state: State, id: Int, severity: Int?) {
+  _ = state.wordings.update(id, wording => { wording.answered = severity })
+}
+
+test "a keep answers just its text's reasons, and they stay answered" {
+  rule = "a keep answers its text's reasons, for good, and nothing else does"
+  for severity in [1, 2, 5] {
+    expect refusal("bo", state => {
+      keep_lead(edit state)
+      set_answered(edit state, 2, severity)
+    }) == if severity == 2 { "" } else { rule }
+  }
+
+  for (id, severity) in [(2, 1), (2, 5), (1, 2), (3, 2)] {
+    expect refusal_from(kept_example(), "", state => set_answered(edit state, id, severity)) == rule
+  }
+}
+
+test "what an older build's keep answered is written down before its reports change" {
+  var before = kept_example()
+  set_answered(edit before, 2, none)
+  for (post, text) in [("copy", "Buy cheap pills"), ("lead", "Nice weather today")] {
+    expect refusal_from(before, "forum", state => {
+      report(edit state, post, text, reason: :hate)
+      expect state.answered_severity(2) == 2
+    }) == ""
+
+    expect refusal_from(before, "forum", state => {
+      report(edit state, post, text, reason: :hate)
+      set_answered(edit state, 2, none)
+    }) == "a keep answers its text's reasons, for good, and nothing else does"
+  }
 }

@@ -43,7 +43,14 @@ pub Verdict is Json
 pub data Decision { case: CaseId, verdict: Verdict, moderator: Text, at: Moment }
 
 // `weight` is the total for its reports, and `views` is the total for its posts.
-pub data Wording { case: CaseId, decisions: List<Decision> = [], weight: Int = 0, views: Int = 0 }
+// Read `answered` through `State.answered_severity`.
+pub data Wording {
+  case: CaseId,
+  decisions: List<Decision> = [],
+  weight: Int = 0,
+  views: Int = 0,
+  answered: Int? = none,
+}
 
 // The verdict that stands, which is the latest.
 pub fn Wording.verdict(self) -> Verdict? { @decisions.last()?.verdict }
@@ -52,6 +59,8 @@ pub fn Wording.verdict(self) -> Verdict? { @decisions.last()?.verdict }
 pub fn Wording.is_final(self) -> Bool {
   @decisions is [.., appealed, latest] and appealed.verdict == latest.verdict
 }
+
+pub fn Wording.was_kept(self) -> Bool { @decisions.any(decision => decision.verdict is :keep) }
 
 pub fn Wording.was_decided_by(self, moderator: Str) -> Bool {
   @decisions.any(decision => decision.moderator == moderator)
@@ -220,6 +229,27 @@ pub fn State.case(self, id: CaseId) -> Case {
 // Someone who has never reported has a clean record.
 pub fn State.reporter(self, id: Str) -> Reporter { @reporters.get(id) else Reporter {} }
 
+// That of the most severe reason among a wording's reports, or 0 if it has none.
+pub fn State.highest_severity(self, id: WordingId) -> Int {
+  var highest = 0
+  for reason in Reason.all {
+    if @reports.count_by(it => it.reason, (id, reason.name)) > 0 {
+      highest = max(highest, reason.severity)
+    }
+  }
+
+  highest
+}
+
+// The keeps of this wording have answered each reason that's no more severe than this.
+pub fn State.answered_severity(self, id: WordingId) -> Int {
+  wording = @wording(id)
+  if wording.answered is some(severity) { return severity }
+
+  // A keep that was saved before `answered` existed answers the reports that were saved with it.
+  if wording.was_kept() { @highest_severity(id) } else { 0 }
+}
+
 // The wordings in a case other than its lead, oldest first.
 pub fn State.variants(self, id: CaseId) -> List<WordingId> {
   claim every wording: Int {
@@ -304,6 +334,11 @@ pub State is saved_state.Stored {
     tx.guard_rule(
       "a post is filed under a text that was reported for it",
       rules.posts_follow_reports(before, after),
+    )
+
+    tx.guard_rule(
+      "a keep answers its text's reasons, for good, and nothing else does",
+      rules.only_keeps_answer(before, after),
     )
 
     nobody_decides_twice = rules.nobody_decides_twice(before, after)
