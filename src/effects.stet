@@ -100,6 +100,7 @@ pub spec fn same_posts(before: State, after: State) -> Bool {
 pub spec fn is_same_report(before: State, after: State, key: (Text, Text)) -> Bool {
   after.reports.row(key)?.wording == before.reports.row(key)?.wording
     and after.reports.row(key)?.reason == before.reports.row(key)?.reason
+    and after.reports.row(key)?.skipped_verdicts == before.reports.row(key)?.skipped_verdicts
 }
 
 pub spec fn same_reports(before: State, after: State) -> Bool {

@@ -101,11 +101,20 @@ pub fn submit(edit state: State, prepared: Prepared, edit batch: Batch) -> Bool 
   if earlier?.wording != some(wording) {
     if earlier is some(moving) { settle_answered(edit state, moving.wording) }
     settle_answered(edit state, wording)
-    totals.put_report(edit state, key, wording, submission.reason)
+    waits = waits_under_keep(state, wording, submission.reason)
+    skipped_verdicts = if waits { state.wording(wording).decisions.size } else { 0 }
+    totals.put_report(edit state, key, wording, submission.reason, skipped_verdicts)
     spreading.reweigh(edit state, submission.reporter, edit batch)
   }
 
   earlier is not none
+}
+
+// Whether a new report of this wording would have to wait for the verdict after its keep.
+fn waits_under_keep(state: State, id: WordingId, reason: Reason) -> Bool {
+  wording = state.wording(id)
+  wording.verdict() is some(:keep)
+    and not (wording.is_final() and reason.severity <= state.answered_severity(id))
 }
 
 // Writes down what an older build's keep answered, before the reports that show it change.

@@ -3,7 +3,7 @@
 
 import ./effects { case_of, decisions_on, lead_of, stage_of }
 import ./ranking
-import ./state { Standing, State, Verdict }
+import ./state { Report, Standing, State, Verdict }
 
 pub proof fn a_new_state_is_valid() {
   claim cases_are_valid(State {})
@@ -79,17 +79,23 @@ pub spec fn posts_match(state: State, wording: Int) -> Bool {
 pub spec fn reports_match(state: State, wording: Int) -> Bool {
   every key: (Text, Text) {
     if state.reports.row(key) is some(report) and report.wording == wording {
-      fits(report.standing, verdict_on(state, wording))
+      fits(report, verdict_on(state, wording), verdict_count(state, wording))
     }
   }
 }
 
-pub spec fn fits(standing: Standing, verdict: Verdict?) -> Bool {
+pub spec fn fits(report: Report, verdict: Verdict?, verdicts: Int) -> Bool {
   match verdict {
-    some(:remove) => standing is :upheld
-    some(:keep) => standing is :dismissed
-    none => standing is :pending(_)
+    some(:remove) => report.standing is :upheld
+    some(:keep) => report.standing is :dismissed
+      or (report.standing is :pending(_) and report.skipped_verdicts >= verdicts)
+    none => report.standing is :pending(_)
   }
+}
+
+pub spec fn verdict_count(state: State, wording: Int) -> Int {
+  decisions = decisions_on(state, wording) else return 0
+  decisions.size
 }
 
 pub spec fn verdict_on(state: State, wording: Int) -> Verdict? {

@@ -404,6 +404,24 @@ test "a report on a text that's already decided is judged at once, and only once
   })
 }
 
+test "a report that comes after a keep waits for the next verdict, unless the keep is final"
+    with scenarios {
+  with_server(() => {
+    _ = report("p1")
+    expect client("ann").get("/cases/1").json_at("lead.waiting") == `{"spam":1}`
+    review_next("ann", "keep")
+    _ = report("p1", reporter: "sam", reason: "other")
+    expect record_of("rita") == (0, 1, 33) and record_of("sam") == (0, 0, 50)
+    expect client("ann").get("/cases/1").json_at("lead.waiting") == `{"other":1}`
+
+    _ = appeal("p1")
+    review_next("bo", "keep")
+    _ = report("p1", reporter: "tom")
+    expect record_of("sam") == (0, 1, 33) and record_of("tom") == (0, 1, 33)
+    expect client("ann").get("/cases/2").json_at("lead.waiting") == "\{}"
+  })
+}
+
 test "a new reliability reaches more pending reports than one batch holds" with scenarios {
   set_time_limit(120s)
   with_server(() => {

@@ -13,7 +13,7 @@ type Edits = Int where -1 <= it <= 2  // How far a report's revision is ahead of
 type Mark = confirmed | different | unmarked
 
 type Step =
-  | report(post: Sample, text: Sample, reporter: Few, is_severe: Bool, views: Few, edits: Edits)
+  | report(post: Sample, text: Sample, reporter: Few, reason: Few, views: Few, edits: Edits)
   | claim_case(moderator: Few)
   | review_case(moderator: Few, verdict: Verdict, first: Mark, others: Mark, is_store_full: Bool)
   | appeal(post: Sample)
@@ -29,9 +29,14 @@ const samples: List<(Text, Int)> = [
   ("I know where you live", 3),
 ]
 
+const sample_reasons: List<Reason> = [:spam, :harassment, :violence]
+
 data ModelPost { text: Int, views: Int, revision: Int }
-data ModelReport { post: Text, reporter: Text, text: Int, severity: Int }
-data ModelDecision { text: Int, moderator: Text, verdict: Verdict }
+data ModelReport { post: Text, reporter: Text, text: Int, reason: Reason, is_waiting: Bool }
+
+// `reasons` are those of the text's reports at that moment.
+data ModelDecision { text: Int, moderator: Text, verdict: Verdict, reasons: List<Reason> }
+
 data ModelClaim { case: Int, moderator: Text, until: Moment }
 
 data Model {
@@ -49,7 +54,34 @@ fn Model.history(self, text: Int) -> List<ModelDecision> { @decisions.filter(d =
 fn Model.verdict(self, text: Int) -> Verdict? { @history(text).last()?.verdict }
 
 fn Model.judged(self, reporter: Str, verdict: Verdict) -> Int {
-  @reports.count(report => report.reporter == reporter and @verdict(report.text) == some(verdict))
+  @reports.count(report => {
+    report.reporter == reporter and not report.is_waiting and @verdict(report.text) == some(verdict)
+  })
+}
+
+fn Model.reports_of(self, text: Int) -> List<ModelReport> { @reports.filter(r => r.text == text) }
+
+fn Model.waiting(self, text: Int) -> List<ModelReport> {
+  @reports_of(text).filter(r => r.is_waiting)
+}
+
+fn Model.is_final(self, text: Int) -> Bool {
+  history = @history(text)
+  history.size >= 2 and history[history.size - 2].verdict == history[history.size - 1].verdict
+}
+
+fn Model.is_answered(self, text: Int, reason: Reason) -> Bool {
+  @history(text).any(made => {
+    made.verdict is :keep and made.reasons.any(given => given.severity >= reason.severity)
+  })
+}
+
+fn Model.would_wait(self, text: Int, reason: Reason) -> Bool {
+  match @verdict(text) {
+    none => true
+    some(:remove) => false
+    some(:keep) => not (@is_final(text) and @is_answered(text, reason))
+  }
 }
 
 fn Model.reliability(self, reporter: Str) -> Int {
@@ -60,18 +92,15 @@ fn Model.reliability(self, reporter: Str) -> Int {
 // Sorts the most pressing case first.
 fn Model.rank(self, case: Int, texts: [Int]) -> (Int, Int, Int) {
   audience = @posts.values().filter(post => texts.has(post.text)).sum(post => post.views)
-  reports = @reports.filter(report => texts.has(report.text))
-  reported = reports.sum(report => report.severity * @reliability(report.reporter))
+  reports = texts.flat_map(text => @waiting(text))
+  reported = reports.sum(report => report.reason.severity * @reliability(report.reporter))
   weight = if @appealed.has(texts[0]) { 1000 } else { reported }
   doublings = if audience == 0 { 0 } else { audience.to_radix(2, 1).size }
   (-weight * (1 + doublings), -audience, case)
 }
 
 fn Model.may_appeal(self, text: Int) -> Bool {
-  history = @history(text)
-  was_upheld =
-    history.size >= 2 and history[history.size - 2].verdict == history[history.size - 1].verdict
-  not history.is_empty() and not was_upheld and not @appealed.has(text)
+  @verdict(text) is not none and not @is_final(text) and not @appealed.has(text)
 }
 
 data World {
@@ -106,14 +135,14 @@ fn World.texts_in(self, case: CaseId) -> List<Int> {
   [@text_of(shown.lead.id)] + shown.variants.map(variant => @text_of(variant.id))
 }
 
-fn World.report(edit self, submission: Submission, text: Int, severity: Int) {
-  (post, reporter) = (submission.post, submission.reporter)
+fn World.report(edit self, submission: Submission, text: Int) {
+  (post, reporter, reason) = (submission.post, submission.reporter, submission.reason)
   if submission.revision < @model.revision(post) { return @report_late(submission) }
 
   most_views = max(@model.posts.get(post)?.views else 0, submission.views)
   @model.posts[post] = ModelPost { text, views: most_views, revision: submission.revision }
   earlier = @model.reports.find_where(report => report.post == post and report.reporter == reporter)
-  report = ModelReport { post, reporter, text, severity }
+  report = ModelReport { post, reporter, text, reason, is_waiting: @model.would_wait(text, reason) }
   match earlier {
     none => @model.reports.push(report)
     some(at) => if @model.reports[at].text != text { @model.reports[at] = report }
@@ -189,7 +218,12 @@ fn World.review_case(
   }
 
   for text in covered {
-    @model.decisions.push(ModelDecision { text, moderator, verdict })
+    reasons = @model.reports_of(text).map(report => report.reason)
+    @model.decisions.push(ModelDecision { text, moderator, verdict, reasons })
+    for edit report in @model.reports {
+      if report.text == text { report.is_waiting = false }
+    }
+
     _ = @model.appealed.swap_remove(text)
   }
 
@@ -267,6 +301,15 @@ fn World.all_actions(self) -> List<views.ActionView> {
   all
 }
 
+// These are right even while a verdict is spreading.
+fn World.compare_waiting(self) {
+  for id in @state.wordings.all().keys() {
+    var expected = Map<Text, Int>()
+    for report in @model.waiting(@text_of(id)) { expected.increment(report.reason.name) }
+    expect views.wording(@state, id).waiting == expected
+  }
+}
+
 fn World.compare(self) {
   // This is what the forum has hidden, once it has applied each action.
   var hidden = Set<Text>()
@@ -310,19 +353,18 @@ fn World.compare(self) {
 
 fn World.take_step(edit self, step: Step) {
   match step {
-    :report(post, sample, reporter, is_severe, audience, edits) => {
+    :report(post, sample, reporter, reason, audience, edits) => {
       (text, wording) = samples[sample]
-      reason: Reason = if is_severe { :harassment } else { :spam }
       submission = Submission {
         post: "p{post}",
         text,
-        reason,
+        reason: sample_reasons[reason],
         reporter: "r{reporter}",
         views: audience * 5,
         revision: max(@model.revision("p{post}") + edits, 0),
       }
 
-      @report(submission, wording, if is_severe { 20 } else { 2 })
+      @report(submission, wording)
     }
     :claim_case(moderator) => _ = @claim_case("m{moderator}")
     :review_case(moderator, verdict, first, others, is_store_full) => @review_case(
@@ -343,9 +385,10 @@ test "the queue agrees with a plain model" (batch_rows: BatchSize, steps: List<S
   var world = World { batch_rows }
 
   // Without some reports to begin with, most steps would have nothing to do.
-  for i in 0..5 { world.take_step(:report(i, i, i % 2, false, 1, min(i, 2))) }
+  for i in 0..5 { world.take_step(:report(i, i, i % 2, 0, 1, min(i, 2))) }
   for step in steps {
     world.take_step(step)
+    world.compare_waiting()
     if world.state.unspread.size() + world.state.unweighed.size() == 0 { world.compare() }
   }
 

@@ -219,10 +219,10 @@ pub fn posts_follow_reports(before: State, after: State) -> Bool {
   })
 }
 
-// Every report is in this index under one verdict or both, so a much-reported post costs no more.
+// Every report is in this index under its reason, so a much-reported post costs no more.
 fn was_reported_as(state: State, post: Str, wording: WordingId) -> Bool {
-  [true, false].any(removes => {
-    state.reports.all_with_key(it => it.changed_by, (wording, removes)).under(post).count() > 0
+  Reason.all.any(reason => {
+    state.reports.all_with_key(it => it.reason, (wording, reason.name)).under(post).count() > 0
   })
 }
 
@@ -235,7 +235,28 @@ pub fn reports_follow_verdicts(before: State, after: State) -> Bool {
 fn has_right_standing(state: State, report: Report) -> Bool {
   wording = state.wordings.get(report.wording) else return false
   latest = wording.decisions.last() else return report.standing is :pending(_)
+  if report.skipped_verdicts >= wording.decisions.size { return report.standing is :pending(_) }
   report.standing == if latest.verdict is :remove { :upheld } else { :dismissed }
+}
+
+// Which verdicts a report skips is settled when it's filed, so the next one always judges it.
+pub fn new_reports_wait(before: State, after: State) -> Bool {
+  after.reports.all_changes(before.reports, (_, was, now) => {
+    report = now else return false
+    if was is some(earlier) and earlier.wording == report.wording {
+      report.skipped_verdicts == earlier.skipped_verdicts
+    } else {
+      report.skipped_verdicts == verdicts_to_skip(before, report)
+    }
+  })
+}
+
+fn verdicts_to_skip(before: State, report: Report) -> Int {
+  wording = before.wordings.get(report.wording) else return 0
+  if wording.decisions.last()?.verdict is not some(:keep) { return 0 }
+  is_final = wording.decisions is [.., upheld, _] and upheld.verdict is :keep
+  is_answered = report.reason.severity <= answered(before, report.wording)
+  if is_final and is_answered { 0 } else { wording.decisions.size }
 }
 
 pub fn only_keeps_answer(before: State, after: State) -> Bool {
@@ -379,8 +400,11 @@ fn is_spread_or_waiting(state: State, id: WordingId) -> Bool {
   wording = state.wordings.get(id) else return false
   latest = wording.decisions.last() else return true
   removes = latest.verdict is :remove
+  for skipped in 0..wording.decisions.size {
+    if state.reports.count_by(it => it.changed_by, (id, removes, skipped)) > 0 { return false }
+  }
+
   state.posts.count_by(it => it.wording, (id, not removes)) == 0
-    and state.reports.count_by(it => it.changed_by, (id, removes)) == 0
 }
 
 pub fn reports_are_weighed(before: State, after: State, time: Moment) -> Bool {

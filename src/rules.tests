@@ -338,3 +338,30 @@ test "what an older build's keep answered is written down before its reports cha
     }) == "a keep answers its text's reasons, for good, and nothing else does"
   }
 }
+
+// Files a report by Sam under the kept wording, and does nothing more about it.
+fn file_under_keep(edit state: State, reason: Reason, skipped_verdicts: Size) {
+  totals.put_report(edit state, ("lead", "sam"), 2, reason, skipped_verdicts)
+}
+
+test "a report that comes after a keep waits for just the next verdict" {
+  rule = "a report that comes after a keep waits, unless that's final and has answered its reason"
+  before = kept_example()
+  for skipped in [0, 1, 2] {
+    expect refusal_from(before, "forum", state => file_under_keep(edit state, :spam, skipped))
+      == if skipped == 1 { "" } else { rule }
+  }
+
+  // Nor can one that the keep has judged go back to waiting.
+  expect refusal_from(before, "", state => {
+    totals.put_report(edit state, ("lead", "rita"), 2, :spam, skipped_verdicts: 1)
+  }) == rule
+}
+
+test "a report that waits can't be judged without a new verdict" {
+  var before = kept_example()
+  file_under_keep(edit before, :spam, 1)
+  expect refusal_from(before, "", state => {
+    _ = state.reports.update(("lead", "sam"), row => { row.standing = :dismissed })
+  }) == "a report is judged by the verdict on its text"
+}

@@ -97,19 +97,28 @@ fn judge_reports(edit state: State, id: WordingId, edit batch: Batch) -> List<Te
   claim invariants.stay_spread(old state, state)
   claim invariants.stay_weighed(old state, state, except: result)
 
-  behind = state.reports.all_with_key(it => it.changed_by, (id, is_removed(state, id)))
-  reports = behind.limit(batch.rows).keys()
+  reports = reports_behind(state, id, batch.rows)
   refresh(edit state, reports, edit batch)
   reports.map(key => key.1)
+}
+
+// The reports that the wording's verdict judges, and hasn't reached yet.
+fn reports_behind(state: State, id: WordingId, limit: Int) -> List<ReportKey> {
+  removes = is_removed(state, id)
+  state.reports
+    .all_by(it => it.changed_by)
+    .under((id, removes))
+    .before((id, removes, state.wording(id).decisions.size))
+    .limit(limit)
+    .keys()
 }
 
 fn update_backlog(edit state: State, id: WordingId, now: Moment) {
   claim invariants.stay_spread(old state, state)
   claim invariants.is_spread(state, id)
 
-  removes = is_removed(state, id)
-  is_done = state.posts.count_by(it => it.wording, (id, not removes)) == 0
-    and state.reports.count_by(it => it.changed_by, (id, removes)) == 0
+  is_done = state.posts.count_by(it => it.wording, (id, not is_removed(state, id))) == 0
+    and reports_behind(state, id, 1).is_empty()
 
   if is_done {
     state.unspread.remove(id)
@@ -165,7 +174,7 @@ fn refresh(edit state: State, reports: [ReportKey], edit batch: Batch) {
 
   for key in reports {
     report = state.reports.get(key) else panic("an index's key names a report")
-    totals.put_report(edit state, key, report.wording, report.reason)
+    totals.put_report(edit state, key, report.wording, report.reason, report.skipped_verdicts)
   }
 
   batch.rows -= reports.size

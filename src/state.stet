@@ -142,12 +142,19 @@ pub data Action { post: Text, hides: Bool }
 // The post and the reporter. This leaves room for only one report from each person on each post.
 pub type ReportKey = (Text, Text)
 
-// A report is upheld if its wording is removed, and dismissed if that's kept. Until then it has the
-// reliability that it was last weighed at.
+// A report is upheld if its wording is removed, and dismissed if a keep has judged it. Until then
+// it has the reliability that it was last weighed at.
 pub type Standing = pending(Reliability) | upheld | dismissed
 
-// `wording` is what the post said when this person last reported it.
-pub data Report { wording: WordingId, reason: Reason, standing: Standing }
+// `wording` is what the post said when this person last reported it. If the report had to wait
+// under a keep, `skipped_verdicts` is how many verdicts the wording had by then, none of which
+// judge it.
+pub data Report {
+  wording: WordingId,
+  reason: Reason,
+  standing: Standing,
+  skipped_verdicts: Size = 0,
+}
 
 // Only a pending report adds to its case's priority.
 pub fn Report.weight(self) -> Int {
@@ -158,16 +165,26 @@ pub data ReportIndexes {
   reason: store.Index<(WordingId, Text)>,
   pending_by_reporter: store.Index<(Text, Int)>,  // and the reliability that it was weighed at
 
-  // A report is here under each verdict that would change its standing, where true is `remove`.
-  changed_by: store.Index<(WordingId, Bool)>,
+  // A report is here under each verdict that would change its standing, where true is `remove`, and
+  // then under how many verdicts have to come before that one.
+  changed_by: store.Index<(WordingId, Bool, Int)>,
+
+  // The pending reports that came after a keep, under their `skipped_verdicts`. So a new verdict
+  // ends their wait at once, though it may take several batches to reach their rows.
+  waiting_by_reason: store.Index<(WordingId, Int, Text)>,
 }
 
 pub ReportIndexes is store.Indexes<ReportKey, Report> {
   fn add_keys(edit self, key: ReportKey, report: Report) {
     @reason.add((report.wording, report.reason.name))
     if report.standing is :pending(reliability) { @pending_by_reporter.add((key.1, reliability)) }
-    if report.standing is not :upheld { @changed_by.add((report.wording, true)) }
-    if report.standing is not :dismissed { @changed_by.add((report.wording, false)) }
+
+    skipped = if report.standing is :pending(_) { report.skipped_verdicts } else { 0 }
+    if report.standing is not :upheld { @changed_by.add((report.wording, true, 0)) }
+    if report.standing is not :dismissed { @changed_by.add((report.wording, false, skipped)) }
+    if skipped > 0 {
+      @waiting_by_reason.add((report.wording, skipped, report.reason.name))
+    }
   }
 }
 
@@ -274,6 +291,11 @@ pub State is saved_state.Stored {
     tx.guard_rule(
       "a report is judged by the verdict on its text",
       rules.reports_follow_verdicts(before, after),
+    )
+
+    tx.guard_rule(
+      "a report that comes after a keep waits, unless that's final and has answered its reason",
+      rules.new_reports_wait(before, after),
     )
 
     tx.guard_rule("a wording's totals add up", rules.wordings_add_up(before, after))

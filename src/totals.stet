@@ -16,14 +16,21 @@ pub fn put_post(edit state: State, id: Str, post: Post) {
   state.posts.put(id, post)
 }
 
-// The report takes its standing from its wording's verdict, or else its reporter's reliability. It
-// replaces any earlier report with that key, which stops counting.
-pub fn put_report(edit state: State, key: ReportKey, wording: WordingId, reason: Reason) {
+// The report takes its standing from the verdict that judges it, or else its reporter's
+// reliability. It replaces any earlier report with that key, which stops counting.
+pub fn put_report(
+  edit state: State,
+  key: ReportKey,
+  wording: WordingId,
+  reason: Reason,
+  skipped_verdicts: Size = 0,
+) {
   claim effects.same_reviews(old state, state)
   claim state.reports.differs_only_at(old state.reports, key)
   claim state.reports.row(key) is some(report)
     and report.wording == wording
     and report.reason == reason
+    and report.skipped_verdicts == skipped_verdicts
   claim if invariants.records_are_true(old state) { invariants.records_are_true(state) }
   claim invariants.stay_spread(old state, state)
   claim invariants.stay_weighed(old state, state, except: [key.1])
@@ -34,13 +41,14 @@ pub fn put_report(edit state: State, key: ReportKey, wording: WordingId, reason:
     count(edit reporter, earlier.standing, -1)
   }
 
-  standing: Standing = match state.wording(wording).verdict() {
+  judged = state.wording(wording)
+  standing: Standing = match judged.verdict() {
     some(:remove) => :upheld
-    some(:keep) => :dismissed
-    none => :pending(reporter.reliability())
+    some(:keep) if skipped_verdicts < judged.decisions.size => :dismissed
+    some(:keep) | none => :pending(reporter.reliability())
   }
 
-  report = Report { wording, reason, standing }
+  report = Report { wording, reason, standing, skipped_verdicts }
   add_to_wording(edit state, wording, weight: report.weight())
   count(edit reporter, standing, 1)
   state.reports.put(key, report)

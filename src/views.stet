@@ -71,13 +71,15 @@ pub fn actions(state: State, after: Int, limit: Int) -> ActionsView {
   ActionsView { actions: listed, next, has_more: next < state.actions.size() }
 }
 
-// `reports` has the count for each reason that was given. Moderators aren't told who reported.
+// `reports` has the count for each reason that was given, and `waiting` counts just those that no
+// verdict has judged. Moderators aren't told who reported.
 pub data WordingView {
   id: WordingId,
   text: Text,
   posts: Int,
   views: Int,
   reports: Map<Text, Int>,
+  waiting: Map<Text, Int>,
   decisions: List<DecisionView>,
 }
 
@@ -87,9 +89,15 @@ fn decision(made: Decision) -> DecisionView {
   DecisionView { case: made.case, verdict: made.verdict, moderator: made.moderator, at: made.at }
 }
 
-// This is all that a moderator's views read of the reports.
+// These two are all that a moderator's views read of the reports.
 pub fn report_count(state: State, id: WordingId, reason: Reason) -> Int {
   state.reports.count_by(it => it.reason, (id, reason.name))
+}
+
+pub fn waiting_count(state: State, id: WordingId, reason: Reason) -> Int {
+  verdicts = state.wording(id).decisions.size
+  if verdicts == 0 { return report_count(state, id, reason) }
+  state.reports.count_by(it => it.waiting_by_reason, (id, verdicts, reason.name))
 }
 
 fn given_reasons(counts: [Int]) -> Map<Text, Int> {
@@ -103,12 +111,14 @@ fn given_reasons(counts: [Int]) -> Map<Text, Int> {
 
 pub fn wording(state: State, id: WordingId) -> WordingView {
   reports = given_reasons(Reason.all.map(reason => report_count(state, id, reason)))
+  waiting = given_reasons(Reason.all.map(reason => waiting_count(state, id, reason)))
   WordingView {
     id,
     text: state.content(id).text,
     posts: state.posts.all_by(it => it.wording).under(id).count(),
     views: state.wording(id).views,
     reports,
+    waiting,
     decisions: state.wording(id).decisions.map(made => decision(made)),
   }
 }
