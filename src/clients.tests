@@ -45,6 +45,8 @@ pub fn queue() -> List<Int> {
   List.filled_by(listed.int_at("cases.size"), i => listed.int_at("cases.{i}.id"))
 }
 
+pub fn priority_of(case: Int) -> Int { client("ann").get("/cases/{case}").int_at("priority") }
+
 // Returns the id of the case that the moderator is given, if any.
 pub fn claim_as(moderator: Str) -> Int? {
   reply = client(moderator).post("/claims", "")

@@ -6,8 +6,8 @@ import server/request_search
 import server/scenarios { Reply, anonymous, kill, power_loss, set_disk_fault, start, wait }
 import server/two_worlds
 import ./clients {
-  actions, appeal, record_of, review_next, claim_as, client, decide, forum, insult, pills, queue,
-  report, threat, token_settings, verdict_on,
+  actions, appeal, record_of, review_next, claim_as, client, decide, forum, insult, pills,
+  priority_of, queue, report, threat, token_settings, verdict_on,
 }
 
 fn with_server(scene: fn()) { scenarios.run(main, settings: token_settings(), scene) }
@@ -485,6 +485,23 @@ test "an appeal needs a verdict, and one covers every copy" with scenarios {
     expect report("p3").json_at("post.is_hidden") == "true"
     _ = report("p4", "{pills}!")
     expect queue() == [2, 3]
+  })
+}
+
+test "an appeal weighs as much as its text's waiting reports, if that's more" with scenarios {
+  with_server(() => {
+    garden = "Lovely garden you have"
+    _ = report("a1", garden)
+    review_next("ann", "keep")
+    expect appeal("a1").int_at("case") == 2
+    _ = report("a1", garden, "sam", "other")
+    expect priority_of(2) == 1000
+    _ = report("a1", garden, "tom", "violence")
+    expect queue() == [2] and priority_of(2) == 3050
+
+    _ = report("b1", "Buy cheap pills now", "tom", "child_safety")
+    review_next("ann", "remove")
+    expect record_of("tom") == (1, 0, 66) and priority_of(2) == 4010
   })
 }
 

@@ -48,8 +48,8 @@ pub fn report_weight(reason: Reason, reliability: Reliability) -> Int {
   reason.severity * reliability
 }
 
-// An appeal weighs as much as a newcomer's report of harassment. So with the same audience, it
-// comes before a report of spam and after one of a threat.
+// An appeal weighs at least as much as a newcomer's report of harassment. So with the same
+// audience, it comes before a report of spam and after one of a threat.
 pub const appeal_weight = 1000
 
 // `weight` is the total for a case's reports, and `views` is the total for its posts.

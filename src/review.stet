@@ -134,6 +134,7 @@ pub fn decide(edit state: State, id: CaseId, ruling: Ruling, moderator: Str, edi
 
   decision = Decision { case: id, verdict: ruling.verdict, moderator, at: batch.now }
   case.stage = :decided(decision, ruling.confirmed)
+  case.waiting_weight = 0
   state.cases.put(id, case)
   state.joinable.remove(id)
 

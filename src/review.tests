@@ -94,7 +94,7 @@ fn Model.rank(self, case: Int, texts: [Int]) -> (Int, Int, Int) {
   audience = @posts.values().filter(post => texts.has(post.text)).sum(post => post.views)
   reports = texts.flat_map(text => @waiting(text))
   reported = reports.sum(report => report.reason.severity * @reliability(report.reporter))
-  weight = if @appealed.has(texts[0]) { 1000 } else { reported }
+  weight = if @appealed.has(texts[0]) { max(1000, reported) } else { reported }
   doublings = if audience == 0 { 0 } else { audience.to_radix(2, 1).size }
   (-weight * (1 + doublings), -audience, case)
 }
@@ -394,4 +394,14 @@ test "the queue agrees with a plain model" (batch_rows: BatchSize, steps: List<S
 
   while world.run_job() {}
   world.compare()
+}
+
+test "an appeal doesn't weigh the reports that its verdict has yet to reach" {
+  var world = World { batch_rows: 1 }
+  for post in 0..3 { world.take_step(:report(post, 0, post, 2, 0, 0)) }
+  world.take_step(:review_case(0, :keep, :unmarked, :unmarked, true))
+  world.take_step(:appeal(0))
+  expect world.state.unspread.has(1) and views.case(world.state, 2).priority == 1000
+  world.take_step(:report(3, 0, 0, 2, 0, 0))
+  expect world.state.unspread.has(1) and views.case(world.state, 2).priority == 60 * 50
 }

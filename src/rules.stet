@@ -356,6 +356,16 @@ pub fn cases_add_up(before: State, after: State) -> Bool {
     )
 }
 
+// A report that changes its weight changes its case's too, so it's enough to look at the cases.
+pub fn waiting_weights_add_up(before: State, after: State) -> Bool {
+  after.cases.all_changes(before.cases, (_, _, now) => {
+    case = now else return false
+    lead = after.wordings.get(case.lead) else return false
+    is_second_look = case.stage is not :decided(_, _) and not lead.decisions.is_empty()
+    case.waiting_weight == if is_second_look { after.waiting_weight(case.lead) } else { 0 }
+  })
+}
+
 // How far a reporter's reports have moved from their counts in one change.
 data Drift { upheld: Int = 0, dismissed: Int = 0 }
 

@@ -69,6 +69,12 @@ test "totals can't drift" {
   expect refusal("forum", state => {
     _ = state.cases.update(3, row => { row.weight += 1 })
   }) == "a case's totals add up"
+
+  for id in [1, 2, 3] {
+    expect refusal("forum", state => {
+      _ = state.cases.update(id, row => { row.waiting_weight += 1 })
+    }) == "a case on a decided text has the weight of its waiting reports"
+  }
 }
 
 test "a claim holds others off, and a decided case stays closed" {

@@ -80,16 +80,21 @@ pub type Stage =
 pub data Appeal { post: Text, statement: Text }
 
 // `lead` is the wording that the case is about. `weight` and `views` are its wordings' totals.
+//
+// An open case on a text that already has a verdict is ranked by `waiting_weight`, since `weight`
+// still counts the reports that the verdict has judged but not yet reached.
 pub data Case {
   lead: WordingId,
   appeal: Appeal? = none,
   stage: Stage = :waiting,
   weight: Int = 0,
   views: Int = 0,
+  waiting_weight: Int = 0,
 }
 
 pub fn Case.priority(self) -> Int {
-  ranking.priority(if @appeal is none { @weight } else { ranking.appeal_weight }, @views)
+  weight = if @appeal is none { @weight } else { max(ranking.appeal_weight, @waiting_weight) }
+  ranking.priority(weight, @views)
 }
 
 pub fn Case.is_held_by(self, moderator: Str) -> Bool {
@@ -183,7 +188,7 @@ pub ReportIndexes is store.Indexes<ReportKey, Report> {
     if report.standing is not :upheld { @changed_by.add((report.wording, true, 0)) }
     if report.standing is not :dismissed { @changed_by.add((report.wording, false, skipped)) }
     if skipped > 0 {
-      @waiting_by_reason.add((report.wording, skipped, report.reason.name))
+      @waiting_by_reason.add_amount((report.wording, skipped, report.reason.name), report.weight())
     }
   }
 }
@@ -267,6 +272,12 @@ pub fn State.answered_severity(self, id: WordingId) -> Int {
   if wording.was_kept() { @highest_severity(id) } else { 0 }
 }
 
+// The total for the reports that came after a wording's keep, and wait for its next verdict.
+pub fn State.waiting_weight(self, id: WordingId) -> Int {
+  verdicts = @wording(id).decisions.size
+  Reason.all.sum(reason => @reports.sum_by(it => it.waiting_by_reason, (id, verdicts, reason.name)))
+}
+
 // The wordings in a case other than its lead, oldest first.
 pub fn State.variants(self, id: CaseId) -> List<WordingId> {
   claim every wording: Int {
@@ -301,6 +312,11 @@ pub State is saved_state.Stored {
     tx.guard_rule("a wording's totals add up", rules.wordings_add_up(before, after))
 
     tx.guard_rule("a case's totals add up", rules.cases_add_up(before, after))
+
+    tx.guard_rule(
+      "a case on a decided text has the weight of its waiting reports",
+      rules.waiting_weights_add_up(before, after),
+    )
 
     claims_are_respected = tx.keeps_rule(
       "nobody takes or decides a case that someone else holds",

@@ -36,7 +36,8 @@ pub fn put_report(
   claim invariants.stay_weighed(old state, state, except: [key.1])
 
   var reporter = state.reporter(key.1)
-  if state.reports.get(key) is some(earlier) {
+  replaced = state.reports.get(key)
+  if replaced is some(earlier) {
     add_to_wording(edit state, earlier.wording, weight: -earlier.weight())
     count(edit reporter, earlier.standing, -1)
   }
@@ -53,6 +54,12 @@ pub fn put_report(
   count(edit reporter, standing, 1)
   state.reports.put(key, report)
   state.reporters.put(key.1, reporter)
+
+  if replaced is some(earlier) and earlier.skipped_verdicts > 0 {
+    weigh_waiting(edit state, earlier.wording)
+  }
+
+  if skipped_verdicts > 0 { weigh_waiting(edit state, wording) }
 }
 
 fn count(edit reporter: Reporter, standing: Standing, change: Int) {
@@ -75,6 +82,18 @@ pub fn move_wording(edit state: State, id: WordingId, to: CaseId) {
   add_to_case(edit state, to, wording.weight, wording.views)
   wording.case = to
   state.wordings.put(id, wording)
+  if not wording.decisions.is_empty() { weigh_waiting(edit state, id) }
+}
+
+// Gives a decided wording's case the weight of its waiting reports, if that case is open.
+fn weigh_waiting(edit state: State, id: WordingId) {
+  claim effects.same_reviews(old state, state)
+
+  case_id = state.wording(id).case
+  var case = state.case(case_id)
+  if case.stage is :decided(_, _) { return }
+  case.waiting_weight = state.waiting_weight(id)
+  state.cases.put(case_id, case)
 }
 
 fn add_to_wording(edit state: State, id: WordingId, weight: Int = 0, views: Int = 0) {
