@@ -7,6 +7,7 @@ import ./grouping
 import ./normal_text
 import ./ranking { Reason }
 import ./invariants
+import ./reopening
 import ./similarity
 import ./spreading { Batch }
 import ./state {
@@ -104,6 +105,10 @@ pub fn submit(edit state: State, prepared: Prepared, edit batch: Batch) -> Bool 
     waits = waits_under_keep(state, wording, submission.reason)
     skipped_verdicts = if waits { state.wording(wording).decisions.size } else { 0 }
     totals.put_report(edit state, key, wording, submission.reason, skipped_verdicts)
+    if waits {
+      reopening.reopen_if_called_for(edit state, wording, submission.reason)
+    }
+
     spreading.reweigh(edit state, submission.reporter, edit batch)
   }
 

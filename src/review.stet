@@ -232,12 +232,17 @@ pub fn open_appeal(edit state: State, appeal: Appeal) -> CaseId {
     fail error.conflict("This post's text has no verdict yet.", code: "not_decided")
   }
 
-  if state.case(wording.case).stage is not :decided(_, _) {
+  latest_case = state.case(wording.case)
+  if latest_case.stage is not :decided(_, _) {
+    if latest_case.is_reopened {
+      fail error.conflict("New reports have reopened this text.", code: "reopened")
+    }
+
     fail error.conflict("This text is already under appeal.", code: "under_appeal")
   }
 
   if wording.is_final() {
-    fail error.conflict("An appeal has already upheld this verdict.", code: "final")
+    fail error.conflict("A second moderator has already upheld this verdict.", code: "final")
   }
 
   id = state.cases.size() + 1

@@ -8,12 +8,14 @@ import ./views
 
 type Few = Int where 0 <= it <= 2
 type Sample = Int where 0 <= it <= 4
+type Crowd = Int where 2 <= it <= 6
 type BatchSize = Int where 1 <= it <= 4
 type Edits = Int where -1 <= it <= 2  // How far a report's revision is ahead of its post's.
 type Mark = confirmed | different | unmarked
 
 type Step =
   | report(post: Sample, text: Sample, reporter: Few, reason: Few, views: Few, edits: Edits)
+  | pile_on(post: Sample, text: Sample, people: Crowd)
   | claim_case(moderator: Few)
   | review_case(moderator: Few, verdict: Verdict, first: Mark, others: Mark, is_store_full: Bool)
   | appeal(post: Sample)
@@ -44,6 +46,7 @@ data Model {
   reports: List<ModelReport> = [],
   decisions: List<ModelDecision> = [],
   appealed: Set<Int> = Set(),
+  reopened: Set<Int> = Set(),
   claims: List<ModelClaim> = [],
 }
 
@@ -89,6 +92,10 @@ fn Model.reliability(self, reporter: Str) -> Int {
   1 + 98 * (upheld + 1) / (upheld + dismissed + 2)
 }
 
+fn Model.is_queued(self, text: Int) -> Bool {
+  @verdict(text) is none or @appealed.has(text) or @reopened.has(text)
+}
+
 // Sorts the most pressing case first.
 fn Model.rank(self, case: Int, texts: [Int]) -> (Int, Int, Int) {
   audience = @posts.values().filter(post => texts.has(post.text)).sum(post => post.views)
@@ -99,9 +106,7 @@ fn Model.rank(self, case: Int, texts: [Int]) -> (Int, Int, Int) {
   (-weight * (1 + doublings), -audience, case)
 }
 
-fn Model.may_appeal(self, text: Int) -> Bool {
-  @verdict(text) is not none and not @is_final(text) and not @appealed.has(text)
-}
+fn Model.may_appeal(self, text: Int) -> Bool { not @is_queued(text) and not @is_final(text) }
 
 data World {
   batch_rows: Int,
@@ -143,9 +148,14 @@ fn World.report(edit self, submission: Submission, text: Int) {
   @model.posts[post] = ModelPost { text, views: most_views, revision: submission.revision }
   earlier = @model.reports.find_where(report => report.post == post and report.reporter == reporter)
   report = ModelReport { post, reporter, text, reason, is_waiting: @model.would_wait(text, reason) }
-  match earlier {
-    none => @model.reports.push(report)
-    some(at) => if @model.reports[at].text != text { @model.reports[at] = report }
+  if earlier is not some(at) or @model.reports[at].text != text {
+    if earlier is some(moved) { _ = @model.reports.remove(moved) }
+    @model.reports.push(report)
+    people = Set.of(@model.waiting(text).map(waiting => waiting.reporter)).size
+    is_called_for = not @model.is_answered(text, reason) or people >= 5
+    if report.is_waiting and not @model.is_queued(text) and is_called_for {
+      @model.reopened.add(text)
+    }
   }
 
   @change("forum", (state, batch) => {
@@ -224,7 +234,7 @@ fn World.review_case(
       if report.text == text { report.is_waiting = false }
     }
 
-    _ = @model.appealed.swap_remove(text)
+    _ = (@model.appealed.swap_remove(text), @model.reopened.swap_remove(text))
   }
 
   @model.claims.retain(held => held.case != case)
@@ -303,9 +313,20 @@ fn World.all_actions(self) -> List<views.ActionView> {
 
 // These are right even while a verdict is spreading.
 fn World.compare_waiting(self) {
+  queue = views.queue(@state, "", 100).cases
+  for entry in queue {
+    texts = @texts_in(entry.id)
+    expect entry.is_reopened == @model.reopened.has(texts[0])
+    if entry.is_reopened { expect texts.size == 1 and not entry.is_appeal }
+  }
+
+  queued = queue.flat_map(entry => @texts_in(entry.id))
   for id in @state.wordings.all().keys() {
+    text = @text_of(id)
+    expect queued.count(other => other == text) == if @model.is_queued(text) { 1 } else { 0 }
+
     var expected = Map<Text, Int>()
-    for report in @model.waiting(@text_of(id)) { expected.increment(report.reason.name) }
+    for report in @model.waiting(text) { expected.increment(report.reason.name) }
     expect views.wording(@state, id).waiting == expected
   }
 }
@@ -328,6 +349,9 @@ fn World.compare(self) {
     expect (@text_of(shown.wording), shown.views, shown.revision)
       == (post.text, post.views, post.revision)
     expect shown.reports == @model.reports.count(report => report.post == id)
+    expect shown.is_reopened == @model.reopened.has(post.text)
+    expect shown.is_under_appeal == @model.appealed.has(post.text)
+    expect shown.is_final == @model.is_final(post.text)
     expect shown.verdict == verdict and shown.is_hidden == hidden.has(id)
     if verdict is not none { expect hidden.has(id) == (verdict == some(:remove)) }
   }
@@ -343,12 +367,6 @@ fn World.compare(self) {
   ranks = queue.map(entry => @model.rank(entry.id, @texts_in(entry.id)))
   expect ranks.is_sorted()
     and ranks == queue.map(entry => (-entry.priority, -entry.views, entry.id))
-
-  queued = queue.flat_map(entry => @texts_in(entry.id))
-  for report in @model.reports {
-    is_open = @model.verdict(report.text) is none or @model.appealed.has(report.text)
-    expect queued.count(text => text == report.text) == if is_open { 1 } else { 0 }
-  }
 }
 
 fn World.take_step(edit self, step: Step) {
@@ -365,6 +383,14 @@ fn World.take_step(edit self, step: Step) {
       }
 
       @report(submission, wording)
+    }
+    :pile_on(post, sample, people) => for i in 0..people {
+      (text, wording) = samples[sample]
+      revision = @model.revision("p{post}")
+      @report(
+        Submission { post: "p{post}", text, reason: :spam, reporter: "r{i}", views: 0, revision },
+        wording,
+      )
     }
     :claim_case(moderator) => _ = @claim_case("m{moderator}")
     :review_case(moderator, verdict, first, others, is_store_full) => @review_case(
@@ -396,12 +422,34 @@ test "the queue agrees with a plain model" (batch_rows: BatchSize, steps: List<S
   world.compare()
 }
 
-test "an appeal doesn't weigh the reports that its verdict has yet to reach" {
+// Five people have reported text 0 for spam, and the keep hasn't reached any of their reports.
+fn just_kept() -> World {
   var world = World { batch_rows: 1 }
-  for post in 0..3 { world.take_step(:report(post, 0, post, 2, 0, 0)) }
+  for post in 0..5 { world.take_step(:pile_on(post, 0, 5)) }
   world.take_step(:review_case(0, :keep, :unmarked, :unmarked, true))
+  world
+}
+
+test "reports that a keep has yet to reach don't help to reopen its text, or weigh on it" {
+  var world = just_kept()
+  world.take_step(:pile_on(0, 0, 6))
+  expect world.state.unspread.has(1) and not world.state.cases.has(2)
+  world.report(
+    Submission { post: "p0", text: samples[0].0, reason: :violence, reporter: "zoe", views: 0 },
+    0,
+  )
+  expect world.state.unspread.has(1) and views.case(world.state, 2).priority == (2 + 60) * 50
+  while world.run_job() { world.compare_waiting() }
+  world.compare()
+}
+
+test "an appeal doesn't weigh the reports that its verdict has yet to reach" {
+  var world = just_kept()
   world.take_step(:appeal(0))
   expect world.state.unspread.has(1) and views.case(world.state, 2).priority == 1000
-  world.take_step(:report(3, 0, 0, 2, 0, 0))
+  world.report(
+    Submission { post: "p0", text: samples[0].0, reason: :violence, reporter: "zoe", views: 0 },
+    0,
+  )
   expect world.state.unspread.has(1) and views.case(world.state, 2).priority == 60 * 50
 }

@@ -157,6 +157,47 @@ fn strands_nothing(after: State, id: CaseId, was: Case?, case: Case) -> Bool {
       .all(wording => { not wording.decisions.is_empty() })
 }
 
+// From then on, `nothing_is_stranded` keeps the text there until it's decided.
+pub fn calls_are_heard(before: State, after: State) -> Bool {
+  called_for(before, after).all(id => is_in_open_case(after, id))
+}
+
+pub fn reopening_is_called_for(before: State, after: State) -> Bool {
+  after.cases.all_changes(before.cases, (_, was, now) => {
+    case = now else return false
+    if was is some(earlier) { return case.is_reopened == earlier.is_reopened }
+    not case.is_reopened or (case.appeal is none and called_for(before, after).has(case.lead))
+  })
+    and after.wordings.all_changes(before.wordings, (id, was, now) => {
+      wording = now else return false
+      if was?.case == some(wording.case) { return true }
+      after.cases.get(wording.case) is some(case) and (case.lead == id or not case.is_reopened)
+    })
+}
+
+// The kept wordings that this change gives a new waiting report, with an unanswered reason or as
+// one of five people's.
+fn called_for(before: State, after: State) -> List<WordingId> {
+  var called = List<WordingId>()
+  _ = after.reports.all_changes(before.reports, (_, was, now) => {
+    report = now else return true
+    id = report.wording
+    if was?.wording != some(id) and report.skipped_verdicts > 0 {
+      is_answered = report.reason.severity <= answered(before, id)
+      if not is_answered or after.waiting_reporters(id, limit: 5).size == 5 { called.push(id) }
+    }
+
+    true
+  })
+
+  called
+}
+
+fn is_in_open_case(state: State, id: WordingId) -> Bool {
+  wording = state.wordings.get(id) else return false
+  state.cases.get(wording.case) is some(case) and case.stage is not :decided(_, _)
+}
+
 // A case that gains a wording has to be within the limit. One that was saved before there was a
 // limit may be over it, and so may a new case that's made only of that one's wordings.
 pub fn cases_stay_readable(before: State, after: State) -> Bool {

@@ -371,3 +371,51 @@ test "a report that waits can't be judged without a new verdict" {
     _ = state.reports.update(("lead", "sam"), row => { row.standing = :dismissed })
   }) == "a report is judged by the verdict on its text"
 }
+
+fn reopen(edit state: State) {
+  state.cases.insert(5, Case { lead: 2, is_reopened: true })
+  totals.move_wording(edit state, 2, to: 5)
+}
+
+// So many other people's reports of the kept wording are waiting, for spam.
+fn with_waiting(people: Int) -> State {
+  var state = kept_example()
+  for i in 0..people { report(edit state, "lead", "Buy cheap pills", "reader{i}") }
+  state
+}
+
+test "a new reason or a fifth person has to reopen a kept text, and nothing else may" {
+  for (people, reason, is_called_for) in [
+    (0, Reason.misinformation, true),
+    (4, Reason.other, true),
+    (3, Reason.spam, false),
+  ] {
+    before = with_waiting(people)
+    left_shut = refusal_from(before, "forum", state => file_under_keep(edit state, reason, 1))
+    reopened = refusal_from(before, "forum", state => {
+      file_under_keep(edit state, reason, 1)
+      reopen(edit state)
+    })
+
+    expect (left_shut, reopened)
+      == if is_called_for {
+        ("a kept text is in the queue once a new reason or five people call for it", "")
+      } else {
+        ("", "a text is reopened alone, and only when a new report calls for it")
+      }
+  }
+}
+
+test "a reopened case stays one, and takes no variant" {
+  rule = "a text is reopened alone, and only when a new report calls for it"
+  var before = with_waiting(5)
+  expect refusal_from(before, "", state => {
+    _ = state.cases.update(5, case => { case.is_reopened = false })
+  }) == rule
+
+  for (post, text) in [("a", "Nice weather today"), ("b", "Nice weather today!")] {
+    report(edit before, post, text)
+  }
+
+  expect refusal_from(before, "", state => totals.move_wording(edit state, 5, to: 5)) == rule
+}

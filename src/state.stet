@@ -55,7 +55,7 @@ pub data Wording {
 // The verdict that stands, which is the latest.
 pub fn Wording.verdict(self) -> Verdict? { @decisions.last()?.verdict }
 
-// Whether an appeal has upheld the verdict.
+// Whether an appeal or a reopened case has upheld the verdict.
 pub fn Wording.is_final(self) -> Bool {
   @decisions is [.., appealed, latest] and appealed.verdict == latest.verdict
 }
@@ -90,11 +90,15 @@ pub data Case {
   weight: Int = 0,
   views: Int = 0,
   waiting_weight: Int = 0,
+  is_reopened: Bool = false,
 }
 
 pub fn Case.priority(self) -> Int {
-  weight = if @appeal is none { @weight } else { max(ranking.appeal_weight, @waiting_weight) }
-  ranking.priority(weight, @views)
+  if @appeal is not none {
+    return ranking.priority(max(ranking.appeal_weight, @waiting_weight), @views)
+  }
+
+  ranking.priority(if @is_reopened { @waiting_weight } else { @weight }, @views)
 }
 
 pub fn Case.is_held_by(self, moderator: Str) -> Bool {
@@ -177,6 +181,7 @@ pub data ReportIndexes {
   // The pending reports that came after a keep, under their `skipped_verdicts`. So a new verdict
   // ends their wait at once, though it may take several batches to reach their rows.
   waiting_by_reason: store.Index<(WordingId, Int, Text)>,
+  waiting_by_reporter: store.Index<(WordingId, Int, Text)>,
 }
 
 pub ReportIndexes is store.Indexes<ReportKey, Report> {
@@ -189,6 +194,7 @@ pub ReportIndexes is store.Indexes<ReportKey, Report> {
     if report.standing is not :dismissed { @changed_by.add((report.wording, false, skipped)) }
     if skipped > 0 {
       @waiting_by_reason.add_amount((report.wording, skipped, report.reason.name), report.weight())
+      @waiting_by_reporter.add((report.wording, skipped, key.1))
     }
   }
 }
@@ -276,6 +282,21 @@ pub fn State.answered_severity(self, id: WordingId) -> Int {
 pub fn State.waiting_weight(self, id: WordingId) -> Int {
   verdicts = @wording(id).decisions.size
   Reason.all.sum(reason => @reports.sum_by(it => it.waiting_by_reason, (id, verdicts, reason.name)))
+}
+
+// The first few people who made those reports, once each. It steps over the rest of a person's
+// reports, so one who has reported thousands of copies costs no more.
+pub fn State.waiting_reporters(self, id: WordingId, limit: Size) -> List<Text> {
+  verdicts = @wording(id).decisions.size
+  var found = List<Text>()
+  while found.size < limit {
+    var waiting = @reports.all_by(it => it.waiting_by_reporter).under((id, verdicts))
+    if found.last() is some(last) { waiting = waiting.after((id, verdicts, last)) }
+    next = waiting.limit(1).keys().first() else break
+    found.push(next.1)
+  }
+
+  found
 }
 
 // The wordings in a case other than its lead, oldest first.
@@ -385,6 +406,16 @@ pub State is saved_state.Stored {
     tx.guard_rule(
       "a text stays in an open case until it's decided",
       rules.nothing_is_stranded(before, after),
+    )
+
+    tx.guard_rule(
+      "a kept text is in the queue once a new reason or five people call for it",
+      rules.calls_are_heard(before, after),
+    )
+
+    tx.guard_rule(
+      "a text is reopened alone, and only when a new report calls for it",
+      rules.reopening_is_called_for(before, after),
     )
 
     tx.guard_rule("a case's texts fit in a reply", rules.cases_stay_readable(before, after))

@@ -13,6 +13,7 @@ pub data PostView {
   case: CaseId,
   verdict: Verdict?,
   is_under_appeal: Bool,
+  is_reopened: Bool,
   is_final: Bool,
   is_hidden: Bool,
   views: Int,
@@ -25,13 +26,15 @@ pub fn post(state: State, id: Str) -> PostView {
   found = error.found(state.posts.get(id))
   judged = state.wording(found.wording)
   latest_case = state.case(judged.case)
+  is_open = latest_case.stage is not :decided(_, _)
   PostView {
     id,
     revision: found.revision,
     wording: found.wording,
     case: judged.case,
     verdict: judged.verdict(),
-    is_under_appeal: latest_case.appeal is not none and latest_case.stage is not :decided(_, _),
+    is_under_appeal: is_open and latest_case.appeal is not none,
+    is_reopened: is_open and latest_case.is_reopened,
     is_final: judged.is_final(),
     is_hidden: found.is_hidden,
     views: found.views,
@@ -136,6 +139,7 @@ pub data AppealView { post: Text, statement: Text }
 pub data CaseView {
   id: CaseId,
   appeal: AppealView?,
+  is_reopened: Bool,
   claimed: ClaimView?,
   decision: DecisionView?,
   priority: Int,
@@ -155,6 +159,7 @@ pub fn case(state: State, id: CaseId) -> CaseView {
       post: appeal.post,
       statement: appeal.statement,
     }),
+    is_reopened: found.is_reopened,
     claimed: claim_on(found),
     decision: if found.stage is :decided(made, _) { decision(made) } else { none },
     priority: found.priority(),
@@ -169,6 +174,7 @@ const excerpt_bytes = 200
 pub data QueueEntry {
   id: CaseId,
   is_appeal: Bool,
+  is_reopened: Bool,
   claimed: ClaimView?,
   priority: Int,
   views: Int,
@@ -184,6 +190,7 @@ pub fn queue(state: State, cursor: Str, limit: Int) -> QueueView {
   page = state.cases.all_by(it => it.queue).page(cursor, limit, (id, found) => QueueEntry {
     id,
     is_appeal: found.appeal is not none,
+    is_reopened: found.is_reopened,
     claimed: claim_on(found),
     priority: found.priority(),
     views: found.views,
