@@ -91,6 +91,8 @@ pub fn record_of(reporter: Str) -> (Int, Int, Int) {
   (reply.int_at("upheld"), reply.int_at("dismissed"), reply.int_at("reliability"))
 }
 
+pub fn reliability_of(reporter: Str) -> Int { record_of(reporter).2 }
+
 pub fn appeal(post: Str, statement: Str = "") -> Reply {
   forum().post("/appeals", json.object().put("post", post).put("statement", statement).finish())
 }
