@@ -301,12 +301,14 @@ fn verdicts_to_skip(before: State, report: Report) -> Int {
 }
 
 pub fn only_keeps_answer(before: State, after: State) -> Bool {
-  after.wordings.all_changes(before.wordings, (id, _, _) => has_right_answer(before, after, id))
+  after.wordings.all_changes(before.wordings, (id, was, now) => {
+    (was?.answered == now?.answered and was?.decisions.size == now?.decisions.size)
+      or has_right_answer(before, after, id)
+  })
     and after.reports.all_changes(before.reports, (_, was, now) => {
-      was?.wording == now?.wording
-        or [was, now].all(
-          row => row is not some(report) or has_right_answer(before, after, report.wording)
-        )
+      if was?.wording == now?.wording { return true }
+      (was is not some(earlier) or has_right_answer(before, after, earlier.wording))
+        and (now is not some(report) or has_right_answer(before, after, report.wording))
     })
 }
 
