@@ -11,7 +11,8 @@ import ./reopening
 import ./similarity
 import ./spreading { Batch }
 import ./state {
-  Content, Post, PostId, PostText, ReporterId, Revision, State, Views, Wording, WordingId,
+  Content, Post, PostId, PostText, ReportKey, ReporterId, Revision, State, Views, Wording,
+  WordingId,
 }
 import ./totals
 
@@ -100,30 +101,54 @@ pub fn submit(edit state: State, prepared: Prepared, edit batch: Batch) -> Bool 
 
   // If the post has been edited, this report takes the place of the earlier one.
   if earlier?.wording != some(wording) {
-    if earlier is some(moving) { settle_answered(edit state, moving.wording) }
-    settle_answered(edit state, wording)
-    waits = waits_under_keep(state, wording, submission.reason)
-    skipped_verdicts = if waits { state.wording(wording).decisions.size } else { 0 }
-    totals.put_report(edit state, key, wording, submission.reason, skipped_verdicts)
-    if waits {
-      reopening.reopen_if_called_for(edit state, wording, submission.reason)
-    }
-
+    file_report(edit state, key, wording, submission.reason)
     spreading.reweigh(edit state, submission.reporter, edit batch)
   }
 
   earlier is not none
 }
 
-// Whether a new report of this wording would have to wait for the verdict after its keep.
-fn waits_under_keep(state: State, id: WordingId, reason: Reason) -> Bool {
+// Files a report that's new to this wording. Under a keep it may wait, and may reopen the text.
+fn file_report(edit state: State, key: ReportKey, id: WordingId, reason: Reason) {
+  spec is_kept = invariants.verdict_on(old state, id) is some(:keep)
+
+  // A reason that no keep has answered gets another look, even if the keep is final.
+  claim if is_kept and reason.severity > (old state).answered_severity(id) {
+    state.reports.row(key)?.standing is some(:pending(_))
+      and effects.case_of(state, id) is some(case)
+      and invariants.is_open(state, case)
+  }
+
+  // A keep that isn't final judges no report that comes after it.
+  claim if is_kept and not (old state).wording(id).is_final() {
+    state.reports.row(key)?.standing is some(:pending(_))
+  }
+
+  // No post is hidden or restored.
+  claim identical(state.posts, old state.posts) and identical(state.actions, old state.actions)
+
+  claim state.reports.differs_only_at(old state.reports, key)
+  claim state.reports.row(key)?.wording == some(id)
+  claim effects.only_opens_cases(old state, state) and effects.same_decisions(old state, state)
+  claim if invariants.cases_are_valid(old state) { invariants.cases_are_valid(state) }
+  claim if invariants.records_are_true(old state) { invariants.records_are_true(state) }
+  claim invariants.stay_spread(old state, state)
+  claim invariants.stay_weighed(old state, state, except: [key.1])
+
   wording = state.wording(id)
-  wording.verdict() is some(:keep)
-    and not (wording.is_final() and reason.severity <= state.answered_severity(id))
+  is_answered = reason.severity <= state.answered_severity(id)
+  waits = wording.verdict() is some(:keep) and not (wording.is_final() and is_answered)
+
+  if state.reports.get(key) is some(earlier) { settle_answered(edit state, earlier.wording) }
+  settle_answered(edit state, id)
+  totals.put_report(edit state, key, id, reason, if waits { wording.decisions.size } else { 0 })
+  if waits { reopening.reopen_if_called_for(edit state, id, is_answered) }
 }
 
 // Writes down what an older build's keep answered, before the reports that show it change.
 fn settle_answered(edit state: State, id: WordingId) {
+  claim effects.same_reviews(old state, state)
+
   var wording = state.wording(id)
   if wording.answered is none and wording.was_kept() {
     wording.answered = state.answered_severity(id)

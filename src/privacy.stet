@@ -41,6 +41,15 @@ pub fn a_reports_author_changes_no_view(
   }
 
   prove every id: Int {
+    every reason: Reason {
+      if views.waiting_count(state, id, reason) returns now
+          and views.waiting_count(was, id, reason) returns earlier {
+        now == earlier
+      }
+    }
+  }
+
+  prove every id: Int {
     if views.wording(state, id) returns now and views.wording(was, id) returns earlier {
       identical(now, earlier)
     }

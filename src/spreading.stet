@@ -104,13 +104,24 @@ fn judge_reports(edit state: State, id: WordingId, edit batch: Batch) -> List<Te
 
 // The reports that the wording's verdict judges, and hasn't reached yet.
 fn reports_behind(state: State, id: WordingId, limit: Int) -> List<ReportKey> {
+  claim if result.is_empty() and limit > 0 { invariants.reports_match(state, id) }
+
   removes = is_removed(state, id)
-  state.reports
-    .all_by(it => it.changed_by)
-    .under((id, removes))
-    .before((id, removes, state.wording(id).decisions.size))
-    .limit(limit)
-    .keys()
+  var found = List<ReportKey>()
+  for skipped in 0..state.wording(id).decisions.size {
+    invariant if found.is_empty() and limit > 0 {
+      every key: ReportKey {
+        if state.reports.row(key) is some(report) and report.wording == id {
+          skipped == 0 or invariants.fits(report, invariants.verdict_on(state, id), skipped)
+        }
+      }
+    }
+
+    behind = state.reports.all_with_key(it => it.changed_by, (id, removes, skipped))
+    found.append(behind.limit(limit - found.size).keys())
+  }
+
+  found
 }
 
 fn update_backlog(edit state: State, id: WordingId, now: Moment) {

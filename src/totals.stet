@@ -31,6 +31,11 @@ pub fn put_report(
     and report.wording == wording
     and report.reason == reason
     and report.skipped_verdicts == skipped_verdicts
+  claim if invariants.verdict_on(state, wording) is some(:keep)
+      and skipped_verdicts >= invariants.verdict_count(state, wording) {
+    state.reports.row(key)?.standing is some(:pending(_))
+  }
+
   claim if invariants.records_are_true(old state) { invariants.records_are_true(state) }
   claim invariants.stay_spread(old state, state)
   claim invariants.stay_weighed(old state, state, except: [key.1])
@@ -54,6 +59,7 @@ pub fn put_report(
   count(edit reporter, standing, 1)
   state.reports.put(key, report)
   state.reporters.put(key.1, reporter)
+  prove if invariants.records_are_true(old state) { invariants.records_are_true(state) }
 
   if replaced is some(earlier) and earlier.skipped_verdicts > 0 {
     weigh_waiting(edit state, earlier.wording)
