@@ -66,6 +66,8 @@ The rest are as built:
   an appeal or a reopened case.
 - A report that follows an edit back to a kept text waits like a new one, though that keep had
   dismissed it before. One that follows an edit away no longer counts toward the five people.
+- Until a kept text is reopened or appealed, its waiting reports show in its decided case, and add to
+  that case's priority unless it was an appeal or reopened. The case stays out of the queue.
 - A keep of a text whose reports have all followed edits away answers nothing.
 - A keep that was saved before texts could be reopened answers every report that was saved under its
   text, even one that came after it.
