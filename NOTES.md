@@ -2,28 +2,19 @@
 
 ## Open questions about the spec
 
-- **What is "normalized" text?** Only differences that can't change the meaning are ignored, since a
-  decision spreads to the copies unseen. Punctuation, accents and digits count, and so does the case
-  of a word with a slash.
-- **Who may appeal, and how often?** Either verdict can be appealed, since a mistaken "keep" would
-  otherwise protect a text forever. A verdict is final once an appeal or a reopened case has upheld
-  it. One that was overturned can be appealed again, to a third moderator, and waits if there is none.
-- **What about a variant that a decision doesn't mention?** It isn't confirmed, so it goes back to
-  the queue. It may have joined the case after the moderator read it.
-- **What if every moderator has decided on a text?** Its reopened case waits for a new moderator, and
-  it can't be appealed meanwhile. One person can bring that about, by giving a graver reason on another
-  copy after each keep.
-- **May a moderator skip a case?** One that they give back is handed to them again. The owner has left
-  this as it is for now.
+- **May an appeal or a reopened case be handed to a moderator who has already decided on its text?**
+  The ticket's refusals don't cover that, but rule 3 forbids it. So it gets 409 `already_decided`,
+  which is checked after the ticket's four.
 
 ## Rules that must always hold
 
 1. Reporting a post again doesn't make my report count twice.
 2. My post is hidden or restored only by a moderator's verdict on its own text: either on an
    identical copy, or on a variant that the moderator confirmed.
-3. My appeal, or a reopened case, never goes to a moderator who has already decided on that text.
-4. A moderator is given the most pressing case that they may take, and nobody else decides it while
-   they hold it.
+3. My appeal, or a reopened case, never goes to a moderator who has already decided on that text, even
+   by a handover.
+4. A moderator is given the most pressing case that they may take, unless a colleague hands them one,
+   and nobody else decides it while they hold it.
 5. The forum hears of every post to hide or restore, in order, even across a crash.
 6. My reliability reflects the standing verdict on each of my reports that has been judged, once each.
    A keep doesn't judge a report that comes after it, unless it's final and the reason is answered.
@@ -40,10 +31,24 @@
 15. A reason that a keep has answered stays answered.
 16. A kept text is reopened only by a report that starts to wait, and only if its reason isn't answered
     or five different people's reports are waiting.
+17. Once I've handed a case over, my colleague holds it and I don't, even after a crash.
+18. Nobody but me can hand over a case that I hold.
+19. A handover never leaves me holding two cases.
 
 ## Other rules that a user would notice
 
-The owner has settled these four:
+The owner has settled these:
+- Normalizing ignores only differences that can't change the meaning, since a decision spreads to the
+  copies unseen. Punctuation, accents and digits count, and so does the case of a word with a slash.
+- Either verdict can be appealed, since a mistaken "keep" would otherwise protect a text forever. A
+  verdict is final once an appeal or a reopened case has upheld it. One that was overturned can be
+  appealed again, to a third moderator, and waits if there is none.
+- A variant that a decision doesn't mention isn't confirmed, so it goes back to the queue. It may have
+  joined the case after the moderator read it.
+- Once every moderator has decided on a text, its reopened case waits for a new moderator, and it can't
+  be appealed meanwhile. One person can bring that about, by giving a graver reason on another copy
+  after each keep.
+- Giving a case back doesn't skip it: the next claim returns it, if it's still the most pressing.
 - Priorities stay visible, even where one gives away a reliability, as that of a case with one report
   does. Only who reported is kept from moderators.
 - An appeal stays with the text that was appealed, so winning it doesn't restore a post that has been
@@ -73,8 +78,8 @@ The rest are as built:
   text, even one that came after it.
 - An appeal covers one wording and all of its copies. Variants that were confirmed along with it
   keep their verdict, and are appealed separately. Overturning a verdict also corrects reliability.
-- A moderator holds one case at a time. A lapsed claim is still good until someone else takes the
-  case, or its holder claims again.
+- A moderator holds one case at a time. A lapsed claim is still good, for a decision or a handover,
+  until someone else takes the case, or its holder claims again or is handed another.
 - A decision updates 500 rows before it's answered, or none if the store has no room for them, and
   the rest just after. Its posts come first, then its reports, and then the weights of those
   reporters' other reports.
