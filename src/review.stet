@@ -1,4 +1,4 @@
-// Claiming a case, deciding it, and appealing the verdict.
+// Claiming a case, handing it over, deciding it, and appealing the verdict.
 
 import error
 import json { Json }
@@ -76,6 +76,24 @@ pub fn release(edit state: State, id: CaseId, moderator: Str) {
   var case = held_case(state, id, moderator)
   case.stage = :waiting
   state.cases.put(id, case)
+}
+
+// Gives the sender's case to a colleague, wherever it stands in the queue.
+pub fn hand_over(edit state: State, id: CaseId, sender: Str, colleague: Str, now: Moment) {
+  require colleague != sender
+
+  case = held_case(state, id, sender)
+  other = state.cases.find(it => it.holder, colleague)
+  if other is some((_, held)) and held.is_reserved(now) {
+    fail error.conflict("That moderator is working on another case.", code: "busy")
+  }
+
+  if state.wording(case.lead).was_decided_by(colleague) {
+    fail error.conflict("That moderator has already decided on this text.", code: "already_decided")
+  }
+
+  if other is some((lapsed, _)) { release(edit state, lapsed, colleague) }
+  hold(edit state, id, colleague, now)
 }
 
 // The verdict is on the case's lead and the `confirmed` variants. Those that are `different` in

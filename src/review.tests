@@ -9,6 +9,7 @@ import ./views
 type Few = Int where 0 <= it <= 2
 type Sample = Int where 0 <= it <= 4
 type Crowd = Int where 2 <= it <= 6
+type Seats = Int where 1 <= it <= 2
 type BatchSize = Int where 1 <= it <= 4
 type Edits = Int where -1 <= it <= 2  // How far a report's revision is ahead of its post's.
 type Mark = confirmed | different | unmarked
@@ -17,6 +18,7 @@ type Step =
   | report(post: Sample, text: Sample, reporter: Few, reason: Few, views: Few, edits: Edits)
   | pile_on(post: Sample, text: Sample, people: Crowd)
   | claim_case(moderator: Few)
+  | hand_over(sender: Few, seats_away: Seats, case: Sample?)  // With none, it's the one they hold.
   | review_case(moderator: Few, verdict: Verdict, first: Mark, others: Mark, is_store_full: Bool)
   | appeal(post: Sample)
   | run_jobs
@@ -206,6 +208,41 @@ fn World.claim_case(edit self, moderator: Str) -> CaseId? {
   expected
 }
 
+// The status and code that a handover is refused with, if it is.
+fn World.handover_refusal(self, case: CaseId, sender: Str, colleague: Str) -> (Int, Text)? {
+  if not @state.cases.has(case) { return (404, "") }
+  if not @model.claims.any(held => held.case == case and held.moderator == sender) {
+    return (409, "not_held")
+  }
+
+  if @model.claims.any(held => held.moderator == colleague and @now < held.until) {
+    return (409, "busy")
+  }
+
+  has_decided = @texts_in(case).any(text => {
+    @model.history(text).any(made => made.moderator == colleague)
+  })
+
+  if has_decided { (409, "already_decided") } else { none }
+}
+
+fn World.hand_over(edit self, case: CaseId, sender: Str, colleague: Str) {
+  expected = @handover_refusal(case, sender, colleague)
+  if expected is none {
+    @model.claims.retain(held => held.case != case and held.moderator != colleague)
+    @model.claims.push(ModelClaim { case, moderator: colleague, until: @now + 15m })
+  }
+
+  @change(sender, (state, batch) => {
+    var refusal: (Int, Text)? = none
+    hand_over(edit state, case, sender, colleague, batch.now) catch e {
+      refusal = (e.status, "{e.code}")
+    }
+
+    expect refusal == expected
+  })
+}
+
 fn World.review_case(
   edit self,
   moderator: Str,
@@ -331,6 +368,16 @@ fn World.compare_waiting(self) {
   }
 }
 
+fn World.compare_claims(self) {
+  shown = views.queue(@state, "", 100).cases.filter_map(entry => {
+    held = try entry.claimed
+    ModelClaim { case: entry.id, moderator: held.moderator, until: held.until }
+  })
+
+  expect shown.sorted_by(held => held.case) == @model.claims.sorted_by(held => held.case)
+  expect Set.of(shown.map(held => held.moderator)).size == shown.size
+}
+
 fn World.compare(self) {
   // This is what the forum has hidden, once it has applied each action.
   var hidden = Set<Text>()
@@ -393,6 +440,12 @@ fn World.take_step(edit self, step: Step) {
       )
     }
     :claim_case(moderator) => _ = @claim_case("m{moderator}")
+    :hand_over(sender, seats_away, named) => {
+      name = "m{sender}"
+      held = @model.claims.first_where(held => held.moderator == name)?.case
+      case = named else held else @claim_case(name) else return
+      @hand_over(case, name, "m{(sender + seats_away) % 3}")
+    }
     :review_case(moderator, verdict, first, others, is_store_full) => @review_case(
       "m{moderator}",
       verdict,
@@ -415,6 +468,7 @@ test "the queue agrees with a plain model" (batch_rows: BatchSize, steps: List<S
   for step in steps {
     world.take_step(step)
     world.compare_waiting()
+    world.compare_claims()
     if world.state.unspread.size() + world.state.unweighed.size() == 0 { world.compare() }
   }
 

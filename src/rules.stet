@@ -16,7 +16,9 @@ pub fn reports_stay(before: State, after: State) -> Bool {
 
 pub fn claims_are_respected(before: State, after: State, user: Str, time: Moment) -> Bool {
   after.cases.all_changes(before.cases, (_, was, now) => {
-    now is some(case) and respects_claim(was, case, user, time)
+    now is some(case)
+      and (respects_claim(was, case, user, time)
+        or makes_way_for_handover(before, after, was, case, user, time))
   })
 }
 
@@ -29,22 +31,38 @@ fn respects_claim(was: Case?, case: Case, user: Str, now: Moment) -> Bool {
     :decided(_, _) => false
     :claimed(holder, until) => match case.stage {
       :waiting => holder == user
-      :claimed(taker, _) => taker == user and (holder == user or until <= now)
+      :claimed(taker, _) => holder == user or (taker == user and until <= now)
       :decided(decision, _) => holder == user and decision.moderator == user
     }
   }
+}
+
+// Whether a lapsed claim goes back to the queue because the user has handed its holder a case.
+fn makes_way_for_handover(
+  before: State,
+  after: State,
+  was: Case?,
+  case: Case,
+  user: Str,
+  now: Moment,
+) -> Bool {
+  some(:claimed(holder, until)) = was?.stage else return false
+  if case.stage is not :waiting or now < until { return false }
+  (handed, _) = after.cases.find(it => it.holder, holder) else return false
+  before.cases.get(handed) is some(earlier) and is_claimed_by(earlier, user)
 }
 
 fn is_claimed_by(case: Case, user: Str) -> Bool {
   case.stage is :claimed(holder, _) and holder == user
 }
 
-pub fn claims_go_in_order(before: State, after: State, time: Moment) -> Bool {
+pub fn claims_go_in_order(before: State, after: State, user: Str, time: Moment) -> Bool {
   after.cases.all_changes(before.cases, (id, was, now) => {
     if now?.stage == was?.stage { return true }
     some(:claimed(taker, _)) = now?.stage else return true
     is_renewal = was?.stage is some(:claimed(holder, until)) and holder == taker and time < until
-    is_renewal or is_first_for(after, id, taker, time)
+    is_handover = was is some(earlier) and is_claimed_by(earlier, user) and taker != user
+    is_renewal or is_handover or is_first_for(after, id, taker, time)
   })
 }
 

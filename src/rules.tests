@@ -78,7 +78,7 @@ test "totals can't drift" {
 }
 
 test "a claim holds others off, and a decided case stays closed" {
-  rule = "nobody takes or decides a case that someone else holds"
+  rule = "nobody takes, hands over or decides a case that someone else holds"
   stages: List<Stage> = [:waiting, :claimed("cy", start), :decided(removal_by("cy"), [])]
   for stage in stages {
     expect refusal("cy", state => set_stage(edit state, 3, stage)) == rule
@@ -100,6 +100,59 @@ test "a moderator can't skip a more pressing case, unless they may not take it" 
     == ""
   expect refusal_from(before, "cy", state => set_stage(edit state, 3, :claimed("cy", start)))
     == "a moderator is given the most pressing case that they may take"
+}
+
+test "only a case's holder hands it over, even once their claim has lapsed" {
+  rule = "nobody takes, hands over or decides a case that someone else holds"
+  var before = example()
+  set_stage(edit before, 3, :claimed("bo", each(start, start + 15m)))
+  for user in ["bo", "ann", "forum", ""] {
+    expect refusal_from(
+      before,
+      user,
+      state => set_stage(edit state, 3, :claimed("cy", start + 15m)),
+    ) == if user == "bo" { "" } else { rule }
+  }
+
+  // Nor can anyone hand over a case that's free.
+  expect refusal("bo", state => set_stage(edit state, 2, :claimed("cy", start + 15m))) == rule
+}
+
+test "a colleague loses their case only if its claim has lapsed, and they're handed another" {
+  rule = "nobody takes, hands over or decides a case that someone else holds"
+  for (until, taker, expected) in [
+    (start, "cy", ""),
+    (start + 1ms, "cy", rule),
+    (start, "ann", rule),
+  ] {
+    var before = example()
+    set_stage(edit before, 2, :claimed("cy", until))
+    expect refusal_from(before, "bo", state => {
+      set_stage(edit state, 2, :waiting)
+      set_stage(edit state, 3, :claimed(taker, start + 15m))
+    }) == expected
+
+    expect refusal_from(before, "bo", state => set_stage(edit state, 2, :waiting)) == rule
+  }
+}
+
+test "an appeal can't be handed to the moderator who decided" {
+  var before = example()
+  set_stage(edit before, 2, :claimed("cy", start + 15m))
+  expect refusal_from(before, "cy", state => set_stage(edit state, 2, :claimed("ann", start + 15m)))
+    == "no case goes to a moderator who has decided on its text"
+}
+
+test "a lapsed claim doesn't let its holder, or anyone else, skip a more pressing case" {
+  var before = example()
+  set_stage(edit before, 3, :claimed("bo", start))
+  for user in ["bo", "cy"] {
+    expect refusal_from(
+      before,
+      user,
+      state => set_stage(edit state, 3, :claimed(user, start + 15m)),
+    ) == "a moderator is given the most pressing case that they may take"
+  }
 }
 
 // Closes Bo's case, and gives his verdict to the `covered` wordings.

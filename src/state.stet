@@ -340,7 +340,7 @@ pub State is saved_state.Stored {
     )
 
     claims_are_respected = tx.keeps_rule(
-      "nobody takes or decides a case that someone else holds",
+      "nobody takes, hands over or decides a case that someone else holds",
       rules.claims_are_respected(before, after, tx.user_id, tx.now),
     )
     proved require claims_are_respected
@@ -437,7 +437,7 @@ pub State is saved_state.Stored {
 
     tx.guard_rule(
       "a moderator is given the most pressing case that they may take",
-      rules.claims_go_in_order(before, after, tx.now),
+      rules.claims_go_in_order(before, after, tx.user_id, tx.now),
     )
 
     if not tx.skips_proof {
