@@ -32,6 +32,8 @@ pub fn Credentials.sign_in(self, request: http.SignInRequest) -> auth.SignIn<Tex
   auth.by_proof(auth.verify_token(request.bearer(), @moderators), moderator_role)
 }
 
+pub fn is_moderator(name: Str) -> Bool { settings.Given<Credentials>.get().moderators.has(name) }
+
 // The forum's application.
 pub check Forum { pub caller: SignedIn<Text> }
 

@@ -53,6 +53,19 @@ pub fn claim_as(moderator: Str) -> Int? {
   if reply.status() == 204 { none } else { reply.int_at("id") }
 }
 
+pub fn hand_over(sender: Str, case: Int, to: Str) -> Reply {
+  client(sender).post("/cases/{case}/handover", json.object().put("to", to).finish())
+}
+
+// Who holds each open case, most pressing first, with "" for nobody.
+pub fn holders() -> List<Text> {
+  listed = client("ann").get("/cases")
+  List.filled_by(listed.int_at("cases.size"), i => {
+    is_free = listed.json_at("cases.{i}.claimed") == "null"
+    if is_free { "" } else { listed.text_at("cases.{i}.claimed.moderator") }
+  })
+}
+
 pub fn decide(
   moderator: Str,
   case: Int,

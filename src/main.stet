@@ -35,7 +35,8 @@ fn main() {
 
   // Check the settings first, since opening the data may upgrade it, and that can't be undone.
   http_config.validate(host)
-  with saved_state.Store = database.open(store_options) {
+  with saved_state.Store = database.open(store_options),
+      settings.Given = settings.give(credentials) {
     cores.each(config.core_count(port), _ => {
       http.serve(
         host,

@@ -1,13 +1,14 @@
 // These tests run the real server on a simulated network, disk and clock.
 import json
 import tasks
+import time
 import server/access_test { Customer }
 import server/request_search
 import server/scenarios { Reply, anonymous, kill, power_loss, set_disk_fault, start, wait }
 import server/two_worlds
 import ./clients {
-  actions, appeal, record_of, review_next, claim_as, client, decide, forum, insult, pills,
-  priority_of, queue, reliability_of, report, threat, token_settings, verdict_on,
+  actions, appeal, record_of, review_next, claim_as, client, decide, forum, hand_over, holders,
+  insult, pills, priority_of, queue, reliability_of, report, threat, token_settings, verdict_on,
 }
 
 fn with_server(scene: fn()) { scenarios.run(main, settings: token_settings(), scene) }
@@ -719,6 +720,105 @@ test "whatever fails, a decision is saved whole or not at all, and a retry does 
   })
 }
 
+fn is_conflict(reply: Reply, code: Str) -> Bool {
+  reply.status() == 409 and reply.text_at("error") == code
+}
+
+// Opens case 1 at 1500, and case 2 at 100.
+fn report_two_cases() {
+  _ = report("p1", "Personne ici ne veut de vous", "rita", "hate")
+  _ = report("p2", "Buy cheap pills now", "sam")
+}
+
+test "a case that's handed over is the colleague's, wherever it stands in the queue"
+    with scenarios {
+  with_server(() => {
+    report_two_cases()
+    expect claim_as("ann") == 1
+    wait(5m)
+    sent = Moment.from_ms(Clock.now().ms())  // The store counts whole milliseconds.
+    handed = hand_over("ann", 1, "bo")
+    expect handed.status() == 200 and handed.text_at("claimed.moderator") == "bo"
+    expect time.parse(handed.text_at("claimed.until")) is some(until)
+      and sent + 15m <= until <= Clock.now() + 15m
+    expect queue() == [1, 2] and holders() == ["bo", ""]
+    expect priority_of(1) == 1500 and priority_of(2) == 100
+    expect is_conflict(decide("ann", 1, "remove"), "not_held")
+    expect is_conflict(client("ann").delete("/cases/1/claim"), "not_held")
+    expect is_conflict(hand_over("ann", 1, "cy"), "not_held")
+    expect claim_as("ann") == 2
+
+    kill()
+    start(token_settings())
+    _ = report("p3", "I know where you live", "tom", "violence")
+    expect priority_of(3) == 3000 and claim_as("bo") == 1
+    listed = client("ann").get("/cases").body
+    expect is_conflict(hand_over("ann", 2, "bo"), "busy")
+    expect queue() == [3, 1, 2] and holders() == ["", "bo", "ann"] and actions().is_empty()
+
+    for to in ["ann", "Cy", "cy ", "dee", "forum", ""] {
+      reply = hand_over("ann", 2, to)
+      expect reply.status() == 400 and reply.text_at("error") == "not_a_colleague"
+    }
+
+    expect client("ann").post("/cases/2/handover", "\{}").status() == 400
+    expect hand_over("ann", 99, "dee").status() == 400
+      and hand_over("ann", 99, "cy").status() == 404
+    expect is_conflict(hand_over("cy", 2, "bo"), "not_held")
+    expect hand_over("forum", 2, "cy").status() == 403
+    expect client("ann").get("/cases").body == listed
+
+    expect decide("bo", 1, "remove").text_at("decision.moderator") == "bo"
+    expect actions() == ["hide p1"] and reliability_of("rita") == 66
+    for (sender, to) in [("ann", "bo"), ("bo", "cy"), ("cy", "ann")] {
+      expect hand_over(sender, 2, to).status() == 200 and holders() == ["", to]
+    }
+
+    expect client("ann").delete("/cases/2/claim").status() == 204 and claim_as("ann") == 3
+  })
+}
+
+test "a case is handed over with its variants, and not once it's decided" with scenarios {
+  with_server(() => {
+    _ = report("v1", "Go back to your village", "rita", "hate")
+    expect report("v2", "Go back to your village!", "sam").int_at("post.case") == 1
+    expect claim_as("ann") == 1
+    expect hand_over("ann", 1, "cy").text_at("variants.0.text") == "Go back to your village!"
+    expect decide("cy", 1, "remove", confirmed: [2]).status() == 200
+    expect actions() == ["hide v1", "hide v2"]
+    expect is_conflict(hand_over("cy", 1, "bo"), "not_held")
+  })
+}
+
+test "a lapsed claim can be handed over, and doesn't make a colleague busy" with scenarios {
+  with_server(() => {
+    report_two_cases()
+    expect claim_as("ann") == 1 and claim_as("bo") == 2
+    wait(16m)
+    expect hand_over("ann", 1, "bo").status() == 200 and holders() == ["bo", ""]
+    expect is_conflict(decide("bo", 2, "keep"), "not_held")
+    wait(16m)
+    expect claim_as("cy") == 1
+  })
+}
+
+test "an appeal or a reopened case isn't handed to a moderator who has decided on its text"
+    with scenarios {
+  with_server(() => {
+    _ = report("p1")
+    review_next("ann", "keep")
+    _ = if each(true, false) { appeal("p1") } else { report("p1", pills, "sam", "violence") }
+    _ = report("p2", insult)
+    expect claim_as("ann") == 3 and claim_as("bo") == 2
+    expect is_conflict(hand_over("bo", 2, "ann"), "busy")
+
+    // The refusal leaves Ann her lapsed claim.
+    wait(16m)
+    expect is_conflict(hand_over("bo", 2, "ann"), "already_decided") and holders() == ["bo", "ann"]
+    expect hand_over("bo", 2, "cy").status() == 200 and holders() == ["cy", "ann"]
+  })
+}
+
 // The service has one forum, so the access test's customers share everything, and only roles
 // differ.
 fn set_up_customer(name: Str) -> Customer {
@@ -726,6 +826,7 @@ fn set_up_customer(name: Str) -> Customer {
   _ = report("{name}-1", text, reporter: name, reason: "child_safety")
   _ = report("{name}-2", "{text}!", reporter: name)
   case = claim_as("ann") else panic("a case was just reported")
+  _ = (hand_over("ann", case, "cy"), hand_over("cy", case, "ann"))
   _ = client("ann").delete("/cases/{case}/claim")
   review_next("ann", "remove")
   _ = appeal("{name}-1")
@@ -760,6 +861,10 @@ test "moderators can't tell who reported" with scenarios {
     expect decide("bo", 1, "keep").status() == 409 and claim_as("bo") == 1
     expect ["ann", "bo"].map(name => client(name).delete("/cases/1/claim").status()) == [409, 204]
     expect claim_as("ann") == 1
+    expect [("bo", "ann"), ("ann", "bo"), ("bo", "ann")].map(((sender, to)) => {
+      hand_over(sender, 1, to).status()
+    }) == [409, 200, 200]
+
     expect decide("ann", 1, "remove", confirmed: [1]).status() == 400
     expect decide("ann", 1, "remove", confirmed: [2]).status() == 200
     expect appeal("p2").status() == 201 and claim_as("bo") == 2

@@ -2,6 +2,7 @@
 // reports that fills it doesn't stop cases from being decided.
 
 import error
+import json { Json }
 import server/http { Request, Response }
 import server/verbs { Verbs }
 import ./access { Moderator }
@@ -15,6 +16,7 @@ pub fn add_routes(edit router: http.Router<Text>) {
   router.read("GET /cases/:id", show_case)
   router.write("POST /claims", claim_case)
   router.write("DELETE /cases/:id/claim", release_case)
+  router.write("POST /cases/:id/handover", hand_over_case)
   router.write("POST /cases/:id/decision", decide_case)
 }
 
@@ -42,6 +44,25 @@ fn release_case(moderator: Moderator, request: Request, id: CaseId) -> Response 
     tx.allow_when_full()
     review.release(edit state, id, tx.user_id)
     http.empty(204)
+  })
+}
+
+data Handover is Json { to: Text }
+
+fn hand_over_case(
+  moderator: Moderator,
+  request: Request,
+  id: CaseId,
+  handover: Handover,
+) -> Response {
+  database.write(request, moderator.caller, (state, tx) => {
+    tx.allow_when_full()
+    if handover.to == tx.user_id or not access.is_moderator(handover.to) {
+      fail error.bad_request("A case can go only to another moderator.", code: "not_a_colleague")
+    }
+
+    review.hand_over(edit state, id, tx.user_id, handover.to, tx.now)
+    http.json_of(200, views.case(state, id))
   })
 }
 
