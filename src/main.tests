@@ -819,6 +819,53 @@ test "an appeal or a reopened case isn't handed to a moderator who has decided o
   })
 }
 
+test "of two cases that are handed to one colleague at the same time, they get one" with scenarios {
+  with_server(() => {
+    report_two_cases()
+    expect claim_as("ann") == 1 and claim_as("bo") == 2
+    senders = ["ann", "bo"]
+    replies = simulate(only: [], () => tasks.map_index(2, i => hand_over(senders[i], i + 1, "cy")))
+    winner = if replies[0].status() == 200 { 0 } else { 1 }
+    expect replies[winner].status() == 200 and is_conflict(replies[1 - winner], "busy")
+    expect holders() == if winner == 0 { ["cy", "bo"] } else { ["ann", "cy"] }
+  })
+}
+
+test "a handover that races other claims never gives anyone two cases" with scenarios {
+  with_server(() => {
+    report_two_cases()
+    expect claim_as("ann") == 1
+    wait(16m)
+    replies = simulate(only: [], () => tasks.map_index(3, i => match i {
+      0 => hand_over("ann", 1, "bo")
+      1 => client("bo").post("/claims", "")
+      else => client("cy").post("/claims", "")
+    }))
+
+    // Whoever claims first would be given Ann's lapsed case, unless she has handed it over by then.
+    (bos, cys) = (replies[1].int_at("id"), replies[2].int_at("id"))
+    expect bos + cys == 3 and holders() == if bos == 1 { ["bo", "cy"] } else { ["cy", "bo"] }
+    expect if replies[0].status() == 200 { bos == 1 } else { is_conflict(replies[0], "not_held") }
+  })
+}
+
+test "whatever fails, a handover is saved whole or not at all, and a retry does it once"
+    with scenarios {
+  with_server(() => {
+    report_two_cases()
+    expect claim_as("ann") == 1 and claim_as("bo") == 2
+    wait(16m)
+    ann = client("ann").with_header("idempotency-key", "handover-1")
+    reply = simulate(() => ann.post("/cases/1/handover", `{"to":"bo"}`))
+    expect holders() == ["bo", ""] or (holders() == ["ann", "bo"] and reply.end is not :status(200))
+
+    expect ann.post("/cases/1/handover", `{"to":"bo"}`).status() == 200
+    power_loss()
+    start(token_settings())
+    expect holders() == ["bo", ""]
+  })
+}
+
 // The service has one forum, so the access test's customers share everything, and only roles
 // differ.
 fn set_up_customer(name: Str) -> Customer {

@@ -19,7 +19,7 @@ def start(**settings):
     env = dict(
         os.environ,
         FORUM_TOKENS=f"forum:{token('forum')}",
-        MODERATOR_TOKENS=f"ann:{token('ann')},bo:{token('bo')}",
+        MODERATOR_TOKENS=",".join(f"{name}:{token(name)}" for name in ["ann", "bo", "cy"]),
         **settings,
     )
     server = subprocess.Popen(
