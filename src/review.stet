@@ -81,6 +81,36 @@ pub fn release(edit state: State, id: CaseId, moderator: Str) {
 // Gives the sender's case to a colleague, wherever it stands in the queue.
 pub fn hand_over(edit state: State, id: CaseId, sender: Str, colleague: Str, now: Moment) {
   require colleague != sender
+  claim succeeds == may_hand_over(old state, id, sender, colleague, now)
+  claim if fails { identical(state, old state) }
+  claim if succeeds {
+    effects.stage_of(state, id) is some(:claimed(holder, until))
+      and holder == colleague
+      and until == now + 15m
+  }
+
+  // The colleague is left with no other case.
+  claim if succeeds {
+    every other: Int { other == id or not is_holder(state, other, colleague) }
+  }
+
+  // The case that they had goes back to the queue, and nothing else changes.
+  claim if succeeds {
+    every other: Int {
+      if (old state).cases.row(other) is some(was) {
+        state.cases.row(other) is some(case)
+          and identical(case, Case { ..was, stage: case.stage })
+          and (other == id
+            or case.stage
+              == if is_holder(old state, other, colleague) { :waiting } else { was.stage })
+      } else {
+        state.cases.row(other) is none
+      }
+    }
+  }
+
+  claim identical(state, State { ..old state, cases: state.cases })
+  claim if succeeds and invariants.cases_are_valid(old state) { invariants.cases_are_valid(state) }
 
   case = held_case(state, id, sender)
   other = state.cases.find(it => it.holder, colleague)
@@ -94,6 +124,22 @@ pub fn hand_over(edit state: State, id: CaseId, sender: Str, colleague: Str, now
 
   if other is some((lapsed, _)) { release(edit state, lapsed, colleague) }
   hold(edit state, id, colleague, now)
+}
+
+spec fn may_hand_over(state: State, id: Int, sender: Str, colleague: Str, now: Moment) -> Bool {
+  lead = effects.lead_of(state, id) else return false
+  decisions = effects.decisions_on(state, lead) else return false
+  is_holder(state, id, sender)
+    and (every decision in decisions { decision.moderator != colleague })
+    and every other: Int {
+      if effects.stage_of(state, other) is some(:claimed(holder, until)) {
+        holder != colleague or until <= now
+      }
+    }
+}
+
+spec fn is_holder(state: State, id: Int, moderator: Str) -> Bool {
+  effects.stage_of(state, id) is some(:claimed(holder, _)) and holder == moderator
 }
 
 // The verdict is on the case's lead and the `confirmed` variants. Those that are `different` in

@@ -47,9 +47,15 @@ fn makes_way_for_handover(
   now: Moment,
 ) -> Bool {
   some(:claimed(holder, until)) = was?.stage else return false
-  if case.stage is not :waiting or now < until { return false }
-  (handed, _) = after.cases.find(it => it.holder, holder) else return false
-  before.cases.get(handed) is some(earlier) and is_claimed_by(earlier, user)
+  case.stage is :waiting and until <= now and not hands_nothing(before, after, user, holder)
+}
+
+fn hands_nothing(before: State, after: State, sender: Str, colleague: Str) -> Bool {
+  after.cases.all_changes(before.cases, (_, was, now) => {
+    earlier = was else return true
+    case = now else return true
+    not (is_claimed_by(earlier, sender) and is_claimed_by(case, colleague))
+  })
 }
 
 fn is_claimed_by(case: Case, user: Str) -> Bool {
