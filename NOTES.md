@@ -80,6 +80,8 @@ The rest are as built:
   keep their verdict, and are appealed separately. Overturning a verdict also corrects reliability.
 - A moderator holds one case at a time. A lapsed claim is still good, for a decision or a handover,
   until someone else takes the case, or its holder claims again or is handed another.
+- A handover to a name that isn't another moderator's gets 400 `not_a_colleague`. A path whose case id
+  isn't a number gets 404 before `to` is looked at, as on the other routes.
 - A decision updates 500 rows before it's answered, or none if the store has no room for them, and
   the rest just after. Its posts come first, then its reports, and then the weights of those
   reporters' other reports.
