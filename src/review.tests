@@ -23,6 +23,7 @@ type Step =
   | appeal(post: Sample)
   | run_jobs
   | wait
+  | claim_and_leave(moderator: Few)
 
 // Each text has the number of its wording in the model. The first two are identical copies.
 const samples: List<(Text, Int)> = [
@@ -456,6 +457,10 @@ fn World.take_step(edit self, step: Step) {
     :appeal(post) => @appeal("p{post}")
     :run_jobs => _ = @run_job()
     :wait => @now += 8m
+    :claim_and_leave(moderator) => {
+      _ = @claim_case("m{moderator}")
+      @now += 15m  // The claim lapses at just this moment.
+    }
   }
 }
 
