@@ -40,11 +40,11 @@ Each of these follows the written rules, was seen on the built server, and could
 
 You have already accepted these, and they still happen:
 - Thirty `child_safety` reports that arrive while a moderator reads a case of spam are all dismissed by
-  the keep, and that reason can no longer reopen the text.
+  the keep, and one more such report doesn't reopen the text.
 - Once one person has drawn a keep from every moderator, someone else's `child_safety` report opens a
   case that nobody can take, and an appeal gets 409.
 - With 256 MB full, a verdict on 60,000 copies with 200-byte ids hid 25,500 and stopped. The log said
-  so, but the decision and `/healthz` got 200. The rest were hidden after restarting.
+  so, but the decision and `/healthz` got 200. The rest were hidden after a restart with more memory.
 - Without revisions, a late report restores a removed threat.
 - After a backup is restored, the forum can miss an action with no error.
 - `example.com?v=Ab` is hidden with `example.com?v=aB`.
