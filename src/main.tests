@@ -647,6 +647,74 @@ test "a keep of a text whose reports have all left answers nothing" with scenari
   })
 }
 
+// How many reports of a case's lead give each reason, as JSON.
+fn reasons_in(case: Int) -> Text { client("ann").get("/cases/{case}").json_at("lead.reports") }
+
+const photos = "Message me for photos"
+
+test "a repeat's graver reason replaces the report's, which still counts once" with scenarios {
+  with_server(() => {
+    _ = report("p1", photos)
+    _ = report("p2", "Go back to your village", "sam", "hate")
+    for reason in ["child_safety", "spam"] {
+      repeat = report("p1", photos, reason: reason)
+      expect repeat.status() == 200 and repeat.json_at("is_repeat") == "true"
+      expect queue() == [1, 2] and priority_of(1) == 5000 and priority_of(2) == 1500
+      expect reasons_in(1) == `{"child_safety":1}` and repeat.int_at("post.reports") == 1
+    }
+
+    kill()
+    start(token_settings())
+    expect claim_as("ann") == 1 and decide("ann", 1, "remove").status() == 200
+    expect record_of("rita") == (1, 0, 66)
+  })
+}
+
+test "a repeat whose graver reason no keep has answered waits, and reopens the text"
+    with scenarios {
+  with_server(() => {
+    _ = report("p1", photos)
+    review_next("ann", "keep")
+    expect record_of("rita") == (0, 1, 33)
+    expect report("p1", photos, reason: "child_safety").status() == 200
+    expect queue() == [2] and first_entry() == (false, true) and priority_of(2) == 5000
+    expect record_of("rita") == (0, 0, 50) and claim_as("ann") is none
+
+    expect claim_as("bo") == 2 and decide("bo", 2, "keep").status() == 200
+    expect record_of("rita") == (0, 1, 33)
+    _ = report("p1", photos, reason: "child_safety")
+    expect queue().is_empty() and record_of("rita") == (0, 1, 33)
+  })
+}
+
+test "a repeat's graver reason is ignored if a keep has answered it, but not under a remove"
+    with scenarios {
+  with_server(() => {
+    _ = report("p1", photos)
+    _ = report("p1", photos, "sam", "hate")
+    review_next("ann", "keep")
+    expect report("p1", photos, reason: "harassment").status() == 200
+    expect queue().is_empty() and record_of("rita") == (0, 1, 33)
+    expect reasons_in(1) == `{"spam":1,"hate":1}`
+
+    _ = report("p2", "Buy cheap pills now", "tom")
+    review_next("ann", "remove")
+    expect report("p2", "Buy cheap pills now", "tom", "hate").status() == 200
+    expect reasons_in(2) == `{"hate":1}` and record_of("tom") == (1, 0, 66)
+    expect queue().is_empty() and actions() == ["hide p2"]
+  })
+}
+
+test "one person's repeats that race leave one report, with the gravest reason" with scenarios {
+  with_server(() => {
+    _ = report("p1")
+    review_next("ann", "keep")
+    reasons = ["hate", "child_safety", "violence"]
+    _ = simulate(only: [], () => tasks.map_index(3, i => report("p1", reason: reasons[i])))
+    expect queue() == [2] and priority_of(2) == 5000 and reasons_in(2) == `{"child_safety":1}`
+  })
+}
+
 test "people who report at the same time reopen a text once" with scenarios {
   with_server(() => {
     _ = report("p1")
