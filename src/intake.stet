@@ -62,6 +62,15 @@ pub fn submit(edit state: State, prepared: Prepared, edit batch: Batch) -> Bool 
       and state.contents.row(post.wording)?.digest == normal_text.digest(sent.text)
   }
 
+  // No reason is lost. The report now has one that's at least as grave, unless the text stands kept
+  // and that has been answered.
+  claim if succeeds {
+    state.reports.row((sent.post, sent.reporter)) is some(report)
+      and (report.reason.severity >= sent.reason.severity
+        or (invariants.verdict_on(old state, report.wording) is some(:keep)
+          and sent.reason.severity <= (old state).answered_severity(report.wording)))
+  }
+
   // No other post or report is filed anew.
   claim every id: Text {
     id == sent.post or effects.is_same_post(old state, state, id)

@@ -90,6 +90,15 @@ fn Model.would_wait(self, text: Int, reason: Reason) -> Bool {
   }
 }
 
+fn Model.is_replaced(self, first: ModelReport, by: ModelReport) -> Bool {
+  if by.text != first.text { return true }
+  if by.reason.severity <= first.reason.severity { return false }
+  match @verdict(by.text) {
+    none | some(:remove) => true
+    some(:keep) => not @is_answered(by.text, by.reason)
+  }
+}
+
 fn Model.reliability(self, reporter: Str) -> Int {
   (upheld, dismissed) = (@judged(reporter, :remove), @judged(reporter, :keep))
   1 + 98 * (upheld + 1) / (upheld + dismissed + 2)
@@ -151,8 +160,8 @@ fn World.report(edit self, submission: Submission, text: Int) {
   @model.posts[post] = ModelPost { text, views: most_views, revision: submission.revision }
   earlier = @model.reports.find_where(report => report.post == post and report.reporter == reporter)
   report = ModelReport { post, reporter, text, reason, is_waiting: @model.would_wait(text, reason) }
-  if earlier is not some(at) or @model.reports[at].text != text {
-    if earlier is some(moved) { _ = @model.reports.remove(moved) }
+  if earlier is not some(at) or @model.is_replaced(@model.reports[at], by: report) {
+    if earlier is some(replaced) { _ = @model.reports.remove(replaced) }
     @model.reports.push(report)
     people = Set.of(@model.waiting(text).map(waiting => waiting.reporter)).size
     is_called_for = not @model.is_answered(text, reason) or people >= 5
@@ -363,10 +372,16 @@ fn World.compare_waiting(self) {
     text = @text_of(id)
     expect queued.count(other => other == text) == if @model.is_queued(text) { 1 } else { 0 }
 
-    var expected = Map<Text, Int>()
-    for report in @model.waiting(text) { expected.increment(report.reason.name) }
-    expect views.wording(@state, id).waiting == expected
+    shown = views.wording(@state, id)
+    expect shown.reports == count_reasons(@model.reports_of(text))
+    expect shown.waiting == count_reasons(@model.waiting(text))
   }
+}
+
+fn count_reasons(reports: [ModelReport]) -> Map<Text, Int> {
+  var counts = Map<Text, Int>()
+  for report in reports { counts.increment(report.reason.name) }
+  counts
 }
 
 fn World.compare_claims(self) {
