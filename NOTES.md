@@ -34,6 +34,8 @@
 17. Once I've handed a case over, my colleague holds it and I don't, even after a crash.
 18. Nobody but me can hand over a case that I hold.
 19. A handover never leaves me holding two cases.
+20. If I report a post again for a graver reason that no keep has answered, moderators are shown that
+    reason, and my report still counts once.
 
 ## Other rules that a user would notice
 
@@ -46,8 +48,7 @@ The owner has settled these:
 - A variant that a decision doesn't mention isn't confirmed, so it goes back to the queue. It may have
   joined the case after the moderator read it.
 - Once every moderator has decided on a text, its reopened case waits for a new moderator, and it can't
-  be appealed meanwhile. One person can bring that about, by giving a graver reason on another copy
-  after each keep.
+  be appealed meanwhile. One person can bring that about, by giving a graver reason after each keep.
 - Giving a case back doesn't skip it: the next claim returns it, if it's still the most pressing.
 - Priorities stay visible, even where one gives away a reliability, as that of a case with one report
   does. Only who reported is kept from moderators.
@@ -62,8 +63,8 @@ The owner has settled these:
 The rest are as built:
 - A blank text is refused, since a verdict on it would cover every post that has only a picture.
 - A malformed report, such as a blank one, gets 400 even if its revision is stale too.
-- A repeated report keeps its first reason. If the post's text has changed, it replaces the earlier
-  report, which then stops counting toward its old case and toward the reporter's record.
+- If a post's text has changed, a repeated report replaces the earlier one, whatever its reason. That
+  one then stops counting toward its old case and toward the reporter's record.
 - Other people's reports stay with the text that they reported, which stays in the queue.
 - A hidden post that's edited stays hidden until its new text has a verdict.
 - A post's view count is the highest that any accepted report gave.

@@ -11,7 +11,7 @@ import ./reopening
 import ./similarity
 import ./spreading { Batch }
 import ./state {
-  Content, Post, PostId, PostText, ReportKey, ReporterId, Revision, State, Views, Wording,
+  Content, Post, PostId, PostText, Report, ReportKey, ReporterId, Revision, State, Views, Wording,
   WordingId,
 }
 import ./totals
@@ -81,9 +81,10 @@ pub fn submit(edit state: State, prepared: Prepared, edit batch: Batch) -> Bool 
       or effects.is_same_report(old state, state, other)
   }
 
-  // Reporting the same text again changes no report and no reliability.
+  // Reporting the same text again, for no graver a reason, changes no report and no reliability.
   claim if (old state).reports.row((sent.post, sent.reporter)) is some(first)
-      and (old state).contents.row(first.wording)?.digest == normal_text.digest(sent.text) {
+      and (old state).contents.row(first.wording)?.digest == normal_text.digest(sent.text)
+      and sent.reason.severity <= first.reason.severity {
     identical(state.reports, old state.reports) and identical(state.reporters, old state.reporters)
   }
 
@@ -107,9 +108,7 @@ pub fn submit(edit state: State, prepared: Prepared, edit batch: Batch) -> Bool 
 
   key = (submission.post, submission.reporter)
   earlier = state.reports.get(key)
-
-  // If the post has been edited, this report takes the place of the earlier one.
-  if earlier?.wording != some(wording) {
+  if earlier is not some(first) or is_replaced(state, first, wording, submission.reason) {
     file_report(edit state, key, wording, submission.reason)
     spreading.reweigh(edit state, submission.reporter, edit batch)
   }
@@ -117,7 +116,16 @@ pub fn submit(edit state: State, prepared: Prepared, edit batch: Batch) -> Bool 
   earlier is not none
 }
 
-// Files a report that's new to this wording. Under a keep it may wait, and may reopen the text.
+// A repeat takes the place of the earlier report if the post has been edited, or if its reason is
+// graver and no standing keep has answered that.
+fn is_replaced(state: State, earlier: Report, id: WordingId, reason: Reason) -> Bool {
+  if earlier.wording != id { return true }
+  if reason.severity <= earlier.reason.severity { return false }
+  state.wording(id).verdict() is not some(:keep) or reason.severity > state.answered_severity(id)
+}
+
+// Files a report, in place of any that has its key. Under a keep it may wait, and may reopen the
+// text.
 fn file_report(edit state: State, key: ReportKey, id: WordingId, reason: Reason) {
   spec is_kept = invariants.verdict_on(old state, id) is some(:keep)
 
@@ -137,7 +145,7 @@ fn file_report(edit state: State, key: ReportKey, id: WordingId, reason: Reason)
   claim identical(state.posts, old state.posts) and identical(state.actions, old state.actions)
 
   claim state.reports.differs_only_at(old state.reports, key)
-  claim state.reports.row(key)?.wording == some(id)
+  claim state.reports.row(key) is some(report) and report.wording == id and report.reason == reason
   claim effects.only_opens_cases(old state, state) and effects.same_decisions(old state, state)
   claim if invariants.cases_are_valid(old state) { invariants.cases_are_valid(state) }
   claim if invariants.records_are_true(old state) { invariants.records_are_true(state) }

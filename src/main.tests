@@ -104,11 +104,11 @@ test "the queue is ranked by severity, audience and the number of reporters" wit
   })
 }
 
-test "a case adds up its copies, and a repeat adds nothing" with scenarios {
+test "a case adds up its copies, and a repeat with no graver reason adds nothing" with scenarios {
   with_server(() => {
     _ = report("p1", views: 3)
     _ = report("p2", reason: "hate", views: 4)
-    _ = report("p1", reason: "child_safety", views: 3)
+    for reason in ["spam", "other"] { _ = report("p1", reason: reason, views: 3) }
     case = client("ann").get("/cases/1")
     expect case.int_at("priority") == (2 + 30) * 50 * 4
     expect (case.int_at("lead.posts"), case.int_at("views")) == (2, 7)
@@ -533,7 +533,7 @@ test "a graver reason reopens a kept text, and a remove of it can be appealed" w
     review_next("ann", "keep")
     expect reliability_of("rita") == 33
     expect report("p1", school, "sam").status() == 201
-    expect report("p1", school, "rita", "child_safety").status() == 200
+    expect report("p1", school, "rita").status() == 200
     expect queue().is_empty() and record_of("sam") == (0, 0, 50)
 
     toms = report("p2", school.upper_ascii(), "tom", "child_safety", views: 4)

@@ -199,6 +199,11 @@ pub fn reopening_is_called_for(before: State, after: State) -> Bool {
     })
 }
 
+// Whether the report has the text and the reason that it had. Otherwise this change has filed it.
+fn is_filed_alike(was: Report?, now: Report?) -> Bool {
+  was?.wording == now?.wording and was?.reason == now?.reason
+}
+
 // The kept wordings that this change gives a new waiting report, with an unanswered reason or as
 // one of five people's.
 fn called_for(before: State, after: State) -> List<WordingId> {
@@ -206,7 +211,7 @@ fn called_for(before: State, after: State) -> List<WordingId> {
   _ = after.reports.all_changes(before.reports, (_, was, now) => {
     report = now else return true
     id = report.wording
-    if was?.wording != some(id) and report.skipped_verdicts > 0 {
+    if not is_filed_alike(was, now) and report.skipped_verdicts > 0 {
       is_answered = report.reason.severity <= answered(before, id)
       if not is_answered or after.waiting_reporters(id, limit: 5).size == 5 { called.push(id) }
     }
@@ -257,7 +262,7 @@ fn matches_verdict(state: State, post: Post) -> Bool {
 pub fn nothing_is_filed(before: State, after: State) -> Bool {
   after.posts.all_changes(before.posts, (_, was, now) => {
     was?.wording == now?.wording and was?.revision == now?.revision
-  }) and after.reports.all_changes(before.reports, (_, was, now) => was?.wording == now?.wording)
+  }) and after.reports.all_changes(before.reports, (_, was, now) => is_filed_alike(was, now))
 }
 
 pub fn revisions_never_fall(before: State, after: State) -> Bool {
@@ -266,14 +271,13 @@ pub fn revisions_never_fall(before: State, after: State) -> Bool {
   })
 }
 
-// A report is filed under its post's wording, and keeps its first reason while it's there.
+// A report is filed under its post's wording, and its reason only gets graver while it's there.
 pub fn reports_follow_posts(before: State, after: State) -> Bool {
   after.reports.all_changes(before.reports, (key, was, now) => {
-    if was?.wording == now?.wording {
-      was?.reason == now?.reason
-    } else {
-      after.posts.get(key.0)?.wording == now?.wording
-    }
+    if is_filed_alike(was, now) { return true }
+    after.posts.get(key.0)?.wording == now?.wording
+      and (was?.wording != now?.wording
+        or (was?.reason.severity else 0) < (now?.reason.severity else 0))
   })
 }
 
@@ -308,11 +312,21 @@ fn has_right_standing(state: State, report: Report) -> Bool {
 pub fn new_reports_wait(before: State, after: State) -> Bool {
   after.reports.all_changes(before.reports, (_, was, now) => {
     report = now else return false
-    if was is some(earlier) and earlier.wording == report.wording {
+    if was is some(earlier) and is_filed_alike(was, now) {
       report.skipped_verdicts == earlier.skipped_verdicts
     } else {
       report.skipped_verdicts == verdicts_to_skip(before, report)
     }
+  })
+}
+
+// Otherwise a repeat could undo its report's dismissal, with no moderator to look again.
+pub fn keeps_settle_repeats(before: State, after: State) -> Bool {
+  after.reports.all_changes(before.reports, (_, was, now) => {
+    report = now else return false
+    if was?.wording != now?.wording or was?.reason == now?.reason { return true }
+    before.wordings.get(report.wording)?.decisions.last()?.verdict is not some(:keep)
+      or report.reason.severity > answered(before, report.wording)
   })
 }
 
@@ -330,7 +344,7 @@ pub fn only_keeps_answer(before: State, after: State) -> Bool {
       or has_right_answer(before, after, id)
   })
     and after.reports.all_changes(before.reports, (_, was, now) => {
-      if was?.wording == now?.wording { return true }
+      if is_filed_alike(was, now) { return true }
       (was is not some(earlier) or has_right_answer(before, after, earlier.wording))
         and (now is not some(report) or has_right_answer(before, after, report.wording))
     })

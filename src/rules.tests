@@ -245,13 +245,16 @@ test "a variant's post can't be moved to the lead, to be hidden with it" {
     == "a post is filed under a text that was reported for it"
 }
 
-test "only the forum adds a report, and it stays as it was made" {
+test "only the forum adds a report or changes its reason, which only gets graver" {
   expect refusal("forum", state => totals.put_report(edit state, ("lead", "sam"), 2, :spam)) == ""
-  expect refusal("", state => totals.put_report(edit state, ("lead", "sam"), 2, :spam))
-    == "only the forum says which text a post has, or what was reported"
+  expect refusal("forum", state => totals.put_report(edit state, ("lead", "rita"), 2, :hate)) == ""
+  for (reporter, reason) in [("sam", Reason.spam), ("rita", Reason.hate)] {
+    expect refusal("", state => totals.put_report(edit state, ("lead", reporter), 2, reason))
+      == "only the forum says which text a post has, or what was reported"
+  }
 
-  rule = "a report changes only to follow an edit of its post"
-  expect refusal("forum", state => totals.put_report(edit state, ("lead", "rita"), 2, :hate))
+  rule = "a report changes only to follow an edit of its post, or to a graver reason"
+  expect refusal("forum", state => totals.put_report(edit state, ("lead", "rita"), 2, :other))
     == rule
   expect refusal("forum", state => totals.put_report(edit state, ("lead", "rita"), 3, :spam))
     == rule
@@ -385,7 +388,11 @@ test "a keep answers just its text's reasons, and they stay answered" {
 test "what an older build's keep answered is written down before its reports change" {
   var before = kept_example()
   set_answered(edit before, 2, none)
-  for (post, text) in [("copy", "Buy cheap pills"), ("lead", "Nice weather today")] {
+  for (post, text) in [
+    ("copy", "Buy cheap pills"),
+    ("lead", "Buy cheap pills"),
+    ("lead", "Nice weather today"),
+  ] {
     expect refusal_from(before, "forum", state => {
       report(edit state, post, text, reason: :hate)
       expect state.answered_severity(2) == 2
@@ -457,6 +464,23 @@ test "a new reason or a fifth person has to reopen a kept text, and nothing else
         ("", "a text is reopened alone, and only when a new report calls for it")
       }
   }
+}
+
+// Gives Rita's dismissed report of the kept wording another reason, and does nothing more about it.
+fn raise_under_keep(edit state: State, skipped_verdicts: Size) {
+  totals.put_report(edit state, ("lead", "rita"), 2, :hate, skipped_verdicts)
+}
+
+test "a graver reason under a keep has to wait and reopen the text, and can't if it's answered" {
+  var before = kept_example()
+  expect refusal_from(before, "forum", state => raise_under_keep(edit state, 0))
+    == "a report that comes after a keep waits, unless that's final and has answered its reason"
+  expect refusal_from(before, "forum", state => raise_under_keep(edit state, 1))
+    == "a kept text is in the queue once a new reason or five people call for it"
+
+  set_answered(edit before, 2, Reason.hate.severity)
+  expect refusal_from(before, "forum", state => raise_under_keep(edit state, 1))
+    == "a report of a kept text doesn't change to a reason that's answered"
 }
 
 test "a reopened case stays one, and takes no variant" {

@@ -330,6 +330,11 @@ pub State is saved_state.Stored {
       rules.new_reports_wait(before, after),
     )
 
+    tx.guard_rule(
+      "a report of a kept text doesn't change to a reason that's answered",
+      rules.keeps_settle_repeats(before, after),
+    )
+
     tx.guard_rule("a wording's totals add up", rules.wordings_add_up(before, after))
 
     tx.guard_rule("a case's totals add up", rules.cases_add_up(before, after))
@@ -385,7 +390,7 @@ pub State is saved_state.Stored {
     proved require revisions_never_fall
 
     reports_are_filed_once = tx.keeps_rule(
-      "a report changes only to follow an edit of its post",
+      "a report changes only to follow an edit of its post, or to a graver reason",
       rules.reports_follow_posts(before, after),
     )
     proved require reports_are_filed_once
