@@ -715,6 +715,74 @@ test "one person's repeats that race leave one report, with the gravest reason" 
   })
 }
 
+const nice_photo = "Nice photo"
+
+// Ann keeps k1, in case 1, and removes p1.
+fn keep_one_and_remove_another() {
+  _ = report("k1", nice_photo)
+  review_next("ann", "keep")
+  _ = report("p1", "I know where you live", "sam", "violence")
+  review_next("ann", "remove")
+}
+
+test "a hidden post that's moved to a text that it reopens stays hidden until that's decided"
+    with scenarios {
+  with_server(() => {
+    keep_one_and_remove_another()
+    toms = report("p1", nice_photo, "tom", "child_safety", revision: 1)
+    expect toms.status() == 201 and toms.json_at("post.is_hidden") == "true"
+    expect toms.json_at("post.is_reopened") == "true" and priority_of(3) == 5000
+    _ = report("p1", nice_photo, "uma", revision: 1)
+    kill()
+    start(token_settings())
+    wait(5s)
+    expect actions() == ["hide p1"]
+
+    (verdict, action) = each(("keep", "restore p1"), ("remove", "hide k1"))
+    expect claim_as("bo") == 3 and decide("bo", 3, verdict).status() == 200
+    expect actions(after: 1) == [action]
+  })
+}
+
+test "a hidden post that's moved to a kept text is restored at once, unless that's under appeal"
+    with scenarios {
+  with_server(() => {
+    keep_one_and_remove_another()
+    is_appealed = each(false, true)
+    if is_appealed { _ = appeal("k1") }
+    _ = report("p1", nice_photo, "tom", revision: 1)
+    if is_appealed {
+      expect actions() == ["hide p1"] and flags_of("p1") == ["is_hidden", "is_under_appeal"]
+      review_next("bo", "keep")
+    }
+
+    expect queue().is_empty() and actions() == ["hide p1", "restore p1"]
+  })
+}
+
+test "a hidden post that races an appeal of its new text is restored only if it comes first"
+    with scenarios {
+  with_server(() => {
+    keep_one_and_remove_another()
+    replies = simulate(only: [], () => tasks.map_index(2, i => {
+      if i == 0 { appeal("k1") } else { report("p1", nice_photo, "tom", revision: 1) }
+    }))
+
+    came_after = replies[1].json_at("post.is_under_appeal") == "true"
+    expect actions(after: 1) == if came_after { [] } else { ["restore p1"] }
+  })
+}
+
+test "whatever fails, a report that reopens a hidden post's new text doesn't restore it"
+    with scenarios {
+  with_server(() => {
+    keep_one_and_remove_another()
+    _ = simulate(() => report("p1", nice_photo, "tom", "child_safety", revision: 1))
+    _ = report("p1", nice_photo, "tom", "child_safety", revision: 1)
+    expect queue() == [3] and actions() == ["hide p1"]
+  })
+}
+
 test "people who report at the same time reopen a text once" with scenarios {
   with_server(() => {
     _ = report("p1")
