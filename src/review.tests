@@ -50,6 +50,7 @@ data Model {
   decisions: List<ModelDecision> = [],
   appealed: Set<Int> = Set(),
   reopened: Set<Int> = Set(),
+  held_back: Set<Text> = Set(),  // The hidden posts that wait for their text's case to be decided.
   claims: List<ModelClaim> = [],
 }
 
@@ -127,7 +128,8 @@ data World {
   now: Moment = Moment.epoch(),
 }
 
-// Makes one change, which has to pass the rules, and to leave undecided posts as they were.
+// Makes one change, which has to pass the rules, to leave undecided posts as they were, and to
+// restore none that's held back.
 fn World.change(edit self, user: Str, make: fn(edit State, edit Batch)) {
   before = copy @state
   var batch = Batch { now: @now, rows: @batch_rows }, tx = change_by(user, @now)
@@ -138,6 +140,8 @@ fn World.change(edit self, user: Str, make: fn(edit State, edit Batch)) {
     if @model.verdict(@text_of(post.wording)) is none {
       expect post.is_hidden == (before.posts.get(id)?.is_hidden else false)
     }
+
+    if @model.held_back.has(id) { expect post.is_hidden }
   }
 }
 
@@ -156,6 +160,7 @@ fn World.report(edit self, submission: Submission, text: Int) {
   (post, reporter, reason) = (submission.post, submission.reporter, submission.reason)
   if submission.revision < @model.revision(post) { return @report_late(submission) }
 
+  is_moved = @model.posts.get(post)?.text != some(text)
   most_views = max(@model.posts.get(post)?.views else 0, submission.views)
   @model.posts[post] = ModelPost { text, views: most_views, revision: submission.revision }
   earlier = @model.reports.find_where(report => report.post == post and report.reporter == reporter)
@@ -167,6 +172,14 @@ fn World.report(edit self, submission: Submission, text: Int) {
     is_called_for = not @model.is_answered(text, reason) or people >= 5
     if report.is_waiting and not @model.is_queued(text) and is_called_for {
       @model.reopened.add(text)
+    }
+  }
+
+  // Whether it's hidden now is taken as given, since that depends on how far a verdict has spread.
+  if is_moved {
+    _ = @model.held_back.swap_remove(post)
+    if @state.posts.get(post)?.is_hidden == some(true) and @model.is_queued(text) {
+      @model.held_back.add(post)
     }
   }
 
@@ -282,6 +295,9 @@ fn World.review_case(
     }
 
     _ = (@model.appealed.swap_remove(text), @model.reopened.swap_remove(text))
+    for id, post in @model.posts {
+      if post.text == text { _ = @model.held_back.swap_remove(id) }
+    }
   }
 
   @model.claims.retain(held => held.case != case)
@@ -416,7 +432,9 @@ fn World.compare(self) {
     expect shown.is_under_appeal == @model.appealed.has(post.text)
     expect shown.is_final == @model.is_final(post.text)
     expect shown.verdict == verdict and shown.is_hidden == hidden.has(id)
-    if verdict is not none { expect hidden.has(id) == (verdict == some(:remove)) }
+    if verdict is not none {
+      expect hidden.has(id) == (verdict == some(:remove) or @model.held_back.has(id))
+    }
   }
 
   for report in @model.reports {
@@ -479,21 +497,46 @@ fn World.take_step(edit self, step: Step) {
   }
 }
 
+fn World.play(edit self, steps: [Step]) {
+  for step in steps {
+    @take_step(step)
+    @compare_waiting()
+    @compare_claims()
+    if @state.unspread.size() + @state.unweighed.size() == 0 { @compare() }
+  }
+
+  while @run_job() {}
+  @compare()
+}
+
 // The batches are tiny, so that reports and appeals arrive while a verdict is still spreading.
 test "the queue agrees with a plain model" (batch_rows: BatchSize, steps: List<Step>) {
   var world = World { batch_rows }
 
   // Without some reports to begin with, most steps would have nothing to do.
   for i in 0..5 { world.take_step(:report(i, i, i % 2, 0, 1, min(i, 2))) }
-  for step in steps {
-    world.take_step(step)
-    world.compare_waiting()
-    world.compare_claims()
-    if world.state.unspread.size() + world.state.unweighed.size() == 0 { world.compare() }
+  world.play(steps)
+}
+
+// From a fresh start, few runs get as far as moving a hidden post to a kept text.
+test "hidden posts agree with the model while a keep is restoring others" (
+  batch_rows: BatchSize,
+  steps: List<Step>,
+) {
+  // Posts 0 to 2 have text 0 and the others text 3, and both are removed.
+  var world = World { batch_rows }
+  for i in 0..5 {
+    world.take_step(:report(i, if i < 3 { 0 } else { 4 }, 0, 0, 1, 0))
   }
 
-  while world.run_job() {}
-  world.compare()
+  for _ in 0..2 {
+    world.play([:review_case(0, :remove, :unmarked, :unmarked, false)])
+  }
+
+  // Text 0 is kept on appeal, and that hasn't reached any post.
+  world.take_step(:appeal(0))
+  world.take_step(:review_case(1, :keep, :unmarked, :unmarked, true))
+  world.play(steps)
 }
 
 // Five people have reported text 0 for spam, and the keep hasn't reached any of their reports.

@@ -259,6 +259,15 @@ fn matches_verdict(state: State, post: Post) -> Bool {
   post.is_hidden == (latest.verdict is :remove)
 }
 
+pub fn moves_restore_nothing_queued(before: State, after: State) -> Bool {
+  after.posts.all_changes(before.posts, (_, was, now) => {
+    earlier = was else return true
+    post = now else return false
+    is_restored = earlier.is_hidden and not post.is_hidden
+    not (is_restored and earlier.wording != post.wording and is_in_open_case(after, post.wording))
+  })
+}
+
 pub fn nothing_is_filed(before: State, after: State) -> Bool {
   after.posts.all_changes(before.posts, (_, was, now) => {
     was?.wording == now?.wording and was?.revision == now?.revision

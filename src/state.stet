@@ -368,6 +368,12 @@ pub State is saved_state.Stored {
     )
     proved require posts_follow_verdicts
 
+    moves_restore_nothing_queued = tx.keeps_rule(
+      "a hidden post isn't restored as it moves to a text that's in the queue",
+      rules.moves_restore_nothing_queued(before, after),
+    )
+    proved require moves_restore_nothing_queued
+
     forum_is_told = tx.keeps_rule(
       "the forum is told of each post that's hidden or restored",
       rules.forum_is_told(before, after),
