@@ -36,6 +36,8 @@
 19. A handover never leaves me holding two cases.
 20. If I report a post again for a graver reason that no keep has answered, moderators are shown that
     reason, and my report still counts once.
+21. A report that moves my hidden post to a text that's then in the queue never restores it, even after
+    a crash.
 
 ## Other rules that a user would notice
 
@@ -66,7 +68,8 @@ The rest are as built:
 - If a post's text has changed, a repeated report replaces the earlier one, whatever its reason. That
   one then stops counting toward its old case and toward the reporter's record.
 - Other people's reports stay with the text that they reported, which stays in the queue.
-- A hidden post that's edited stays hidden until its new text has a verdict.
+- A hidden post that's edited stays hidden until its new text has a verdict. One that a keep was about
+  to restore counts as hidden, if its edit is reported first.
 - A post's view count is the highest that any accepted report gave.
 - A later copy of a decided text takes the verdict at once and opens no case of its own, even during
   an appeal or a reopened case.

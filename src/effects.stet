@@ -90,6 +90,7 @@ pub spec fn only_adds_true_digests(before: State, after: State) -> Bool {
 pub spec fn is_same_post(before: State, after: State, id: Text) -> Bool {
   after.posts.row(id)?.wording == before.posts.row(id)?.wording
     and after.posts.row(id)?.revision == before.posts.row(id)?.revision
+    and after.posts.row(id)?.skipped_verdicts == before.posts.row(id)?.skipped_verdicts
 }
 
 pub spec fn same_posts(before: State, after: State) -> Bool {
@@ -133,6 +134,7 @@ spec fn is_newly_applied(before: State, after: State, id: Text, post: Post) -> B
   decisions_on(after, post.wording) is some(decisions)
     and decisions.last() is some(latest)
     and post.is_hidden == (latest.verdict is :remove)
+    and (post.is_hidden or post.skipped_verdicts < decisions.size)
     and post.last_action is some(number)
     and before.actions.row(number) is none
     and after.actions.row(number) is some(action)

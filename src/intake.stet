@@ -71,6 +71,17 @@ pub fn submit(edit state: State, prepared: Prepared, edit batch: Batch) -> Bool 
           and sent.reason.severity <= (old state).answered_severity(report.wording)))
   }
 
+  // A hidden post that moves to a text in the queue stays hidden.
+  claim if succeeds
+      and (old state).posts.row(sent.post) is some(was)
+      and state.posts.row(sent.post) is some(post)
+      and was.is_hidden
+      and was.wording != post.wording
+      and effects.case_of(state, post.wording) is some(case)
+      and invariants.is_open(state, case) {
+    post.is_hidden
+  }
+
   // No other post or report is filed anew.
   claim every id: Text {
     id == sent.post or effects.is_same_post(old state, state, id)
@@ -103,9 +114,6 @@ pub fn submit(edit state: State, prepared: Prepared, edit batch: Batch) -> Bool 
   }
 
   wording = find_or_add_wording(edit state, prepared.content)
-  record_post(edit state, submission, wording)
-  spreading.update_visibility(edit state, submission.post)
-
   key = (submission.post, submission.reporter)
   earlier = state.reports.get(key)
   if earlier is not some(first) or is_replaced(state, first, wording, submission.reason) {
@@ -113,6 +121,9 @@ pub fn submit(edit state: State, prepared: Prepared, edit batch: Batch) -> Bool 
     spreading.reweigh(edit state, submission.reporter, edit batch)
   }
 
+  // This comes last, since it depends on whether the report has reopened the text.
+  record_post(edit state, submission, wording)
+  spreading.update_visibility(edit state, submission.post)
   earlier is not none
 }
 
@@ -199,6 +210,12 @@ fn find_or_add_wording(edit state: State, content: Content) -> WordingId {
 
 fn record_post(edit state: State, submission: Submission, wording: WordingId) {
   var post = state.posts.get(submission.post) else Post { wording, views: 0 }
+  if post.wording != wording {
+    judged = state.wording(wording)
+    waits = post.is_hidden and judged.verdict() is some(:keep) and state.is_queued(wording)
+    post.skipped_verdicts = if waits { judged.decisions.size } else { 0 }
+  }
+
   post.wording = wording
   post.revision = submission.revision
   post.views = max(post.views, submission.views)  // Reports can arrive out of order.

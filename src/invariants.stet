@@ -3,7 +3,7 @@
 
 import ./effects { case_of, decisions_on, lead_of, stage_of }
 import ./ranking
-import ./state { Report, Standing, State, Verdict }
+import ./state { Post, Report, Standing, State, Verdict }
 
 pub proof fn a_new_state_is_valid() {
   claim cases_are_valid(State {})
@@ -68,11 +68,17 @@ pub spec fn is_spread(state: State, wording: Int) -> Bool {
 
 pub spec fn posts_match(state: State, wording: Int) -> Bool {
   every id: Text {
-    if state.posts.row(id) is some(post)
-        and post.wording == wording
-        and verdict_on(state, wording) is some(verdict) {
-      post.is_hidden == (verdict is :remove)
+    if state.posts.row(id) is some(post) and post.wording == wording {
+      post_fits(post, verdict_on(state, wording), verdict_count(state, wording))
     }
+  }
+}
+
+pub spec fn post_fits(post: Post, verdict: Verdict?, verdicts: Int) -> Bool {
+  match verdict {
+    some(:remove) => post.is_hidden
+    some(:keep) => not post.is_hidden or post.skipped_verdicts >= verdicts
+    none => true
   }
 }
 

@@ -621,9 +621,8 @@ test "a report that follows an edit reopens a text, which stays open once it lea
     _ = report("p1", threat, "sam", "violence")
     review_next("ann", "remove")
 
-    // It's the keep that restores the post.
     expect report("p1", pills, "sam", "hate").status() == 200
-    expect actions() == ["hide p1", "restore p1"] and flags_of("p1") == ["is_reopened"]
+    expect actions() == ["hide p1"] and flags_of("p1") == ["is_hidden", "is_reopened"]
     expect record_of("sam") == (0, 0, 50) and priority_of(3) == 30 * 50
 
     _ = report("p1", threat, "sam", "violence")
@@ -757,6 +756,19 @@ test "a hidden post that's moved to a kept text is restored at once, unless that
     }
 
     expect queue().is_empty() and actions() == ["hide p1", "restore p1"]
+  })
+}
+
+test "a post that waited is restored in its place among the copies, by a later keep"
+    with scenarios {
+  with_server(() => {
+    keep_one_and_remove_another()
+    _ = report("p1", nice_photo, "tom", "child_safety", revision: 1)
+    _ = report("q1", nice_photo)
+    review_next("bo", "remove")
+    _ = appeal("p1")
+    review_next("cy", "keep")
+    expect actions(after: 1) == ["hide k1", "hide q1", "restore k1", "restore p1", "restore q1"]
   })
 }
 

@@ -22,7 +22,7 @@ pub fn reopen_if_called_for(edit state: State, id: WordingId, is_answered: Bool)
   claim effects.only_opens_cases(old state, state) and effects.same_decisions(old state, state)
   claim if invariants.cases_are_valid(old state) { invariants.cases_are_valid(state) }
 
-  if state.case(state.wording(id).case).stage is not :decided(_, _) { return }
+  if state.is_queued(id) { return }
   if is_answered and state.waiting_reporters(id, limit: crowd).size < crowd { return }
 
   // It's left out of `joinable`, so the verdict covers only identical copies.

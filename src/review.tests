@@ -518,12 +518,9 @@ test "the queue agrees with a plain model" (batch_rows: BatchSize, steps: List<S
   world.play(steps)
 }
 
-// From a fresh start, few runs get as far as moving a hidden post to a kept text.
-test "hidden posts agree with the model while a keep is restoring others" (
-  batch_rows: BatchSize,
-  steps: List<Step>,
-) {
-  // Posts 0 to 2 have text 0 and the others text 3, and both are removed.
+// Posts 0 to 2 have text 0 and the others text 3, and all are hidden. Text 0 has just been kept on
+// appeal, and that hasn't reached any post.
+fn restoring(batch_rows: Int) -> World {
   var world = World { batch_rows }
   for i in 0..5 {
     world.take_step(:report(i, if i < 3 { 0 } else { 4 }, 0, 0, 1, 0))
@@ -533,9 +530,17 @@ test "hidden posts agree with the model while a keep is restoring others" (
     world.play([:review_case(0, :remove, :unmarked, :unmarked, false)])
   }
 
-  // Text 0 is kept on appeal, and that hasn't reached any post.
   world.take_step(:appeal(0))
   world.take_step(:review_case(1, :keep, :unmarked, :unmarked, true))
+  world
+}
+
+// From a fresh start, few runs get as far as moving a hidden post to a kept text.
+test "hidden posts agree with the model while a keep is restoring others" (
+  batch_rows: BatchSize,
+  steps: List<Step>,
+) {
+  var world = restoring(batch_rows)
   world.play(steps)
 }
 
@@ -569,4 +574,14 @@ test "an appeal doesn't weigh the reports that its verdict has yet to reach" {
     0,
   )
   expect world.state.unspread.has(1) and views.case(world.state, 2).priority == 60 * 50
+}
+
+test "a keep goes on restoring its copies once its text is reopened, but not a post that moves in" {
+  var world = restoring(batch_rows: 1)
+  world.take_step(:report(3, 0, 1, 2, 0, 1))
+  world.take_step(:report(0, 0, 1, 2, 0, 0))
+  expect world.state.unspread.has(1) and world.model.reopened.has(0)
+  world.play([])
+  expect ["p0", "p1", "p2", "p3"].map(id => views.post(world.state, id).is_hidden)
+    == [false, false, false, true]
 }

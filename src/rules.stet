@@ -257,6 +257,7 @@ fn matches_verdict(state: State, post: Post) -> Bool {
   wording = state.wordings.get(post.wording) else return false
   latest = wording.decisions.last() else return false
   post.is_hidden == (latest.verdict is :remove)
+    and (post.is_hidden or post.skipped_verdicts < wording.decisions.size)
 }
 
 pub fn moves_restore_nothing_queued(before: State, after: State) -> Bool {
@@ -265,6 +266,19 @@ pub fn moves_restore_nothing_queued(before: State, after: State) -> Bool {
     post = now else return false
     is_restored = earlier.is_hidden and not post.is_hidden
     not (is_restored and earlier.wording != post.wording and is_in_open_case(after, post.wording))
+  })
+}
+
+// From then on, `posts_follow_verdicts` keeps the post hidden until there's another verdict.
+pub fn moved_posts_wait(before: State, after: State) -> Bool {
+  after.posts.all_changes(before.posts, (_, was, now) => {
+    post = now else return false
+    earlier = was else return post.skipped_verdicts == 0
+    if earlier.wording == post.wording { return post.skipped_verdicts == earlier.skipped_verdicts }
+    wording = after.wordings.get(post.wording) else return false
+    is_kept = wording.decisions.last()?.verdict is some(:keep)
+    waits = earlier.is_hidden and is_kept and is_in_open_case(after, post.wording)
+    post.skipped_verdicts == if waits { wording.decisions.size } else { 0 }
   })
 }
 
@@ -502,9 +516,10 @@ fn is_spread_or_waiting(state: State, id: WordingId) -> Bool {
   removes = latest.verdict is :remove
   for skipped in 0..wording.decisions.size {
     if state.reports.count_by(it => it.changed_by, (id, removes, skipped)) > 0 { return false }
+    if state.posts.count_by(it => it.wording, (id, not removes, skipped)) > 0 { return false }
   }
 
-  state.posts.count_by(it => it.wording, (id, not removes)) == 0
+  true
 }
 
 pub fn reports_are_weighed(before: State, after: State, time: Moment) -> Bool {

@@ -496,3 +496,35 @@ test "a reopened case stays one, and takes no variant" {
 
   expect refusal_from(before, "", state => totals.move_wording(edit state, 5, to: 5)) == rule
 }
+
+// Moves the hidden post to the kept wording, with a report of it, and does nothing more about it.
+fn move_to_kept(edit state: State, skipped_verdicts: Size) {
+  move_post(edit state, "hidden", to: 2)
+  totals.put_report(edit state, ("hidden", "rita"), 2, :spam, skipped_verdicts: 1)
+  _ = state.posts.update("hidden", post => { post.skipped_verdicts = skipped_verdicts })
+  state.unweighed.put("rita", start)
+}
+
+test "a hidden post that moves to a kept text waits for the next verdict, just if that's queued" {
+  rule = "a hidden post that moves to a kept text in the queue waits for just the next verdict"
+  for (people, skipped, expected) in [
+    (5, 0, "a hidden post isn't restored as it moves to a text that's in the queue"),
+    (5, 1, ""),
+    (5, 2, rule),
+    (0, 0, ""),
+    (0, 1, rule),
+  ] {
+    expect refusal_from(with_waiting(people), "forum", state => {
+      move_to_kept(edit state, skipped)
+      spreading.update_visibility(edit state, "hidden")
+    }) == expected
+  }
+
+  var before = with_waiting(5)
+  move_to_kept(edit before, 1)
+  expect refusal_from(before, "", state => flip(edit state, "hidden"))
+    == "only the verdict on its text hides or restores a post"
+  expect refusal_from(before, "", state => {
+    _ = state.posts.update("hidden", post => { post.skipped_verdicts = 0 })
+  }) == rule
+}

@@ -83,10 +83,33 @@ fn update_posts(edit state: State, id: WordingId, edit batch: Batch) {
   claim effects.only_applies_verdicts(old state, state)
   claim invariants.stay_spread(old state, state)
 
-  behind = state.posts.all_with_key(it => it.wording, (id, not is_removed(state, id)))
-  posts = behind.limit(batch.rows).keys()
+  posts = posts_behind(state, id, batch.rows)
   for post in posts { update_visibility(edit state, post) }
   batch.rows -= posts.size
+}
+
+// The posts that the wording's verdict hides or restores, and hasn't reached yet, in order of id.
+fn posts_behind(state: State, id: WordingId, limit: Int) -> List<Text> {
+  claim if result.is_empty() and limit > 0 { invariants.posts_match(state, id) }
+
+  removes = is_removed(state, id)
+  var found = List<Text>()
+  for skipped in 0..state.wording(id).decisions.size {
+    invariant if found.is_empty() and limit > 0 {
+      every key: Text {
+        if state.posts.row(key) is some(post) and post.wording == id {
+          skipped == 0 or invariants.post_fits(post, invariants.verdict_on(state, id), skipped)
+        }
+      }
+    }
+
+    behind = state.posts.all_with_key(it => it.wording, (id, not removes, skipped))
+    found.append(behind.limit(limit).keys())
+  }
+
+  found.sort()
+  found.truncate(limit)
+  found
 }
 
 // Returns who made the reports that it judged.
@@ -128,10 +151,7 @@ fn update_backlog(edit state: State, id: WordingId, now: Moment) {
   claim invariants.stay_spread(old state, state)
   claim invariants.is_spread(state, id)
 
-  is_done = state.posts.count_by(it => it.wording, (id, not is_removed(state, id))) == 0
-    and reports_behind(state, id, 1).is_empty()
-
-  if is_done {
+  if posts_behind(state, id, 1).is_empty() and reports_behind(state, id, 1).is_empty() {
     state.unspread.remove(id)
   } else {
     state.unspread.put(id, next_turn(state.unspread.get(id), now))
@@ -196,8 +216,8 @@ fn next_turn(last: Moment?, now: Moment) -> Moment {
   if last == some(now) { now + 1ms } else { now }
 }
 
-// Hides or restores a post, as the verdict on its text requires. Without a verdict it stays as it
-// is, so an edit alone doesn't bring back a hidden post.
+// Hides or restores a post, as the verdict on its text requires. Without a verdict, or under a keep
+// that it skips, it stays as it is. So an edit alone doesn't bring back a hidden post.
 pub fn update_visibility(edit state: State, id: Str) {
   claim effects.same_posts(old state, state)
   claim effects.only_applies_verdicts(old state, state)
@@ -206,13 +226,19 @@ pub fn update_visibility(edit state: State, id: Str) {
     other == id or state.posts.row(other) == (old state).posts.row(other)
   }
 
-  claim if state.posts.row(id) is some(post)
-      and invariants.verdict_on(state, post.wording) is some(verdict) {
-    post.is_hidden == (verdict is :remove)
+  claim if state.posts.row(id) is some(post) {
+    invariants.post_fits(
+      post,
+      invariants.verdict_on(state, post.wording),
+      invariants.verdict_count(state, post.wording),
+    )
   }
 
   var post = state.posts.get(id) else panic("a post is saved before it's updated")
-  verdict = state.wording(post.wording).verdict() else return
+  wording = state.wording(post.wording)
+  verdict = wording.verdict() else return
+  if verdict is :keep and post.skipped_verdicts >= wording.decisions.size { return }
+
   should_hide = verdict is :remove
   if post.is_hidden == should_hide { return }
 

@@ -131,18 +131,27 @@ pub SketchIndexes is store.Indexes<CaseId, Sketch> {
 
 // `wording` is from the post's latest report, and `views` and `revision` are the highest in any of
 // them. `last_action` is the number of the action that last hid or restored it.
+//
+// If it was hidden when it moved to a kept text that was then in the queue, `skipped_verdicts` is
+// how many verdicts that wording had, none of which restore it.
 pub data Post {
   wording: WordingId,
   views: Views,
   is_hidden: Bool = false,
   last_action: Int? = none,
   revision: Revision = 0,
+  skipped_verdicts: Size = 0,
 }
 
-pub data PostIndexes { wording: store.Index<(WordingId, Bool)> }
+// A post is under its wording, whether it's hidden, and how many verdicts have to come before one
+// that changes that.
+pub data PostIndexes { wording: store.Index<(WordingId, Bool, Int)> }
 
 pub PostIndexes is store.Indexes<Text, Post> {
-  fn add_keys(edit self, _id: Text, post: Post) { @wording.add((post.wording, post.is_hidden)) }
+  fn add_keys(edit self, _id: Text, post: Post) {
+    skipped = if post.is_hidden { post.skipped_verdicts } else { 0 }
+    @wording.add((post.wording, post.is_hidden, skipped))
+  }
 }
 
 // Tells the forum to hide a post, or else to restore it.
@@ -252,6 +261,11 @@ pub fn State.wording(self, id: WordingId) -> Wording {
 
 pub fn State.case(self, id: CaseId) -> Case {
   @cases.get(id) else panic("a stored id names a case")
+}
+
+// Whether the wording is in a case that hasn't been decided.
+pub fn State.is_queued(self, id: WordingId) -> Bool {
+  @case(@wording(id).case).stage is not :decided(_, _)
 }
 
 // Someone who has never reported has a clean record.
@@ -373,6 +387,11 @@ pub State is saved_state.Stored {
       rules.moves_restore_nothing_queued(before, after),
     )
     proved require moves_restore_nothing_queued
+
+    tx.guard_rule(
+      "a hidden post that moves to a kept text in the queue waits for just the next verdict",
+      rules.moved_posts_wait(before, after),
+    )
 
     forum_is_told = tx.keeps_rule(
       "the forum is told of each post that's hidden or restored",
