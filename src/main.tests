@@ -45,6 +45,32 @@ test "a malformed report is refused" with scenarios {
   })
 }
 
+test "a text that shows nothing is refused, and leaves no trace" with scenarios {
+  with_server(() => {
+    for text in [
+      "\u{200e}",
+      "\u{200c}",
+      "\u{200d}",
+      "\u{3164}",
+      "\u{fe0f}",
+      "\u{2800}",
+      "\u{7}",
+      " \u{200e}\n\u{200d}",
+    ] {
+      reply = report("p1", text)
+      expect reply.status() == 400 and reply.text_at("field") == "text"
+    }
+
+    expect forum().get("/posts/p1").status() == 404 and queue().is_empty()
+    expect forum().get("/reporters/rita").status() == 404
+
+    for i, text in [".", "\u{2764}\u{fe0f}", "hello", "\u{200e}hello"] {
+      reply = report("p{i}", text)
+      expect reply.status() == 201 and reply.int_at("post.wording") == i + 1
+    }
+  })
+}
+
 test "identical copies share a wording" with scenarios {
   with_server(() => {
     expect report("p1").int_at("post.wording") == 1
