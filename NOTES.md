@@ -38,6 +38,7 @@
     reason, and my report still counts once.
 21. A report that moves my hidden post to a text that's then in the queue never restores it, even after
     a crash.
+22. A report of a blank text is refused, and changes nothing.
 
 ## Other rules that a user would notice
 
@@ -63,7 +64,6 @@ The owner has settled these:
   such error, so README.md says what to do then.
 
 The rest are as built:
-- A blank text is refused, since a verdict on it would cover every post that has only a picture.
 - A malformed report, such as a blank one, gets 400 even if its revision is stale too.
 - If a post's text has changed, a repeated report replaces the earlier one, whatever its reason. That
   one then stops counting toward its old case and toward the reporter's record.

@@ -9,8 +9,16 @@ pub type Digest = [u8; 32]
 // Identical copies have the same digest. Returns none for a blank text, which says nothing about
 // its post.
 pub fn digest(text: Str) -> Digest? {
-  normal = normalize(text)
-  if normal.is_empty() { none } else { sha256.sha256(normal) }
+  if unicode.trim_where(text, c => shows_nothing(c)).is_empty() { return none }
+  sha256.sha256(normalize(text))
+}
+
+// U+2800 is the blank braille pattern.
+fn shows_nothing(c: Char) -> Bool {
+  c.is_space()
+    or unicode.category(c) is :control
+    or unicode.is_default_ignorable(c)
+    or c == '\u{2800}'
 }
 
 fn normalize(text: Str) -> Text {

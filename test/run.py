@@ -44,7 +44,7 @@ def try_fullest_case(size, case_count):
 
 
 def try_costliest_texts():
-    report("escapes", "\x01" * LONGEST_TEXT)
+    report("escapes", "a".rjust(LONGEST_TEXT, "\x01"))
     report("ligatures", "\ufdfa" * (LONGEST_TEXT // 3))  # Each expands to 18 characters.
     report("accents", "a" + "\u0301\u0316" * (LONGEST_TEXT // 4 - 1))  # These have to be sorted.
     report("words", "a " * (LONGEST_TEXT // 2))
