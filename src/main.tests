@@ -165,6 +165,30 @@ test "close variants share a case, and other texts don't" with scenarios {
   })
 }
 
+test "a short text and its variant add up, though they start differently" with scenarios {
+  with_server(() => {
+    _ = report("p1", "hate you", "rita", "harassment")
+    expect report("p2", "I hate you", "sam", "harassment").int_at("post.case") == 1
+    _ = report("p3", "Go back to your village", "tom", "hate")
+    expect priority_of(1) == 2000 and claim_as("ann") == 1
+  })
+}
+
+test "short texts share a case just if they share their runs" with scenarios {
+  with_server(() => {
+    (first, second, case) = each(
+      ("kill you", "I kill you", 1),
+      ("moron", "u moron", 1),
+      ("kys", "KYS!", 1),
+      ("scam", "scat", 2),
+      ("ok", "oh", 2),
+    )
+
+    _ = report("p1", first)
+    expect report("p2", second).int_at("post.case") == case
+  })
+}
+
 test "the variants after a case's hundredth wording start another case" with scenarios {
   with_server(() => {
     for i in 0..103 { _ = report("p{i}", "{pills} {i}") }

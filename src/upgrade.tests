@@ -1,0 +1,47 @@
+// These start the server on data that the build at 39df4a4 saved. It has these reports:
+// - Case 1: Rita's of p1, "hate you", for harassment.
+// - Case 2: Sam's of p2, U+200E, for `sexual`.
+// - Case 3: Uma's of "moron" and "moron!", the wordings 3 and 4, for `other`.
+// - Case 4: Uma's of "scam" and "scat", the wordings 5 and 6, for `other`.
+import server/scenarios { start }
+import ./clients {
+  actions, appeal, claim_as, client, decide, forum, priority_of, queue, report, review_next,
+  token_settings,
+}
+import ./main
+
+const old_files: [(Str, [u8])] = embed "../test/old_data/"
+
+fn with_old_data(scene: fn()) {
+  scenarios.run(main.main, settings: token_settings() + ["DATA=."], files: old_files, scene)
+}
+
+test "a saved case takes a short variant, and a saved blank text can be decided and appealed"
+    with scenarios {
+  with_old_data(() => {
+    expect report("p3", "I hate you", "tom", "harassment").int_at("post.case") == 1
+    expect priority_of(1) == 2000 and priority_of(2) == 500
+    expect claim_as("ann") == 1 and decide("ann", 1, "remove", confirmed: [7]).status() == 200
+    expect client("ann").get("/cases/2").text_at("lead.text") == "\u{200e}"
+    review_next("ann", "remove")
+    expect report("p4", "\u{200e}").status() == 400 and forum().get("/posts/p4").status() == 404
+    expect actions() == ["hide p1", "hide p3", "hide p2"]
+
+    expect appeal("p2").status() == 201
+    review_next("bo", "keep")
+    expect actions(after: 3) == ["restore p2"]
+  })
+}
+
+test "saved cases keep their members, and take variants by today's rule, even once split"
+    with scenarios {
+  with_old_data(() => {
+    expect client("ann").get("/cases/4").text_at("variants.0.text") == "scat"
+    expect report("p3", "scab").int_at("post.case") == 5
+    expect report("p4", "Scam!").int_at("post.case") == 4
+
+    _ = report("p5", "moron", reason: "child_safety")
+    expect claim_as("ann") == 3 and decide("ann", 3, "keep", different: [4]).status() == 200
+    expect report("p6", "u moron").int_at("post.case") == 6
+  })
+}

@@ -1,0 +1,2 @@
+
+392352669 7471 10 2 3146
