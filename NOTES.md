@@ -93,6 +93,8 @@ The rest are as built:
   in a case, that case takes no more, even short ones.
 - A case that was saved with more than 200,000 bytes takes no more variants. Those that its decision
   leaves unmarked are still queued again together, so their new case may be over the limit too.
-- Finding variants is an estimate, so a borderline one may get a case of its own.
+- Finding variants is an estimate, so a borderline pair may go either way. That's one that shares about
+  30% to 60% of its runs.
+- Texts that have only punctuation and spaces all have the same empty run, so they're variants.
 - A post or a reporter can be reported under an id that a path can't hold, such as `..` or one with a
   control character. It's handled like any other, but `GET /posts` and `GET /reporters` get 400 for it.

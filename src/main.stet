@@ -13,6 +13,7 @@ import ./moderator_routes
 import ./privacy
 import ./spreading
 import ./state { database }
+import ./upgrade
 
 fn add_routes(edit router: http.Router<Text>) {
   forum_routes.add_routes(edit router)
@@ -37,6 +38,7 @@ fn main() {
   http_config.validate(host)
   with saved_state.Store = database.open(store_options),
       settings.Given = settings.give(credentials) {
+    upgrade.refresh_sketches()
     cores.each(config.core_count(port), _ => {
       http.serve(
         host,

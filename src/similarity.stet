@@ -16,22 +16,39 @@ pub data Sketch { samples: [u16; sample_count] }
 
 const seeds: List<u64> = List.filled_by(sample_count, i => mix(u64(i + 1)))
 
+// The last four characters, each of which takes 16 bits in both fields. `high` has all ones where
+// there's no character yet.
+data Run { low: u64 = 0, high: u64 = u64.max_value() }
+
+fn Run.push(edit self, c: Char) {
+  code = u64(Int(c))
+  @low = (@low <<% 16) | (code & 0xffff)
+  @high = (@high <<% 16) | (code >> 16)
+}
+
+fn Run.is_whole(self) -> Bool { (@high >> 48) != 0xffff }
+
 pub fn sketch(text: Str) -> Sketch {
-  var least = [u64.max_value(); sample_count], run: u64 = 0
+  var least = [u64.max_value(); sample_count], run = Run {}
   for c in text_search.fold(unicode.nfkc(text)).chars {
     if is_filler(c) { continue }
-
-    // Each character takes 16 bits, so this drops the fifth from last.
-    run = (run <<% 16) ^ (u64(Int(c)) & 0xffff)
-    hash = mix(run)
-    for i in 0..sample_count {
-      least[i] = min(least[i], (hash ^ seeds[i]) *% 0x9e37_79b9_7f4a_7c15)
-    }
+    run.push(c)
+    if run.is_whole() { rank(run, edit least) }
   }
+
+  if not run.is_whole() { rank(run, edit least) }  // A text that's too short for one is one run.
 
   var samples = [u16(0); sample_count]
   for i in 0..sample_count { samples[i] = u16.wrap(mix(least[i])) }
   Sketch { samples }
+}
+
+// `least` has the lowest rank that each hash function has given to any run so far.
+fn rank(run: Run, edit least: [u64; sample_count]) {
+  hash = mix(run.low ^ mix(run.high))
+  for i in 0..sample_count {
+    least[i] = min(least[i], (hash ^ seeds[i]) *% 0x9e37_79b9_7f4a_7c15)
+  }
 }
 
 // Spaces, punctuation and invisible characters are what people add to get past a filter.

@@ -31,6 +31,18 @@ pub const max_case_bytes = 200_000
 // The text of a wording, as it was first reported. It never changes.
 pub data Content { text: Text, digest: Digest, sketch: Sketch }
 
+pub Content is store.Row {
+  version = 2
+  fn upgrade(take old: ContentV1) -> Content {
+    _ = old.sketch
+    Content { text: old.text, digest: old.digest, sketch: similarity.sketch(old.text) }
+  }
+}
+
+// Its sketch was made by an earlier rule, and can't be compared with today's.
+data ContentV1 { text: Text, digest: Digest, sketch: Sketch }
+pub ContentV1 is store.Row
+
 pub data ContentIndexes { digest: store.Index<Digest> }
 
 pub ContentIndexes is store.Indexes<WordingId, Content> {
