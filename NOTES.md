@@ -2,9 +2,7 @@
 
 ## Open questions about the spec
 
-- **May an appeal or a reopened case be handed to a moderator who has already decided on its text?**
-  The ticket's refusals don't cover that, but rule 3 forbids it. So it gets 409 `already_decided`,
-  which is checked after the ticket's four.
+None.
 
 ## Rules that must always hold
 
@@ -70,6 +68,8 @@ The rest are as built:
 - Other people's reports stay with the text that they reported, which stays in the queue.
 - A hidden post that's edited stays hidden until its new text has a verdict. One that a keep was about
   to restore counts as hidden, if its edit is reported first.
+- A hidden post that waits for a case which no moderator may take stays hidden until there's one who
+  may, or it's edited and reported again.
 - A post's view count is the highest that any accepted report gave.
 - A later copy of a decided text takes the verdict at once and opens no case of its own, even during
   an appeal or a reopened case.
