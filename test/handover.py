@@ -8,7 +8,7 @@ from service import LONGEST_TEXT, call, fill_store, report, review, start
 def try_handovers_when_full():
     """With the memory full, the largest appeal and the largest case can be passed back and forth."""
     post = "a" * 200
-    report(post, "\x01" * LONGEST_TEXT)
+    report(post, "a".rjust(LONGEST_TEXT, "\x01"))
     review("cy", "remove")
     call("forum", "POST", "/appeals", {"post": post, "statement": "\x01" * 4_000})
     text = "".join(random.Random(0).choices([chr(c) for c in range(14, 28)], k=1_998))

@@ -63,7 +63,29 @@ def try_nagging():
     wait_for_reliability(["rita", "rex", "vic"], 66)
 
 
-for try_it in [try_report_behind_a_keep, try_nagging]:
+def try_hidden_posts_moving_in():
+    """Thousands of hidden posts wait for the text that they reopen, though the server is killed."""
+    global server
+    report("first", TEXT)
+    review("ann", "keep")
+    posts = [f"hidden-{i}".ljust(200, "p") for i in range(COPIES)]
+    with ThreadPoolExecutor(16) as pool:
+        list(pool.map(lambda post: report(post, "I know where you live", "sam"), posts))
+        review("ann", "remove")
+        assert sorted(read_actions(0, COPIES)) == sorted(("hide", post) for post in posts)
+        for reason in ["hate", "child_safety"]:
+            list(pool.map(lambda post: report(post, TEXT, "tom", reason), posts))
+    server.kill()
+    server.wait()
+    server = start(**settings)
+
+    assert call("forum", "GET", f"/actions?after={COPIES}")["actions"] == []
+    fill_store()
+    assert review("bo", "keep")["lead"]["waiting"] == {"child_safety": COPIES}
+    assert read_actions(COPIES, COPIES) == sorted(("restore", post) for post in posts)
+
+
+for try_it in [try_report_behind_a_keep, try_nagging, try_hidden_posts_moving_in]:
     settings = {"DATA": try_it.__name__, "STET_MEMORY": "256M"}
     server = start(**settings)
     try:

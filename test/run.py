@@ -8,7 +8,9 @@ import re
 import subprocess
 from concurrent.futures import ThreadPoolExecutor
 
-from service import LONGEST_TEXT, MOST_VIEWS, call, read_actions, report, review, start, token
+from service import (
+    LONGEST_TEXT, MOST_VIEWS, Refused, call, read_actions, report, review, start, token,
+)
 
 WAVE = 5_000
 BUSY_DAY = 101_000  # By default, the library allows one caller 100,000 keys in a day.
@@ -48,6 +50,14 @@ def try_costliest_texts():
     report("ligatures", "\ufdfa" * (LONGEST_TEXT // 3))  # Each expands to 18 characters.
     report("accents", "a" + "\u0301\u0316" * (LONGEST_TEXT // 4 - 1))  # These have to be sorted.
     report("words", "a " * (LONGEST_TEXT // 2))
+
+
+def try_longest_blank_text():
+    try:
+        report("blank", "\x01" * LONGEST_TEXT)
+        raise AssertionError("a blank text was accepted")
+    except Refused as refusal:
+        assert refusal.args[0] == 400, refusal
 
 
 def try_busy_day():
@@ -90,6 +100,7 @@ try:
     try_fullest_case(2_000, case_count=1)
     try_fullest_case(LONGEST_TEXT, case_count=20)
     try_costliest_texts()
+    try_longest_blank_text()
     try_busy_day()
     server.terminate()
     assert server.wait(30) == 0, "the server didn't stop cleanly"
