@@ -121,6 +121,8 @@ pub fn submit(edit state: State, prepared: Prepared, edit batch: Batch) -> Bool 
     spreading.reweigh(edit state, submission.reporter, edit batch)
   }
 
+  prove if invariants.cases_are_valid(old state) { invariants.cases_are_valid(state) }
+
   // This comes last, since it depends on whether the report has reopened the text.
   record_post(edit state, submission, wording)
   spreading.update_visibility(edit state, submission.post)
