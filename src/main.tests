@@ -88,6 +88,27 @@ test "a post has its latest text and its highest view count" with scenarios {
   })
 }
 
+test "a slash in an id is sent as %2F, and an id that a path can't hold is still reported"
+    with scenarios {
+  with_server(() => {
+    _ = report("t/1", reporter: "site/rita")
+    expect forum().get("/reporters/site%2Frita").text_at("id") == "site/rita"
+    expect forum().get("/reporters/site/rita").status() == 404
+    expect forum().get("/posts/t/1").status() == 404
+    expect report("..").status() == 201 and forum().get("/posts/%2E%2E").status() == 400
+  })
+}
+
+test "a malformed report gets 400, even if its revision is stale too" with scenarios {
+  with_server(() => {
+    _ = report("p1", "Hi", revision: 2)
+    review_next("ann", "remove")
+    expect report("p1", " ", revision: 1).status() == 400
+    expect is_stale(report("p1", "Hi", revision: 1))
+    expect report("p1", "Hi", views: 10_000_000_001, revision: 1).status() == 400
+  })
+}
+
 test "a revision is a whole number from 0 to 10^15" with scenarios {
   with_server(() => {
     fields = `"post":"p3","text":"Hi","reason":"spam","reporter":"rita","views":3`
@@ -127,6 +148,20 @@ test "the queue is ranked by severity, audience and the number of reporters" wit
 
     first = client("ann").get("/cases?limit=2")
     expect client("ann").get("/cases?from={first.text_at("next")}").int_at("cases.0.id") == 2
+  })
+}
+
+test "an excerpt stops short of a character that would take it past 200 bytes" with scenarios {
+  with_server(() => {
+    _ = report("p1", "a".repeat(199) + "\u{e9} and more")
+    expect client("ann").get("/cases").text_at("cases.0.excerpt") == "a".repeat(199)
+  })
+}
+
+test "a page has 1 to 200 cases, or 1 to 1000 actions" with scenarios {
+  with_server(() => {
+    expect [200, 0, 201].map(n => client("ann").get("/cases?limit={n}").status()) == [200, 400, 400]
+    expect [1000, 0, 1001].map(n => forum().get("/actions?limit={n}").status()) == [200, 400, 400]
   })
 }
 
@@ -260,6 +295,17 @@ test "a verdict covers copies and confirmed variants, and the rest are queued ag
     expect queue() == [3, 2]
     expect client("bo").get("/cases/2").int_at("lead.id") == 3
     expect client("bo").get("/cases/3").int_at("variants.0.id") == 5
+  })
+}
+
+test "texts that are all punctuation are variants, so one verdict doesn't cover both"
+    with scenarios {
+  with_server(() => {
+    _ = report("p1", "!!!")
+    expect report("p2", "???").int_at("post.case") == 1 and priority_of(1) == 200
+    review_next("ann", "remove")
+    expect actions() == ["hide p1"]
+    expect forum().get("/posts/p2").int_at("case") == 2 and priority_of(2) == 132
   })
 }
 
@@ -539,6 +585,14 @@ test "an appeal needs a verdict, and one covers every copy" with scenarios {
   })
 }
 
+test "an appeal whose statement has over 4,000 bytes is refused" with scenarios {
+  with_server(() => {
+    _ = report("p1", "Hi", revision: 2)
+    review_next("ann", "remove")
+    expect appeal("p1", "s".repeat(4_001)).status() == 400 and queue().is_empty()
+  })
+}
+
 // Whether the most pressing case is an appeal, and whether it was reopened.
 fn first_entry() -> (Bool, Bool) {
   listed = client("ann").get("/cases")
@@ -754,6 +808,23 @@ test "a repeat's graver reason is ignored if a keep has answered it, but not und
   })
 }
 
+test "a report that waits under a keep is raised only to a reason that isn't answered"
+    with scenarios {
+  with_server(() => {
+    village = "Go back to your village"
+    _ = report("p1", village, "rita", "hate")
+    review_next("ann", "keep")
+    expect report("p1", village, "sam", "spam").status() == 201
+    expect report("p1", village, "sam", "harassment").status() == 200
+    expect queue().is_empty() and priority_of(1) == 100
+    expect client("ann").get("/cases/1").json_at("lead.waiting") == `{"spam":1}`
+
+    _ = report("p1", village, "sam", "violence")
+    expect queue() == [2] and priority_of(2) == 3000
+    expect client("ann").get("/cases/2").json_at("lead.waiting") == `{"violence":1}`
+  })
+}
+
 test "one person's repeats that race leave one report, with the gravest reason" with scenarios {
   with_server(() => {
     _ = report("p1")
@@ -806,6 +877,25 @@ test "a hidden post that's moved to a kept text is restored at once, unless that
     }
 
     expect queue().is_empty() and actions() == ["hide p1", "restore p1"]
+  })
+}
+
+test "a hidden post stops waiting once it's moved on to a kept text that isn't queued"
+    with scenarios {
+  with_server(() => {
+    garden = "Lovely garden"
+    _ = (report("k1", nice_photo), report("k2", garden))
+    for _ in 0..2 { review_next("ann", "keep") }
+    _ = report("p1", "I know where you live", "sam", "violence")
+    review_next("ann", "remove")
+    expect report("p1", nice_photo, "tom", "child_safety", revision: 1).int_at("post.case") == 4
+    expect priority_of(4) == 5000 and actions() == ["hide p1"]
+
+    expect report("p1", garden, "uma", revision: 2).json_at("post.is_hidden") == "false"
+    expect priority_of(4) == 5000 and actions() == ["hide p1", "restore p1"]
+
+    expect claim_as("bo") == 4 and decide("bo", 4, "remove").status() == 200
+    expect actions(after: 2) == ["hide k1"]
   })
 }
 
@@ -973,6 +1063,12 @@ test "a case that's handed over is the colleague's, wherever it stands in the qu
     }
 
     expect client("ann").delete("/cases/2/claim").status() == 204 and claim_as("ann") == 3
+  })
+}
+
+test "a handover whose case id isn't a number gets 404, whoever it's to" with scenarios {
+  with_server(() => {
+    expect client("ann").post("/cases/x/handover", `{"to":"dee"}`).status() == 404
   })
 }
 
