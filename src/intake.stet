@@ -12,7 +12,7 @@ import ./similarity
 import ./spreading { Batch }
 import ./state {
   Content, Post, PostId, PostText, Report, ReportKey, ReporterId, Revision, State, Views, Wording,
-  WordingId,
+  WordingId, no_wait,
 }
 import ./totals
 
@@ -134,7 +134,7 @@ pub fn submit(edit state: State, prepared: Prepared, edit batch: Batch) -> Bool 
 fn is_replaced(state: State, earlier: Report, id: WordingId, reason: Reason) -> Bool {
   if earlier.wording != id { return true }
   if reason.severity <= earlier.reason.severity { return false }
-  state.wording(id).verdict() is not some(:keep) or reason.severity > state.answered_severity(id)
+  not state.wording(id).is_kept() or reason.severity > state.answered_severity(id)
 }
 
 // Files a report, in place of any that has its key. Under a keep it may wait, and may reopen the
@@ -167,11 +167,12 @@ fn file_report(edit state: State, key: ReportKey, id: WordingId, reason: Reason)
 
   wording = state.wording(id)
   is_answered = reason.severity <= state.answered_severity(id)
-  waits = wording.verdict() is some(:keep) and not (wording.is_final() and is_answered)
+  waits = wording.is_kept() and not (wording.is_final() and is_answered)
 
   if state.reports.get(key) is some(earlier) { settle_answered(edit state, earlier.wording) }
   settle_answered(edit state, id)
-  totals.put_report(edit state, key, id, reason, if waits { wording.decisions.size } else { 0 })
+  skipped = if waits { wording.wait_for_next_verdict() } else { no_wait }
+  totals.put_report(edit state, key, id, reason, skipped)
   if waits { reopening.reopen_if_called_for(edit state, id, is_answered) }
 }
 
@@ -214,8 +215,8 @@ fn record_post(edit state: State, submission: Submission, wording: WordingId) {
   var post = state.posts.get(submission.post) else Post { wording, views: 0 }
   if post.wording != wording {
     judged = state.wording(wording)
-    waits = post.is_hidden and judged.verdict() is some(:keep) and state.is_queued(wording)
-    post.skipped_verdicts = if waits { judged.decisions.size } else { 0 }
+    waits = post.is_hidden and judged.is_kept() and state.is_queued(wording)
+    post.skipped_verdicts = if waits { judged.wait_for_next_verdict() } else { no_wait }
   }
 
   post.wording = wording

@@ -216,8 +216,8 @@ fn next_turn(last: Moment?, now: Moment) -> Moment {
   if last == some(now) { now + 1ms } else { now }
 }
 
-// Hides or restores a post, as the verdict on its text requires. Without a verdict, or under a keep
-// that it skips, it stays as it is. So an edit alone doesn't bring back a hidden post.
+// Hides or restores a post, as the verdict on its text requires. Without a verdict, or while it
+// waits for the next, it stays as it is. So an edit alone doesn't bring back a hidden post.
 pub fn update_visibility(edit state: State, id: Str) {
   claim effects.same_posts(old state, state)
   claim effects.only_applies_verdicts(old state, state)
@@ -235,10 +235,7 @@ pub fn update_visibility(edit state: State, id: Str) {
   }
 
   var post = state.posts.get(id) else panic("a post is saved before it's updated")
-  wording = state.wording(post.wording)
-  verdict = wording.verdict() else return
-  if verdict is :keep and post.skipped_verdicts >= wording.decisions.size { return }
-
+  verdict = state.wording(post.wording).verdict_for(post.skipped_verdicts) else return
   should_hide = verdict is :remove
   if post.is_hidden == should_hide { return }
 

@@ -72,10 +72,28 @@ pub fn Wording.is_final(self) -> Bool {
   @decisions is [.., appealed, latest] and appealed.verdict == latest.verdict
 }
 
+pub fn Wording.is_kept(self) -> Bool { @verdict() is some(:keep) }
+
 pub fn Wording.was_kept(self) -> Bool { @decisions.any(decision => decision.verdict is :keep) }
 
 pub fn Wording.was_decided_by(self, moderator: Str) -> Bool {
   @decisions.any(decision => decision.moderator == moderator)
+}
+
+// A report or a hidden post that comes to a kept wording may have to wait for its next verdict. It
+// then saves how many verdicts the wording has had, and skips those. So the next one ends every
+// wait at once, though it may take several batches to reach the rows.
+pub type SkippedVerdicts = Size
+
+// For a row that never had to wait. One that did has skipped at least the keep.
+pub const no_wait = 0
+
+// What a row saves in order to wait. The wait is over for a row that has saved less than this.
+pub fn Wording.wait_for_next_verdict(self) -> SkippedVerdicts { @decisions.size }
+
+// The verdict that a post or a report of this wording has to follow, or none while it waits.
+pub fn Wording.verdict_for(self, skipped: SkippedVerdicts) -> Verdict? {
+  if @is_kept() and skipped >= @decisions.size { none } else { @verdict() }
 }
 
 pub data WordingIndexes { case: store.Index<CaseId> }
@@ -144,15 +162,14 @@ pub SketchIndexes is store.Indexes<CaseId, Sketch> {
 // `wording` is from the post's latest report, and `views` and `revision` are the highest in any of
 // them. `last_action` is the number of the action that last hid or restored it.
 //
-// If it was hidden when it moved to a kept text that was then in the queue, `skipped_verdicts` is
-// how many verdicts that wording had, none of which restore it.
+// It waits for the next verdict if it was hidden when it moved to a kept text in the queue.
 pub data Post {
   wording: WordingId,
   views: Views,
   is_hidden: Bool = false,
   last_action: Int? = none,
   revision: Revision = 0,
-  skipped_verdicts: Size = 0,
+  skipped_verdicts: SkippedVerdicts = no_wait,
 }
 
 // A post is under its wording, whether it's hidden, and how many verdicts have to come before one
@@ -161,7 +178,7 @@ pub data PostIndexes { wording: store.Index<(WordingId, Bool, Int)> }
 
 pub PostIndexes is store.Indexes<Text, Post> {
   fn add_keys(edit self, _id: Text, post: Post) {
-    skipped = if post.is_hidden { post.skipped_verdicts } else { 0 }
+    skipped = if post.is_hidden { post.skipped_verdicts } else { no_wait }
     @wording.add((post.wording, post.is_hidden, skipped))
   }
 }
@@ -176,14 +193,13 @@ pub type ReportKey = (Text, Text)
 // it has the reliability that it was last weighed at.
 pub type Standing = pending(Reliability) | upheld | dismissed
 
-// `wording` is what the post said when this person last reported it. If the report had to wait
-// under a keep, `skipped_verdicts` is how many verdicts the wording had by then, none of which
-// judge it.
+// `wording` is what the post said when this person last reported it. The report waits for the next
+// verdict if it came after a keep, unless that was final and had answered its reason.
 pub data Report {
   wording: WordingId,
   reason: Reason,
   standing: Standing,
-  skipped_verdicts: Size = 0,
+  skipped_verdicts: SkippedVerdicts = no_wait,
 }
 
 // Only a pending report adds to its case's priority.
@@ -199,10 +215,9 @@ pub data ReportIndexes {
   // then under how many verdicts have to come before that one.
   changed_by: store.Index<(WordingId, Bool, Int)>,
 
-  // The pending reports that came after a keep, under their `skipped_verdicts`. So a new verdict
-  // ends their wait at once, though it may take several batches to reach their rows.
-  waiting_by_reason: store.Index<(WordingId, Int, Text)>,
-  waiting_by_reporter: store.Index<(WordingId, Int, Text)>,
+  // The pending reports that came after a keep.
+  waiting_by_reason: store.Index<(WordingId, SkippedVerdicts, Text)>,
+  waiting_by_reporter: store.Index<(WordingId, SkippedVerdicts, Text)>,
 }
 
 pub ReportIndexes is store.Indexes<ReportKey, Report> {
@@ -210,10 +225,10 @@ pub ReportIndexes is store.Indexes<ReportKey, Report> {
     @reason.add((report.wording, report.reason.name))
     if report.standing is :pending(reliability) { @pending_by_reporter.add((key.1, reliability)) }
 
-    skipped = if report.standing is :pending(_) { report.skipped_verdicts } else { 0 }
+    skipped = if report.standing is :pending(_) { report.skipped_verdicts } else { no_wait }
     if report.standing is not :upheld { @changed_by.add((report.wording, true, 0)) }
     if report.standing is not :dismissed { @changed_by.add((report.wording, false, skipped)) }
-    if skipped > 0 {
+    if skipped != no_wait {
       @waiting_by_reason.add_amount((report.wording, skipped, report.reason.name), report.weight())
       @waiting_by_reporter.add((report.wording, skipped, key.1))
     }
@@ -306,18 +321,18 @@ pub fn State.answered_severity(self, id: WordingId) -> Int {
 
 // The total for the reports that came after a wording's keep, and wait for its next verdict.
 pub fn State.waiting_weight(self, id: WordingId) -> Int {
-  verdicts = @wording(id).decisions.size
-  Reason.all.sum(reason => @reports.sum_by(it => it.waiting_by_reason, (id, verdicts, reason.name)))
+  wait = @wording(id).wait_for_next_verdict()
+  Reason.all.sum(reason => @reports.sum_by(it => it.waiting_by_reason, (id, wait, reason.name)))
 }
 
 // The first few people who made those reports, once each. It steps over the rest of a person's
 // reports, so one who has reported thousands of copies costs no more.
 pub fn State.waiting_reporters(self, id: WordingId, limit: Size) -> List<Text> {
-  verdicts = @wording(id).decisions.size
+  wait = @wording(id).wait_for_next_verdict()
   var found = List<Text>()
   while found.size < limit {
-    var waiting = @reports.all_by(it => it.waiting_by_reporter).under((id, verdicts))
-    if found.last() is some(last) { waiting = waiting.after((id, verdicts, last)) }
+    var waiting = @reports.all_by(it => it.waiting_by_reporter).under((id, wait))
+    if found.last() is some(last) { waiting = waiting.after((id, wait, last)) }
     next = waiting.limit(1).keys().first() else break
     found.push(next.1)
   }

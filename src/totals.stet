@@ -3,7 +3,9 @@
 import ./effects
 import ./invariants
 import ./ranking { Reason }
-import ./state { CaseId, Post, Report, ReportKey, Reporter, Standing, State, WordingId }
+import ./state {
+  CaseId, Post, Report, ReportKey, Reporter, SkippedVerdicts, Standing, State, WordingId, no_wait,
+}
 
 pub fn put_post(edit state: State, id: Str, post: Post) {
   claim effects.same_reviews(old state, state)
@@ -23,7 +25,7 @@ pub fn put_report(
   key: ReportKey,
   wording: WordingId,
   reason: Reason,
-  skipped_verdicts: Size = 0,
+  skipped_verdicts: SkippedVerdicts = no_wait,
 ) {
   claim effects.same_reviews(old state, state)
   claim state.reports.differs_only_at(old state.reports, key)
@@ -47,11 +49,10 @@ pub fn put_report(
     count(edit reporter, earlier.standing, -1)
   }
 
-  judged = state.wording(wording)
-  standing: Standing = match judged.verdict() {
+  standing: Standing = match state.wording(wording).verdict_for(skipped_verdicts) {
     some(:remove) => :upheld
-    some(:keep) if skipped_verdicts < judged.decisions.size => :dismissed
-    some(:keep) | none => :pending(reporter.reliability())
+    some(:keep) => :dismissed
+    none => :pending(reporter.reliability())
   }
 
   report = Report { wording, reason, standing, skipped_verdicts }
@@ -61,11 +62,11 @@ pub fn put_report(
   state.reporters.put(key.1, reporter)
   prove if invariants.records_are_true(old state) { invariants.records_are_true(state) }
 
-  if replaced is some(earlier) and earlier.skipped_verdicts > 0 {
+  if replaced is some(earlier) and earlier.skipped_verdicts != no_wait {
     weigh_waiting(edit state, earlier.wording)
   }
 
-  if skipped_verdicts > 0 { weigh_waiting(edit state, wording) }
+  if skipped_verdicts != no_wait { weigh_waiting(edit state, wording) }
 }
 
 fn count(edit reporter: Reporter, standing: Standing, change: Int) {

@@ -98,9 +98,10 @@ pub fn report_count(state: State, id: WordingId, reason: Reason) -> Int {
 }
 
 pub fn waiting_count(state: State, id: WordingId, reason: Reason) -> Int {
-  verdicts = state.wording(id).decisions.size
-  if verdicts == 0 { return report_count(state, id, reason) }
-  state.reports.count_by(it => it.waiting_by_reason, (id, verdicts, reason.name))
+  found = state.wording(id)
+  if found.verdict() is none { return report_count(state, id, reason) }
+  wait = found.wait_for_next_verdict()
+  state.reports.count_by(it => it.waiting_by_reason, (id, wait, reason.name))
 }
 
 fn given_reasons(counts: [Int]) -> Map<Text, Int> {
