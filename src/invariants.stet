@@ -67,9 +67,14 @@ pub spec fn is_spread(state: State, wording: Int) -> Bool {
 }
 
 pub spec fn posts_match(state: State, wording: Int) -> Bool {
+  posts_fit(state, wording, verdict_count(state, wording))
+}
+
+// A keep excuses the posts that skip at least this many verdicts.
+pub spec fn posts_fit(state: State, wording: Int, verdicts: Int) -> Bool {
   every id: Text {
     if state.posts.row(id) is some(post) and post.wording == wording {
-      post_fits(post, verdict_on(state, wording), verdict_count(state, wording))
+      post_fits(post, verdict_on(state, wording), verdicts)
     }
   }
 }
@@ -83,14 +88,18 @@ pub spec fn post_fits(post: Post, verdict: Verdict?, verdicts: Int) -> Bool {
 }
 
 pub spec fn reports_match(state: State, wording: Int) -> Bool {
+  reports_fit(state, wording, verdict_count(state, wording))
+}
+
+pub spec fn reports_fit(state: State, wording: Int, verdicts: Int) -> Bool {
   every key: (Text, Text) {
     if state.reports.row(key) is some(report) and report.wording == wording {
-      fits(report, verdict_on(state, wording), verdict_count(state, wording))
+      report_fits(report, verdict_on(state, wording), verdicts)
     }
   }
 }
 
-pub spec fn fits(report: Report, verdict: Verdict?, verdicts: Int) -> Bool {
+spec fn report_fits(report: Report, verdict: Verdict?, verdicts: Int) -> Bool {
   match verdict {
     some(:remove) => report.standing is :upheld
     some(:keep) => report.standing is :dismissed

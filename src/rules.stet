@@ -3,7 +3,7 @@
 
 import ./ranking { Reason }
 import ./state {
-  Action, Case, CaseId, Post, Report, Standing, State, Wording, WordingId, max_case_bytes,
+  Action, Case, CaseId, Post, Report, Standing, State, Trigger, Wording, WordingId, max_case_bytes,
 }
 
 pub fn texts_stay(before: State, after: State) -> Bool {
@@ -513,10 +513,10 @@ fn is_spread_or_waiting(state: State, id: WordingId) -> Bool {
   if state.unspread.has(id) { return true }
   wording = state.wordings.get(id) else return false
   latest = wording.decisions.last() else return true
-  removes = latest.verdict is :remove
   for skipped in 0..wording.decisions.size {
-    if state.reports.count_by(it => it.changed_by, (id, removes, skipped)) > 0 { return false }
-    if state.posts.count_by(it => it.wording, (id, not removes, skipped)) > 0 { return false }
+    trigger: Trigger = (id, latest.verdict is :remove, skipped)
+    if state.reports.count_by(it => it.changed_by, trigger) > 0 { return false }
+    if state.posts.count_by(it => it.changed_by, trigger) > 0 { return false }
   }
 
   true

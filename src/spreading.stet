@@ -10,7 +10,7 @@ import server/jobs
 import server/saved_state { Tx }
 import ./effects
 import ./invariants
-import ./state { Action, ReportKey, State, WordingId, database }
+import ./state { Action, ReportKey, State, Trigger, WordingId, database, trigger }
 import ./totals
 
 pub const batch_rows = 500
@@ -73,9 +73,12 @@ pub fn spread(edit state: State, wordings: [WordingId], edit batch: Batch) {
   }
 }
 
-fn is_removed(state: State, id: WordingId) -> Bool {
-  verdict = state.wording(id).verdict() else panic("only a decided wording is spread")
-  verdict is :remove
+// The keys of the posts and reports that the wording's verdict changes. There's one for those that
+// never waited, and one for each wait that's over.
+fn triggers(state: State, id: WordingId) -> List<Trigger> {
+  wording = state.wording(id)
+  verdict = wording.verdict() else panic("only a decided wording is spread")
+  List.filled_by(wording.wait_for_next_verdict(), skipped => trigger(id, verdict, skipped))
 }
 
 fn update_posts(edit state: State, id: WordingId, edit batch: Batch) {
@@ -88,23 +91,18 @@ fn update_posts(edit state: State, id: WordingId, edit batch: Batch) {
   batch.rows -= posts.size
 }
 
-// The posts that the wording's verdict hides or restores, and hasn't reached yet, in order of id.
+// The posts that the wording's verdict hides or restores, and hasn't reached yet. The forum sees
+// their order in its actions, so they're sorted by id, whether or not they once waited.
 fn posts_behind(state: State, id: WordingId, limit: Int) -> List<Text> {
   claim if result.is_empty() and limit > 0 { invariants.posts_match(state, id) }
 
-  removes = is_removed(state, id)
   var found = List<Text>()
-  for skipped in 0..state.wording(id).decisions.size {
-    invariant if found.is_empty() and limit > 0 {
-      every key: Text {
-        if state.posts.row(key) is some(post) and post.wording == id {
-          skipped == 0 or invariants.post_fits(post, invariants.verdict_on(state, id), skipped)
-        }
-      }
+  for done, key in triggers(state, id) {
+    invariant if found.is_empty() and limit > 0 and done > 0 {
+      invariants.posts_fit(state, id, done)
     }
 
-    behind = state.posts.all_with_key(it => it.wording, (id, not removes, skipped))
-    found.append(behind.limit(limit).keys())
+    found.append(state.posts.all_with_key(it => it.changed_by, key).limit(limit).keys())
   }
 
   found.sort()
@@ -125,22 +123,17 @@ fn judge_reports(edit state: State, id: WordingId, edit batch: Batch) -> List<Te
   reports.map(key => key.1)
 }
 
-// The reports that the wording's verdict judges, and hasn't reached yet.
+// The reports that the wording's verdict judges, and hasn't reached yet. Any order will do.
 fn reports_behind(state: State, id: WordingId, limit: Int) -> List<ReportKey> {
   claim if result.is_empty() and limit > 0 { invariants.reports_match(state, id) }
 
-  removes = is_removed(state, id)
   var found = List<ReportKey>()
-  for skipped in 0..state.wording(id).decisions.size {
-    invariant if found.is_empty() and limit > 0 {
-      every key: ReportKey {
-        if state.reports.row(key) is some(report) and report.wording == id {
-          skipped == 0 or invariants.fits(report, invariants.verdict_on(state, id), skipped)
-        }
-      }
+  for done, key in triggers(state, id) {
+    invariant if found.is_empty() and limit > 0 and done > 0 {
+      invariants.reports_fit(state, id, done)
     }
 
-    behind = state.reports.all_with_key(it => it.changed_by, (id, removes, skipped))
+    behind = state.reports.all_with_key(it => it.changed_by, key)
     found.append(behind.limit(limit - found.size).keys())
   }
 

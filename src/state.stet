@@ -172,14 +172,29 @@ pub data Post {
   skipped_verdicts: SkippedVerdicts = no_wait,
 }
 
-// A post is under its wording, whether it's hidden, and how many verdicts have to come before one
-// that changes that.
-pub data PostIndexes { wording: store.Index<(WordingId, Bool, Int)> }
+// The key that a post or a report is found by when a verdict would change it. That verdict is on
+// this wording, and comes after those that the row skips.
+pub type Trigger = (WordingId, Bool, SkippedVerdicts)
+
+// A key can't hold a Verdict, so it has whether that's a remove.
+pub fn trigger(
+  wording: WordingId,
+  verdict: Verdict,
+  skipped: SkippedVerdicts = no_wait,
+) -> Trigger {
+  (wording, verdict is :remove, skipped)
+}
+
+// Each post has just one key, so this also counts a wording's posts.
+pub data PostIndexes { changed_by: store.Index<Trigger> }
 
 pub PostIndexes is store.Indexes<Text, Post> {
   fn add_keys(edit self, _id: Text, post: Post) {
-    skipped = if post.is_hidden { post.skipped_verdicts } else { no_wait }
-    @wording.add((post.wording, post.is_hidden, skipped))
+    if post.is_hidden {
+      @changed_by.add(trigger(post.wording, :keep, post.skipped_verdicts))
+    } else {
+      @changed_by.add(trigger(post.wording, :remove))
+    }
   }
 }
 
@@ -210,10 +225,7 @@ pub fn Report.weight(self) -> Int {
 pub data ReportIndexes {
   reason: store.Index<(WordingId, Text)>,
   pending_by_reporter: store.Index<(Text, Int)>,  // and the reliability that it was weighed at
-
-  // A report is here under each verdict that would change its standing, where true is `remove`, and
-  // then under how many verdicts have to come before that one.
-  changed_by: store.Index<(WordingId, Bool, Int)>,
+  changed_by: store.Index<Trigger>,
 
   // The pending reports that came after a keep.
   waiting_by_reason: store.Index<(WordingId, SkippedVerdicts, Text)>,
@@ -226,8 +238,11 @@ pub ReportIndexes is store.Indexes<ReportKey, Report> {
     if report.standing is :pending(reliability) { @pending_by_reporter.add((key.1, reliability)) }
 
     skipped = if report.standing is :pending(_) { report.skipped_verdicts } else { no_wait }
-    if report.standing is not :upheld { @changed_by.add((report.wording, true, 0)) }
-    if report.standing is not :dismissed { @changed_by.add((report.wording, false, skipped)) }
+    if report.standing is not :upheld { @changed_by.add(trigger(report.wording, :remove)) }
+    if report.standing is not :dismissed {
+      @changed_by.add(trigger(report.wording, :keep, skipped))
+    }
+
     if skipped != no_wait {
       @waiting_by_reason.add_amount((report.wording, skipped, report.reason.name), report.weight())
       @waiting_by_reporter.add((report.wording, skipped, key.1))

@@ -119,7 +119,7 @@ pub fn wording(state: State, id: WordingId) -> WordingView {
   WordingView {
     id,
     text: state.content(id).text,
-    posts: state.posts.all_by(it => it.wording).under(id).count(),
+    posts: state.posts.all_by(it => it.changed_by).under(id).count(),
     views: state.wording(id).views,
     reports,
     waiting,
