@@ -54,7 +54,7 @@ pub spec fn queues_again(before: State, after: State, moved: [Int]) -> Bool {
 }
 
 spec fn is_new_case(before: State, after: State, case: Int) -> Bool {
-  stage_of(before, case) is none and stage_of(after, case) is some(:waiting)
+  stage_of(before, case) is none and stage_of(after, case) is some(:free)
 }
 
 pub spec fn same_decisions(before: State, after: State) -> Bool {

@@ -476,7 +476,7 @@ test "a decision's posts don't wait for its reporter's other cases to be reranke
   })
 }
 
-test "a verdict changes reliability, which reranks the cases that are waiting" with scenarios {
+test "a verdict changes reliability, which reranks the open cases" with scenarios {
   with_server(() => {
     _ = report("p1", threat, "rita", "violence")
     _ = report("p2", pills, "rita")

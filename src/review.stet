@@ -45,7 +45,7 @@ pub fn claim_next(edit state: State, moderator: Str, now: Moment) -> CaseId? {
 spec fn is_available(state: State, id: Int, moderator: Str, now: Moment) -> Bool {
   case = state.cases.row(id) else return false
   decisions = effects.decisions_on(state, case.lead) else return false
-  is_free = case.stage is :waiting or (case.stage is :claimed(_, until) and until <= now)
+  is_free = case.stage is :free or (case.stage is :claimed(_, until) and until <= now)
   is_free and every decision in decisions { decision.moderator != moderator }
 }
 
@@ -74,7 +74,7 @@ fn hold(edit state: State, id: CaseId, moderator: Str, now: Moment) {
 
 pub fn release(edit state: State, id: CaseId, moderator: Str) {
   var case = held_case(state, id, moderator)
-  case.stage = :waiting
+  case.stage = :free
   state.cases.put(id, case)
 }
 
@@ -101,8 +101,7 @@ pub fn hand_over(edit state: State, id: CaseId, sender: Str, colleague: Str, now
         state.cases.row(other) is some(case)
           and identical(case, Case { ..was, stage: case.stage })
           and (other == id
-            or case.stage
-              == if is_holder(old state, other, colleague) { :waiting } else { was.stage })
+            or case.stage == if is_holder(old state, other, colleague) { :free } else { was.stage })
       } else {
         state.cases.row(other) is none
       }

@@ -24,13 +24,13 @@ pub fn claims_are_respected(before: State, after: State, user: Str, time: Moment
 
 // This reads the stages itself, so that a slip in Case's methods can't weaken the rule too.
 fn respects_claim(was: Case?, case: Case, user: Str, now: Moment) -> Bool {
-  earlier = was else return case.stage is :waiting
+  earlier = was else return case.stage is :free
   if earlier.stage == case.stage { return true }
   match earlier.stage {
-    :waiting => is_claimed_by(case, user)
+    :free => is_claimed_by(case, user)
     :decided(_, _) => false
     :claimed(holder, until) => match case.stage {
-      :waiting => holder == user
+      :free => holder == user
       :claimed(taker, _) => holder == user or (taker == user and until <= now)
       :decided(decision, _) => holder == user and decision.moderator == user
     }
@@ -47,7 +47,7 @@ fn makes_way_for_handover(
   now: Moment,
 ) -> Bool {
   some(:claimed(holder, until)) = was?.stage else return false
-  case.stage is :waiting and until <= now and not hands_nothing(before, after, user, holder)
+  case.stage is :free and until <= now and not hands_nothing(before, after, user, holder)
 }
 
 fn hands_nothing(before: State, after: State, sender: Str, colleague: Str) -> Bool {
@@ -501,15 +501,18 @@ pub fn records_add_up(before: State, after: State) -> Bool {
 // A report that's saved has to match its verdict already, by `reports_follow_verdicts`.
 pub fn verdicts_are_spread(before: State, after: State, time: Moment) -> Bool {
   after.posts.all_changes(before.posts, (_, _, now) => {
-    now is some(post) and is_spread_or_waiting(after, post.wording)
+    now is some(post) and is_spread_or_in_backlog(after, post.wording)
   })
-    and after.wordings.all_changes(before.wordings, (id, _, _) => is_spread_or_waiting(after, id))
+    and after.wordings.all_changes(
+      before.wordings,
+      (id, _, _) => is_spread_or_in_backlog(after, id),
+    )
     and after.unspread.all_changes(before.unspread, (id, _, turn) => {
-      is_spread_or_waiting(after, id) and is_prompt(turn, time)
+      is_spread_or_in_backlog(after, id) and is_prompt(turn, time)
     })
 }
 
-fn is_spread_or_waiting(state: State, id: WordingId) -> Bool {
+fn is_spread_or_in_backlog(state: State, id: WordingId) -> Bool {
   if state.unspread.has(id) { return true }
   wording = state.wordings.get(id) else return false
   latest = wording.decisions.last() else return true
@@ -530,17 +533,17 @@ pub fn reports_are_weighed(before: State, after: State, time: Moment) -> Bool {
     true
   })
 
-  reporters.all(id => is_weighed_or_waiting(after, id))
+  reporters.all(id => is_weighed_or_in_backlog(after, id))
     and after.reporters.all_changes(
       before.reporters,
-      (id, _, _) => is_weighed_or_waiting(after, id),
+      (id, _, _) => is_weighed_or_in_backlog(after, id),
     )
     and after.unweighed.all_changes(before.unweighed, (id, _, turn) => {
-      is_weighed_or_waiting(after, id) and is_prompt(turn, time)
+      is_weighed_or_in_backlog(after, id) and is_prompt(turn, time)
     })
 }
 
-fn is_weighed_or_waiting(state: State, reporter: Str) -> Bool {
+fn is_weighed_or_in_backlog(state: State, reporter: Str) -> Bool {
   if state.unweighed.has(reporter) { return true }
   pending = state.reports.all_by(it => it.pending_by_reporter).under(reporter).count()
   reliability = state.reporter(reporter).reliability()

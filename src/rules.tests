@@ -79,7 +79,7 @@ test "totals can't drift" {
 
 test "a claim holds others off, and a decided case stays closed" {
   rule = "nobody takes, hands over or decides a case that someone else holds"
-  stages: List<Stage> = [:waiting, :claimed("cy", start), :decided(removal_by("cy"), [])]
+  stages: List<Stage> = [:free, :claimed("cy", start), :decided(removal_by("cy"), [])]
   for stage in stages {
     expect refusal("cy", state => set_stage(edit state, 3, stage)) == rule
   }
@@ -95,7 +95,7 @@ test "an appeal can't be given to the moderator who decided" {
 
 test "a moderator can't skip a more pressing case, unless they may not take it" {
   var before = example()
-  set_stage(edit before, 3, :waiting)
+  set_stage(edit before, 3, :free)
   expect refusal_from(before, "ann", state => set_stage(edit state, 3, :claimed("ann", start)))
     == ""
   expect refusal_from(before, "cy", state => set_stage(edit state, 3, :claimed("cy", start)))
@@ -128,11 +128,11 @@ test "a colleague loses their case only if its claim has lapsed, and they're han
     var before = example()
     set_stage(edit before, 2, :claimed("cy", until))
     expect refusal_from(before, "bo", state => {
-      set_stage(edit state, 2, :waiting)
+      set_stage(edit state, 2, :free)
       set_stage(edit state, 3, :claimed(taker, start + 15m))
     }) == expected
 
-    expect refusal_from(before, "bo", state => set_stage(edit state, 2, :waiting)) == rule
+    expect refusal_from(before, "bo", state => set_stage(edit state, 2, :free)) == rule
   }
 }
 

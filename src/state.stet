@@ -103,9 +103,11 @@ pub WordingIndexes is store.Indexes<WordingId, Wording> {
 }
 
 pub type Stage =
-  | waiting
+  | free
   | claimed(moderator: Text, until: Moment)
   | decided(decision: Decision, confirmed: List<WordingId>)
+
+pub Stage is store.Row { free as "waiting" }
 
 pub data Appeal { post: Text, statement: Text }
 
@@ -116,7 +118,7 @@ pub data Appeal { post: Text, statement: Text }
 pub data Case {
   lead: WordingId,
   appeal: Appeal? = none,
-  stage: Stage = :waiting,
+  stage: Stage = :free,
   weight: Int = 0,
   views: Int = 0,
   waiting_weight: Int = 0,
