@@ -1,9 +1,31 @@
 // The tests behind `State.rules` in state.stet. Each compares the state before a change with the
 // state after it.
 
+import server/store { InMemory, Indexes, SavedKey, Table }
 import ./ranking { Reason }
 import ./state {
   Action, Case, CaseId, Post, Report, Standing, State, Trigger, Wording, WordingId, max_case_bytes,
+}
+
+// A table has only `all_changes`, so these two are made from that. Each passes on the key of a row
+// that has changed, the row as it was, and the row as it is now.
+inline fn for_each_change<K: SavedKey, V: Copy + Owned + Equal, By: Indexes<K, V>>(
+  before: Table<K, V, InMemory, By>,
+  after: Table<K, V, InMemory, By>,
+  visit: fn(K, V?, V?),
+) {
+  _ = after.all_changes(before, (key, was, now) => {
+    visit(key, was, now)
+    true
+  })
+}
+
+inline fn any_change<K: SavedKey, V: Copy + Owned + Equal, By: Indexes<K, V>>(
+  before: Table<K, V, InMemory, By>,
+  after: Table<K, V, InMemory, By>,
+  matches: fn(K, V?, V?) -> Bool,
+) -> Bool {
+  not after.all_changes(before, (key, was, now) => not matches(key, was, now))
 }
 
 pub fn texts_stay(before: State, after: State) -> Bool {
@@ -47,14 +69,14 @@ fn makes_way_for_handover(
   now: Moment,
 ) -> Bool {
   some(:claimed(holder, until)) = was?.stage else return false
-  case.stage is :free and until <= now and not hands_nothing(before, after, user, holder)
+  case.stage is :free and until <= now and hands_a_case(before, after, user, holder)
 }
 
-fn hands_nothing(before: State, after: State, sender: Str, colleague: Str) -> Bool {
-  after.cases.all_changes(before.cases, (_, was, now) => {
-    earlier = was else return true
-    case = now else return true
-    not (is_claimed_by(earlier, sender) and is_claimed_by(case, colleague))
+fn hands_a_case(before: State, after: State, sender: Str, colleague: Str) -> Bool {
+  any_change(before.cases, after.cases, (_, was, now) => {
+    earlier = was else return false
+    case = now else return false
+    is_claimed_by(earlier, sender) and is_claimed_by(case, colleague)
   })
 }
 
@@ -208,15 +230,13 @@ fn is_filed_alike(was: Report?, now: Report?) -> Bool {
 // one of five people's.
 fn called_for(before: State, after: State) -> List<WordingId> {
   var called = List<WordingId>()
-  _ = after.reports.all_changes(before.reports, (_, was, now) => {
-    report = now else return true
+  for_each_change(before.reports, after.reports, (_, was, now) => {
+    report = now else return
     id = report.wording
     if not is_filed_alike(was, now) and report.skipped_verdicts > 0 {
       is_answered = report.reason.severity <= answered(before, id)
       if not is_answered or after.waiting_reporters(id, limit: 5).size == 5 { called.push(id) }
     }
-
-    true
   })
 
   called
@@ -231,9 +251,8 @@ fn is_in_open_case(state: State, id: WordingId) -> Bool {
 // limit may be over it, and so may a new case that's made only of that one's wordings.
 pub fn cases_stay_readable(before: State, after: State) -> Bool {
   var grown = Set<CaseId>()
-  _ = after.wordings.all_changes(before.wordings, (_, was, now) => {
+  for_each_change(before.wordings, after.wordings, (_, was, now) => {
     if now is some(wording) and was?.case != some(wording.case) { grown.add(wording.case) }
-    true
   })
 
   grown.all(id => {
@@ -295,7 +314,7 @@ pub fn revisions_never_fall(before: State, after: State) -> Bool {
 }
 
 // A report is filed under its post's wording, and its reason only gets graver while it's there.
-pub fn reports_follow_posts(before: State, after: State) -> Bool {
+pub fn reports_follow_edits_or_get_graver(before: State, after: State) -> Bool {
   after.reports.all_changes(before.reports, (key, was, now) => {
     if is_filed_alike(was, now) { return true }
     after.posts.get(key.0)?.wording == now?.wording
@@ -304,7 +323,7 @@ pub fn reports_follow_posts(before: State, after: State) -> Bool {
   })
 }
 
-pub fn posts_follow_reports(before: State, after: State) -> Bool {
+pub fn posts_have_reported_texts(before: State, after: State) -> Bool {
   after.posts.all_changes(before.posts, (id, was, now) => {
     now is some(post)
       and (was?.wording == some(post.wording) or was_reported_as(after, id, post.wording))
@@ -481,18 +500,16 @@ fn Drift.add(edit self, standing: Standing?, amount: Int) {
 // `totals_match` can't do this, since a report's reporter is in its key.
 pub fn records_add_up(before: State, after: State) -> Bool {
   var drifts = Map<Text, Drift>()
-  _ = after.reports.all_changes(before.reports, (key, was, now) => {
+  for_each_change(before.reports, after.reports, (key, was, now) => {
     edit drift = drifts.get_or_insert(key.1, Drift {})
     drift.add(was?.standing, -1)
     drift.add(now?.standing, 1)
-    true
   })
 
-  _ = after.reporters.all_changes(before.reporters, (id, was, now) => {
+  for_each_change(before.reporters, after.reporters, (id, was, now) => {
     edit drift = drifts.get_or_insert(id, Drift {})
     drift.add(:upheld, (was?.upheld else 0) - (now?.upheld else 0))
     drift.add(:dismissed, (was?.dismissed else 0) - (now?.dismissed else 0))
-    true
   })
 
   drifts.all((_, drift) => drift == Drift {})
@@ -528,9 +545,8 @@ fn is_spread_or_in_backlog(state: State, id: WordingId) -> Bool {
 pub fn reports_are_weighed(before: State, after: State, time: Moment) -> Bool {
   // A batch may weigh hundreds of one person's reports, and one look covers them all.
   var reporters = Set<Text>()
-  _ = after.reports.all_changes(before.reports, (key, _, now) => {
+  for_each_change(before.reports, after.reports, (key, _, now) => {
     if now?.standing is some(:pending(_)) { reporters.add(key.1) }
-    true
   })
 
   reporters.all(id => is_weighed_or_in_backlog(after, id))

@@ -458,15 +458,15 @@ pub State is saved_state.Stored {
       tx.keeps_rule("a post's revision never goes down", rules.revisions_never_fall(before, after))
     proved require revisions_never_fall
 
-    reports_are_filed_once = tx.keeps_rule(
+    reports_follow_edits_or_get_graver = tx.keeps_rule(
       "a report changes only to follow an edit of its post, or to a graver reason",
-      rules.reports_follow_posts(before, after),
+      rules.reports_follow_edits_or_get_graver(before, after),
     )
-    proved require reports_are_filed_once
+    proved require reports_follow_edits_or_get_graver
 
     tx.guard_rule(
       "a post is filed under a text that was reported for it",
-      rules.posts_follow_reports(before, after),
+      rules.posts_have_reported_texts(before, after),
     )
 
     tx.guard_rule(
