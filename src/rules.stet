@@ -1,7 +1,12 @@
 // The tests behind `State.rules` in state.stet. Each compares the state before a change with the
 // state after it.
 
+part rules/claims
+part rules/verdicts
+
+import server/saved_state { Tx }
 import server/store { InMemory, Indexes, SavedKey, Table }
+import ./invariants
 import ./ranking { Reason }
 import ./state {
   Action, Case, CaseId, Post, Report, Standing, State, Trigger, Wording, WordingId, max_case_bytes,
@@ -34,133 +39,6 @@ pub fn texts_stay(before: State, after: State) -> Bool {
 
 pub fn reports_stay(before: State, after: State) -> Bool {
   after.reports.all_changes(before.reports, (_, _, report) => report is not none)
-}
-
-pub fn claims_are_respected(before: State, after: State, user: Str, time: Moment) -> Bool {
-  after.cases.all_changes(before.cases, (_, was, now) => {
-    now is some(case)
-      and (respects_claim(was, case, user, time)
-        or makes_way_for_handover(before, after, was, case, user, time))
-  })
-}
-
-// This reads the stages itself, so that a slip in Case's methods can't weaken the rule too.
-fn respects_claim(was: Case?, case: Case, user: Str, now: Moment) -> Bool {
-  earlier = was else return case.stage is :free
-  if earlier.stage == case.stage { return true }
-  match earlier.stage {
-    :free => is_claimed_by(case, user)
-    :decided(_, _) => false
-    :claimed(holder, until) => match case.stage {
-      :free => holder == user
-      :claimed(taker, _) => holder == user or (taker == user and until <= now)
-      :decided(decision, _) => holder == user and decision.moderator == user
-    }
-  }
-}
-
-// Whether a lapsed claim goes back to the queue because the user has handed its holder a case.
-fn makes_way_for_handover(
-  before: State,
-  after: State,
-  was: Case?,
-  case: Case,
-  user: Str,
-  now: Moment,
-) -> Bool {
-  some(:claimed(holder, until)) = was?.stage else return false
-  case.stage is :free and until <= now and hands_a_case(before, after, user, holder)
-}
-
-fn hands_a_case(before: State, after: State, sender: Str, colleague: Str) -> Bool {
-  any_change(before.cases, after.cases, (_, was, now) => {
-    earlier = was else return false
-    case = now else return false
-    is_claimed_by(earlier, sender) and is_claimed_by(case, colleague)
-  })
-}
-
-fn is_claimed_by(case: Case, user: Str) -> Bool {
-  case.stage is :claimed(holder, _) and holder == user
-}
-
-pub fn claims_go_in_order(before: State, after: State, user: Str, time: Moment) -> Bool {
-  after.cases.all_changes(before.cases, (id, was, now) => {
-    if now?.stage == was?.stage { return true }
-    some(:claimed(taker, _)) = now?.stage else return true
-    is_renewal = was?.stage is some(:claimed(holder, until)) and holder == taker and time < until
-    is_handover = was is some(earlier) and is_claimed_by(earlier, user) and taker != user
-    is_renewal or is_handover or is_first_for(after, id, taker, time)
-  })
-}
-
-// Whether each case that's ahead of this one is under a claim, or about a text that they've
-// decided.
-fn is_first_for(state: State, id: CaseId, moderator: Str, now: Moment) -> Bool {
-  for row in state.cases.all_by(it => it.queue) {
-    if row.key() == id { return true }
-    case = row.value()
-    if case.stage is :claimed(_, until) and now < until { continue }
-    lead = state.wordings.get(case.lead) else return false
-    if lead.decisions.all(decision => decision.moderator != moderator) { return false }
-  }
-
-  false
-}
-
-pub fn holders_are_fresh(before: State, after: State) -> Bool {
-  after.cases.all_changes(before.cases, (_, was, now) => {
-    now is some(case) and has_fresh_holder(before, was, case)
-  })
-}
-
-fn has_fresh_holder(before: State, was: Case?, case: Case) -> Bool {
-  :claimed(holder, _) = case.stage else return true
-  if was is some(earlier) and is_claimed_by(earlier, holder) and earlier.lead == case.lead {
-    return true
-  }
-
-  lead = before.wordings.get(case.lead) else return false
-  lead.decisions.all(decision => decision.moderator != holder)
-}
-
-pub fn verdicts_are_reviewed(before: State, after: State) -> Bool {
-  after.wordings.all_changes(before.wordings, (id, was, now) => {
-    now is some(wording) and has_only_reviewed_verdicts(before, after, id, was, wording)
-  })
-}
-
-// A wording's decisions stay as they were, unless this change decides a case that covers it.
-fn has_only_reviewed_verdicts(
-  before: State,
-  after: State,
-  id: WordingId,
-  was: Wording?,
-  wording: Wording,
-) -> Bool {
-  earlier = was else return wording.decisions.is_empty()
-  if wording.decisions == earlier.decisions { return true }
-  latest = wording.decisions.last() else return false
-  open = before.cases.get(latest.case) else return false
-  closed = after.cases.get(latest.case) else return false
-  :decided(decision, confirmed) = closed.stage else return false
-  open.stage is :claimed(_, _)
-    and (id == open.lead or (confirmed.has(id) and earlier.case == latest.case))
-    and wording.decisions == earlier.decisions + [decision]
-}
-
-// This is the harm that `holders_are_fresh` is there to stop, however the text got into the case.
-pub fn nobody_decides_twice(before: State, after: State) -> Bool {
-  after.wordings.all_changes(before.wordings, (_, was, now) => {
-    now is some(wording) and has_no_repeated_moderator(was, wording)
-  })
-}
-
-fn has_no_repeated_moderator(was: Wording?, wording: Wording) -> Bool {
-  earlier = was else return true
-  if wording.decisions == earlier.decisions { return true }
-  latest = wording.decisions.last() else return false
-  earlier.decisions.all(decision => decision.moderator != latest.moderator)
 }
 
 pub fn nothing_is_stranded(before: State, after: State) -> Bool {

@@ -372,6 +372,9 @@ pub State is saved_state.Stored {
   // This runs after every change, whichever route or job made it. If a rule is broken, nothing is
   // saved.
   fn rules(before: State, after: State, edit tx: Tx) {
+    rules.enforce_claim_rules(before, after, edit tx)
+    rules.enforce_verdict_rules(before, after, edit tx)
+
     texts_stay = tx.keeps_rule("a text never changes", rules.texts_stay(before, after))
     proved require texts_stay
 
@@ -401,24 +404,6 @@ pub State is saved_state.Stored {
       "a case on a decided text has the weight of its waiting reports",
       rules.waiting_weights_add_up(before, after),
     )
-
-    claims_are_respected = tx.keeps_rule(
-      "nobody takes, hands over or decides a case that someone else holds",
-      rules.claims_are_respected(before, after, tx.user_id, tx.now),
-    )
-    proved require claims_are_respected
-
-    holders_are_fresh = tx.keeps_rule(
-      "no case goes to a moderator who has decided on its text",
-      rules.holders_are_fresh(before, after),
-    )
-    proved require holders_are_fresh
-
-    verdicts_are_reviewed = tx.keeps_rule(
-      "a verdict covers only a case's lead and confirmed variants",
-      rules.verdicts_are_reviewed(before, after),
-    )
-    proved require verdicts_are_reviewed
 
     posts_follow_verdicts = tx.keeps_rule(
       "only the verdict on its text hides or restores a post",
@@ -474,9 +459,6 @@ pub State is saved_state.Stored {
       rules.only_keeps_answer(before, after),
     )
 
-    nobody_decides_twice = rules.nobody_decides_twice(before, after)
-    tx.guard_rule("no moderator decides on a text twice", nobody_decides_twice)
-
     tx.guard_rule(
       "a text stays in an open case until it's decided",
       rules.nothing_is_stranded(before, after),
@@ -509,18 +491,12 @@ pub State is saved_state.Stored {
       rules.reports_are_weighed(before, after, tx.now),
     )
 
-    tx.guard_rule(
-      "a moderator is given the most pressing case that they may take",
-      rules.claims_go_in_order(before, after, tx.user_id, tx.now),
-    )
-
     if not tx.skips_proof {
       // This is only proved, since normalizing the text again would hold up other writers.
       proved require effects.only_adds_true_digests(before, after)
 
       // These rely on what earlier changes left in the rows that this one doesn't read.
       proved require if invariants.cases_are_valid(before) { invariants.cases_are_valid(after) }
-      proved require if invariants.cases_are_valid(before) { nobody_decides_twice }
       proved require if invariants.records_are_true(before) { invariants.records_are_true(after) }
       proved require if invariants.all_are_spread(before) { invariants.all_are_spread(after) }
       proved require if invariants.all_are_weighed(before) { invariants.all_are_weighed(after) }
