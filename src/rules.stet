@@ -3,9 +3,12 @@
 
 part rules/claims
 part rules/verdicts
+part rules/reports
+part rules/posts
 
 import server/saved_state { Tx }
 import server/store { InMemory, Indexes, SavedKey, Table }
+import ./access
 import ./invariants
 import ./ranking { Reason }
 import ./state {
@@ -35,10 +38,6 @@ inline fn any_change<K: SavedKey, V: Copy + Owned + Equal, By: Indexes<K, V>>(
 
 pub fn texts_stay(before: State, after: State) -> Bool {
   after.contents.all_old_rows(before.contents, _ => false)
-}
-
-pub fn reports_stay(before: State, after: State) -> Bool {
-  after.reports.all_changes(before.reports, (_, _, report) => report is not none)
 }
 
 pub fn nothing_is_stranded(before: State, after: State) -> Bool {
@@ -141,123 +140,6 @@ pub fn cases_stay_readable(before: State, after: State) -> Bool {
   })
 }
 
-pub fn posts_follow_verdicts(before: State, after: State) -> Bool {
-  after.posts.all_changes(before.posts, (_, was, now) => {
-    now is some(post) and (not is_flipped(was, post) or matches_verdict(after, post))
-  })
-}
-
-// A post that the service hasn't heard of is visible.
-fn is_flipped(was: Post?, post: Post) -> Bool { post.is_hidden != (was?.is_hidden else false) }
-
-fn matches_verdict(state: State, post: Post) -> Bool {
-  wording = state.wordings.get(post.wording) else return false
-  latest = wording.decisions.last() else return false
-  post.is_hidden == (latest.verdict is :remove)
-    and (post.is_hidden or post.skipped_verdicts < wording.decisions.size)
-}
-
-pub fn moves_restore_nothing_queued(before: State, after: State) -> Bool {
-  after.posts.all_changes(before.posts, (_, was, now) => {
-    earlier = was else return true
-    post = now else return false
-    is_restored = earlier.is_hidden and not post.is_hidden
-    not (is_restored and earlier.wording != post.wording and is_in_open_case(after, post.wording))
-  })
-}
-
-// From then on, `posts_follow_verdicts` keeps the post hidden until there's another verdict.
-pub fn moved_posts_wait(before: State, after: State) -> Bool {
-  after.posts.all_changes(before.posts, (_, was, now) => {
-    post = now else return false
-    earlier = was else return post.skipped_verdicts == 0
-    if earlier.wording == post.wording { return post.skipped_verdicts == earlier.skipped_verdicts }
-    wording = after.wordings.get(post.wording) else return false
-    is_kept = wording.decisions.last()?.verdict is some(:keep)
-    waits = earlier.is_hidden and is_kept and is_in_open_case(after, post.wording)
-    post.skipped_verdicts == if waits { wording.decisions.size } else { 0 }
-  })
-}
-
-pub fn nothing_is_filed(before: State, after: State) -> Bool {
-  after.posts.all_changes(before.posts, (_, was, now) => {
-    was?.wording == now?.wording and was?.revision == now?.revision
-  }) and after.reports.all_changes(before.reports, (_, was, now) => is_filed_alike(was, now))
-}
-
-pub fn revisions_never_fall(before: State, after: State) -> Bool {
-  after.posts.all_changes(before.posts, (_, was, now) => {
-    now is some(post) and post.revision >= (was?.revision else 0)
-  })
-}
-
-// A report is filed under its post's wording, and its reason only gets graver while it's there.
-pub fn reports_follow_edits_or_get_graver(before: State, after: State) -> Bool {
-  after.reports.all_changes(before.reports, (key, was, now) => {
-    if is_filed_alike(was, now) { return true }
-    after.posts.get(key.0)?.wording == now?.wording
-      and (was?.wording != now?.wording
-        or (was?.reason.severity else 0) < (now?.reason.severity else 0))
-  })
-}
-
-pub fn posts_have_reported_texts(before: State, after: State) -> Bool {
-  after.posts.all_changes(before.posts, (id, was, now) => {
-    now is some(post)
-      and (was?.wording == some(post.wording) or was_reported_as(after, id, post.wording))
-  })
-}
-
-// Every report is in this index under its reason, so a much-reported post costs no more.
-fn was_reported_as(state: State, post: Str, wording: WordingId) -> Bool {
-  Reason.all.any(reason => {
-    state.reports.all_with_key(it => it.reason, (wording, reason.name)).under(post).count() > 0
-  })
-}
-
-pub fn reports_follow_verdicts(before: State, after: State) -> Bool {
-  after.reports.all_changes(before.reports, (_, _, now) => {
-    now is some(report) and has_right_standing(after, report)
-  })
-}
-
-fn has_right_standing(state: State, report: Report) -> Bool {
-  wording = state.wordings.get(report.wording) else return false
-  latest = wording.decisions.last() else return report.standing is :pending(_)
-  if report.skipped_verdicts >= wording.decisions.size { return report.standing is :pending(_) }
-  report.standing == if latest.verdict is :remove { :upheld } else { :dismissed }
-}
-
-// Which verdicts a report skips is settled when it's filed, so the next one always judges it.
-pub fn new_reports_wait(before: State, after: State) -> Bool {
-  after.reports.all_changes(before.reports, (_, was, now) => {
-    report = now else return false
-    if was is some(earlier) and is_filed_alike(was, now) {
-      report.skipped_verdicts == earlier.skipped_verdicts
-    } else {
-      report.skipped_verdicts == verdicts_to_skip(before, report)
-    }
-  })
-}
-
-// Otherwise a repeat could undo its report's dismissal, with no moderator to look again.
-pub fn keeps_settle_repeats(before: State, after: State) -> Bool {
-  after.reports.all_changes(before.reports, (_, was, now) => {
-    report = now else return false
-    if was?.wording != now?.wording or was?.reason == now?.reason { return true }
-    before.wordings.get(report.wording)?.decisions.last()?.verdict is not some(:keep)
-      or report.reason.severity > answered(before, report.wording)
-  })
-}
-
-fn verdicts_to_skip(before: State, report: Report) -> Int {
-  wording = before.wordings.get(report.wording) else return 0
-  if wording.decisions.last()?.verdict is not some(:keep) { return 0 }
-  is_final = wording.decisions is [.., upheld, _] and upheld.verdict is :keep
-  is_answered = report.reason.severity <= answered(before, report.wording)
-  if is_final and is_answered { 0 } else { wording.decisions.size }
-}
-
 pub fn only_keeps_answer(before: State, after: State) -> Bool {
   after.wordings.all_changes(before.wordings, (id, was, now) => {
     (was?.answered == now?.answered and was?.decisions.size == now?.decisions.size)
@@ -292,27 +174,6 @@ fn gravest(state: State, id: WordingId) -> Int {
   given =
     Reason.all.filter(reason => state.reports.count_by(it => it.reason, (id, reason.name)) > 0)
   given.map(reason => reason.severity).max() else 0
-}
-
-pub fn forum_is_told(before: State, after: State) -> Bool {
-  after.posts.all_changes(before.posts, (id, was, now) => {
-    now is some(post) and (not is_flipped(was, post) or has_new_action(before, after, id, post))
-  })
-}
-
-fn has_new_action(before: State, after: State, id: Str, post: Post) -> Bool {
-  number = post.last_action else return false
-  not before.actions.has(number)
-    and after.actions.get(number) == some(Action { post: id, hides: post.is_hidden })
-}
-
-pub fn actions_are_true(before: State, after: State) -> Bool {
-  after.actions.all_changes(before.actions, (number, was, now) => {
-    was is none
-      and before.actions.size() < number <= after.actions.size()
-      and now is some(action)
-      and after.posts.get(action.post)?.is_hidden == some(action.hides)
-  })
 }
 
 pub fn wordings_add_up(before: State, after: State) -> Bool {

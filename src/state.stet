@@ -3,7 +3,6 @@
 import json { Json }
 import server/saved_state { Tx }
 import server/store
-import ./access
 import ./effects
 import ./invariants
 import ./normal_text { Digest }
@@ -374,27 +373,11 @@ pub State is saved_state.Stored {
   fn rules(before: State, after: State, edit tx: Tx) {
     rules.enforce_claim_rules(before, after, edit tx)
     rules.enforce_verdict_rules(before, after, edit tx)
+    rules.enforce_report_rules(before, after, edit tx)
+    rules.enforce_post_rules(before, after, edit tx)
 
     texts_stay = tx.keeps_rule("a text never changes", rules.texts_stay(before, after))
     proved require texts_stay
-
-    reports_stay = tx.keeps_rule("no report is lost", rules.reports_stay(before, after))
-    proved require reports_stay
-
-    tx.guard_rule(
-      "a report is judged by the verdict on its text",
-      rules.reports_follow_verdicts(before, after),
-    )
-
-    tx.guard_rule(
-      "a report that comes after a keep waits, unless that's final and has answered its reason",
-      rules.new_reports_wait(before, after),
-    )
-
-    tx.guard_rule(
-      "a report of a kept text doesn't change to a reason that's answered",
-      rules.keeps_settle_repeats(before, after),
-    )
 
     tx.guard_rule("a wording's totals add up", rules.wordings_add_up(before, after))
 
@@ -403,55 +386,6 @@ pub State is saved_state.Stored {
     tx.guard_rule(
       "a case on a decided text has the weight of its waiting reports",
       rules.waiting_weights_add_up(before, after),
-    )
-
-    posts_follow_verdicts = tx.keeps_rule(
-      "only the verdict on its text hides or restores a post",
-      rules.posts_follow_verdicts(before, after),
-    )
-    proved require posts_follow_verdicts
-
-    moves_restore_nothing_queued = tx.keeps_rule(
-      "a hidden post isn't restored as it moves to a text that's in the queue",
-      rules.moves_restore_nothing_queued(before, after),
-    )
-    proved require moves_restore_nothing_queued
-
-    tx.guard_rule(
-      "a hidden post that moves to a kept text in the queue waits for just the next verdict",
-      rules.moved_posts_wait(before, after),
-    )
-
-    forum_is_told = tx.keeps_rule(
-      "the forum is told of each post that's hidden or restored",
-      rules.forum_is_told(before, after),
-    )
-    proved require forum_is_told
-
-    tx.guard_rule(
-      "actions are only added, in order, and agree with their posts",
-      rules.actions_are_true(before, after),
-    )
-
-    only_the_forum_files = tx.keeps_rule(
-      "only the forum says which text a post has, or what was reported",
-      access.is_by_forum(tx) or rules.nothing_is_filed(before, after),
-    )
-    proved require only_the_forum_files
-
-    revisions_never_fall =
-      tx.keeps_rule("a post's revision never goes down", rules.revisions_never_fall(before, after))
-    proved require revisions_never_fall
-
-    reports_follow_edits_or_get_graver = tx.keeps_rule(
-      "a report changes only to follow an edit of its post, or to a graver reason",
-      rules.reports_follow_edits_or_get_graver(before, after),
-    )
-    proved require reports_follow_edits_or_get_graver
-
-    tx.guard_rule(
-      "a post is filed under a text that was reported for it",
-      rules.posts_have_reported_texts(before, after),
     )
 
     tx.guard_rule(
