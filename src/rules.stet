@@ -5,6 +5,8 @@ part rules/claims
 part rules/verdicts
 part rules/reports
 part rules/posts
+part rules/cases
+part rules/reopening
 
 import server/saved_state { Tx }
 import server/store { InMemory, Indexes, SavedKey, Table }
@@ -36,128 +38,14 @@ inline fn any_change<K: SavedKey, V: Copy + Owned + Equal, By: Indexes<K, V>>(
   not after.all_changes(before, (key, was, now) => not matches(key, was, now))
 }
 
-pub fn texts_stay(before: State, after: State) -> Bool {
-  after.contents.all_old_rows(before.contents, _ => false)
-}
-
-pub fn nothing_is_stranded(before: State, after: State) -> Bool {
-  wordings_are_queued = after.wordings.all_changes(before.wordings, (id, was, now) => {
-    now is some(wording)
-      and is_queued_or_decided(after, wording)
-      and keeps_lead(after, id, was, wording)
-  })
-
-  wordings_are_queued and after.cases.all_changes(before.cases, (id, was, now) => {
-    now is some(case) and strands_nothing(after, id, was, case)
-  })
-}
-
-fn is_queued_or_decided(state: State, wording: Wording) -> Bool {
-  case = state.cases.get(wording.case) else return false
-  case.stage is not :decided(_, _) or not wording.decisions.is_empty()
-}
-
-// An open case's lead can't be moved out of it. That's what keeps an appealed text in its appeal.
-fn keeps_lead(after: State, id: WordingId, was: Wording?, wording: Wording) -> Bool {
-  earlier = was else return true
-  if earlier.case == wording.case { return true }
-  left = after.cases.get(earlier.case) else return false
-  left.stage is :decided(_, _) or left.lead != id
-}
-
-fn strands_nothing(after: State, id: CaseId, was: Case?, case: Case) -> Bool {
-  if was is some(earlier) {
-    if earlier.lead != case.lead { return false }
-    if earlier.stage == case.stage { return true }
-  }
-
-  lead = after.wordings.get(case.lead) else return false
-  :decided(decision, _) = case.stage else return lead.case == id
-  lead.decisions.last() == some(decision)
-    and after.wordings
-      .all_with_key(it => it.case, id)
-      .values()
-      .all(wording => { not wording.decisions.is_empty() })
-}
-
-// From then on, `nothing_is_stranded` keeps the text there until it's decided.
-pub fn calls_are_heard(before: State, after: State) -> Bool {
-  called_for(before, after).all(id => is_in_open_case(after, id))
-}
-
-pub fn reopening_is_called_for(before: State, after: State) -> Bool {
-  after.cases.all_changes(before.cases, (_, was, now) => {
-    case = now else return false
-    if was is some(earlier) { return case.is_reopened == earlier.is_reopened }
-    not case.is_reopened or (case.appeal is none and called_for(before, after).has(case.lead))
-  })
-    and after.wordings.all_changes(before.wordings, (id, was, now) => {
-      wording = now else return false
-      if was?.case == some(wording.case) { return true }
-      after.cases.get(wording.case) is some(case) and (case.lead == id or not case.is_reopened)
-    })
-}
-
 // Whether the report has the text and the reason that it had. Otherwise this change has filed it.
 fn is_filed_alike(was: Report?, now: Report?) -> Bool {
   was?.wording == now?.wording and was?.reason == now?.reason
 }
 
-// The kept wordings that this change gives a new waiting report, with an unanswered reason or as
-// one of five people's.
-fn called_for(before: State, after: State) -> List<WordingId> {
-  var called = List<WordingId>()
-  for_each_change(before.reports, after.reports, (_, was, now) => {
-    report = now else return
-    id = report.wording
-    if not is_filed_alike(was, now) and report.skipped_verdicts > 0 {
-      is_answered = report.reason.severity <= answered(before, id)
-      if not is_answered or after.waiting_reporters(id, limit: 5).size == 5 { called.push(id) }
-    }
-  })
-
-  called
-}
-
 fn is_in_open_case(state: State, id: WordingId) -> Bool {
   wording = state.wordings.get(id) else return false
   state.cases.get(wording.case) is some(case) and case.stage is not :decided(_, _)
-}
-
-// A case that gains a wording has to be within the limit. One that was saved before there was a
-// limit may be over it, and so may a new case that's made only of that one's wordings.
-pub fn cases_stay_readable(before: State, after: State) -> Bool {
-  var grown = Set<CaseId>()
-  for_each_change(before.wordings, after.wordings, (_, was, now) => {
-    if now is some(wording) and was?.case != some(wording.case) { grown.add(wording.case) }
-  })
-
-  grown.all(id => {
-    wordings = after.wordings.all_with_key(it => it.case, id).keys()
-    origins = Set.of(wordings.map(wording => before.wordings.get(wording)?.case))
-    (origins.size == 1 and not origins.has(none))
-      or wordings.sum(wording => after.content(wording).text.size) <= max_case_bytes
-  })
-}
-
-pub fn only_keeps_answer(before: State, after: State) -> Bool {
-  after.wordings.all_changes(before.wordings, (id, was, now) => {
-    (was?.answered == now?.answered and was?.decisions.size == now?.decisions.size)
-      or has_right_answer(before, after, id)
-  })
-    and after.reports.all_changes(before.reports, (_, was, now) => {
-      if is_filed_alike(was, now) { return true }
-      (was is not some(earlier) or has_right_answer(before, after, earlier.wording))
-        and (now is not some(report) or has_right_answer(before, after, report.wording))
-    })
-}
-
-fn has_right_answer(before: State, after: State, id: WordingId) -> Bool {
-  wording = after.wordings.get(id) else return false
-  is_newly_kept = wording.decisions.last()?.verdict is some(:keep)
-    and wording.decisions.size > (before.wordings.get(id)?.decisions.size else 0)
-  newly_answered = if is_newly_kept { gravest(before, id) } else { 0 }
-  answered(after, id) == max(answered(before, id), newly_answered)
 }
 
 // These two read the rows themselves, so that a slip in State's methods can't weaken the rules too.

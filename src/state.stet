@@ -375,9 +375,8 @@ pub State is saved_state.Stored {
     rules.enforce_verdict_rules(before, after, edit tx)
     rules.enforce_report_rules(before, after, edit tx)
     rules.enforce_post_rules(before, after, edit tx)
-
-    texts_stay = tx.keeps_rule("a text never changes", rules.texts_stay(before, after))
-    proved require texts_stay
+    rules.enforce_case_rules(before, after, edit tx)
+    rules.enforce_reopening_rules(before, after, edit tx)
 
     tx.guard_rule("a wording's totals add up", rules.wordings_add_up(before, after))
 
@@ -387,28 +386,6 @@ pub State is saved_state.Stored {
       "a case on a decided text has the weight of its waiting reports",
       rules.waiting_weights_add_up(before, after),
     )
-
-    tx.guard_rule(
-      "a keep answers its text's reasons, for good, and nothing else does",
-      rules.only_keeps_answer(before, after),
-    )
-
-    tx.guard_rule(
-      "a text stays in an open case until it's decided",
-      rules.nothing_is_stranded(before, after),
-    )
-
-    tx.guard_rule(
-      "a kept text is in the queue once a new reason or five people call for it",
-      rules.calls_are_heard(before, after),
-    )
-
-    tx.guard_rule(
-      "a text is reopened alone, and only when a new report calls for it",
-      rules.reopening_is_called_for(before, after),
-    )
-
-    tx.guard_rule("a case's texts fit in a reply", rules.cases_stay_readable(before, after))
 
     tx.guard_rule(
       "a reporter's record counts each of their reports once",
