@@ -1,5 +1,6 @@
-// A moderation queue for reported posts. NOTES.md lists what must never happen, and `State.rules`
-// in state.stet holds every change to that.
+// A moderation queue for reported posts. NOTES.md lists what must never happen. README.md says
+// which of that is proved, which is checked on every change by `State.rules`, and which is only
+// tested.
 
 import cores
 import settings

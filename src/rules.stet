@@ -1,5 +1,9 @@
-// The tests behind `State.rules` in state.stet. Each compares the state before a change with the
-// state after it.
+// The rules that `State.rules` holds every change to. Each part lists the rules on one subject, and
+// then their tests in the same order. Those with `keeps_rule` are also proved never to be broken.
+// This file has what the parts share.
+//
+// A test compares the state before a change with the state after it. Don't merge one with the code
+// that it checks, however alike they look, since one slip would then change both.
 
 part rules/claims
 part rules/verdicts
@@ -7,6 +11,8 @@ part rules/reports
 part rules/posts
 part rules/cases
 part rules/reopening
+part rules/totals
+part rules/backlog
 
 import server/saved_state { Tx }
 import server/store { InMemory, Indexes, SavedKey, Table }
@@ -63,135 +69,3 @@ fn gravest(state: State, id: WordingId) -> Int {
     Reason.all.filter(reason => state.reports.count_by(it => it.reason, (id, reason.name)) > 0)
   given.map(reason => reason.severity).max() else 0
 }
-
-pub fn wordings_add_up(before: State, after: State) -> Bool {
-  weights_match = after.reports.totals_match(
-    before.reports,
-    key: report => report.wording,
-    amount: report => report.weight(),
-    totals: after.wordings,
-    totals_before: before.wordings,
-    total: wording => wording.weight,
-  )
-
-  weights_match
-    and after.posts.totals_match(
-      before.posts,
-      key: post => post.wording,
-      amount: post => post.views,
-      totals: after.wordings,
-      totals_before: before.wordings,
-      total: wording => wording.views,
-    )
-}
-
-pub fn cases_add_up(before: State, after: State) -> Bool {
-  weights_match = after.wordings.totals_match(
-    before.wordings,
-    key: wording => wording.case,
-    amount: wording => wording.weight,
-    totals: after.cases,
-    totals_before: before.cases,
-    total: case => case.weight,
-  )
-
-  weights_match
-    and after.wordings.totals_match(
-      before.wordings,
-      key: wording => wording.case,
-      amount: wording => wording.views,
-      totals: after.cases,
-      totals_before: before.cases,
-      total: case => case.views,
-    )
-}
-
-// A report that changes its weight changes its case's too, so it's enough to look at the cases.
-pub fn waiting_weights_add_up(before: State, after: State) -> Bool {
-  after.cases.all_changes(before.cases, (_, _, now) => {
-    case = now else return false
-    lead = after.wordings.get(case.lead) else return false
-    is_second_look = case.stage is not :decided(_, _) and not lead.decisions.is_empty()
-    case.waiting_weight == if is_second_look { after.waiting_weight(case.lead) } else { 0 }
-  })
-}
-
-// How far a reporter's reports have moved from their counts in one change.
-data Drift { upheld: Int = 0, dismissed: Int = 0 }
-
-fn Drift.add(edit self, standing: Standing?, amount: Int) {
-  if standing is some(:upheld) { @upheld += amount }
-  if standing is some(:dismissed) { @dismissed += amount }
-}
-
-// `totals_match` can't do this, since a report's reporter is in its key.
-pub fn records_add_up(before: State, after: State) -> Bool {
-  var drifts = Map<Text, Drift>()
-  for_each_change(before.reports, after.reports, (key, was, now) => {
-    edit drift = drifts.get_or_insert(key.1, Drift {})
-    drift.add(was?.standing, -1)
-    drift.add(now?.standing, 1)
-  })
-
-  for_each_change(before.reporters, after.reporters, (id, was, now) => {
-    edit drift = drifts.get_or_insert(id, Drift {})
-    drift.add(:upheld, (was?.upheld else 0) - (now?.upheld else 0))
-    drift.add(:dismissed, (was?.dismissed else 0) - (now?.dismissed else 0))
-  })
-
-  drifts.all((_, drift) => drift == Drift {})
-}
-
-// A report that's saved has to match its verdict already, by `reports_follow_verdicts`.
-pub fn verdicts_are_spread(before: State, after: State, time: Moment) -> Bool {
-  after.posts.all_changes(before.posts, (_, _, now) => {
-    now is some(post) and is_spread_or_in_backlog(after, post.wording)
-  })
-    and after.wordings.all_changes(
-      before.wordings,
-      (id, _, _) => is_spread_or_in_backlog(after, id),
-    )
-    and after.unspread.all_changes(before.unspread, (id, _, turn) => {
-      is_spread_or_in_backlog(after, id) and is_prompt(turn, time)
-    })
-}
-
-fn is_spread_or_in_backlog(state: State, id: WordingId) -> Bool {
-  if state.unspread.has(id) { return true }
-  wording = state.wordings.get(id) else return false
-  latest = wording.decisions.last() else return true
-  for skipped in 0..wording.decisions.size {
-    trigger: Trigger = (id, latest.verdict is :remove, skipped)
-    if state.reports.count_by(it => it.changed_by, trigger) > 0 { return false }
-    if state.posts.count_by(it => it.changed_by, trigger) > 0 { return false }
-  }
-
-  true
-}
-
-pub fn reports_are_weighed(before: State, after: State, time: Moment) -> Bool {
-  // A batch may weigh hundreds of one person's reports, and one look covers them all.
-  var reporters = Set<Text>()
-  for_each_change(before.reports, after.reports, (key, _, now) => {
-    if now?.standing is some(:pending(_)) { reporters.add(key.1) }
-  })
-
-  reporters.all(id => is_weighed_or_in_backlog(after, id))
-    and after.reporters.all_changes(
-      before.reporters,
-      (id, _, _) => is_weighed_or_in_backlog(after, id),
-    )
-    and after.unweighed.all_changes(before.unweighed, (id, _, turn) => {
-      is_weighed_or_in_backlog(after, id) and is_prompt(turn, time)
-    })
-}
-
-fn is_weighed_or_in_backlog(state: State, reporter: Str) -> Bool {
-  if state.unweighed.has(reporter) { return true }
-  pending = state.reports.all_by(it => it.pending_by_reporter).under(reporter).count()
-  reliability = state.reporter(reporter).reliability()
-  pending == state.reports.count_by(it => it.pending_by_reporter, (reporter, reliability))
-}
-
-// Work that's put off to some later time would be in the backlog, and yet not get done.
-fn is_prompt(turn: Moment?, now: Moment) -> Bool { (turn else now) <= now + 1ms }

@@ -1,4 +1,4 @@
-// The stored data, and the rules that every change to it has to pass.
+// The stored data, and what every change to it has to pass.
 
 import json { Json }
 import server/saved_state { Tx }
@@ -377,30 +377,8 @@ pub State is saved_state.Stored {
     rules.enforce_post_rules(before, after, edit tx)
     rules.enforce_case_rules(before, after, edit tx)
     rules.enforce_reopening_rules(before, after, edit tx)
-
-    tx.guard_rule("a wording's totals add up", rules.wordings_add_up(before, after))
-
-    tx.guard_rule("a case's totals add up", rules.cases_add_up(before, after))
-
-    tx.guard_rule(
-      "a case on a decided text has the weight of its waiting reports",
-      rules.waiting_weights_add_up(before, after),
-    )
-
-    tx.guard_rule(
-      "a reporter's record counts each of their reports once",
-      rules.records_add_up(before, after),
-    )
-
-    tx.guard_rule(
-      "what a verdict hasn't reached is in the backlog",
-      rules.verdicts_are_spread(before, after, tx.now),
-    )
-
-    tx.guard_rule(
-      "a pending report has its reporter's reliability, or is in the backlog",
-      rules.reports_are_weighed(before, after, tx.now),
-    )
+    rules.enforce_total_rules(before, after, edit tx)
+    rules.enforce_backlog_rules(before, after, edit tx)
 
     if not tx.skips_proof {
       // This is only proved, since normalizing the text again would hold up other writers.
