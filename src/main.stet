@@ -1,6 +1,5 @@
-// A moderation queue for reported posts. NOTES.md lists what must never happen. README.md says
-// which of that is proved, which is checked on every change by `State.rules`, and which is only
-// tested.
+// A moderation queue for reported posts. NOTES.md lists what must never happen. README.md says what
+// is proved, what `State.rules` checks on every change, and what is only tested.
 
 import cores
 import settings
