@@ -1,8 +1,12 @@
-// The callers that the scenes use.
+// The server, the callers and the checks that scenes on several subjects share.
 import json
 import server/saved_state { Tx }
 import server/scenarios { Reply, TestClient, as_user }
 import ./access
+import ./main
+
+// Runs the real server on a simulated network, disk and clock.
+pub fn with_server(scene: fn()) { scenarios.run(main.main, settings: token_settings(), scene) }
 
 pub fn token_settings() -> List<Text> {
   moderators = ["ann", "bo", "cy"].map(name => "{name}:{token_of(name)}").join(",")
@@ -108,4 +112,21 @@ pub fn reliability_of(reporter: Str) -> Int { record_of(reporter).2 }
 
 pub fn appeal(post: Str, statement: Str = "") -> Reply {
   forum().post("/appeals", json.object().put("post", post).put("statement", statement).finish())
+}
+
+pub fn is_conflict(reply: Reply, code: Str) -> Bool {
+  reply.status() == 409 and reply.text_at("error") == code
+}
+
+// Whether the most pressing case is an appeal, and whether it was reopened.
+pub fn first_entry() -> (Bool, Bool) {
+  listed = client("ann").get("/cases")
+  (listed.json_at("cases.0.is_appeal") == "true", listed.json_at("cases.0.is_reopened") == "true")
+}
+
+// Which of its flags are set in the forum's view of a post.
+pub fn flags_of(post: Str) -> List<Text> {
+  shown = forum().get("/posts/{post}")
+  flags: List<Text> = ["is_hidden", "is_under_appeal", "is_reopened", "is_final"]
+  flags.filter(flag => json.parse(shown.body).at(flag).bool())
 }

@@ -4,14 +4,13 @@ import tasks
 import time
 import server/access_test { Customer }
 import server/request_search
-import server/scenarios { Reply, anonymous, kill, power_loss, set_disk_fault, start, wait }
+import server/scenarios { anonymous, kill, power_loss, start, wait }
 import server/two_worlds
 import ./clients {
   actions, appeal, record_of, review_next, claim_as, client, decide, forum, hand_over, holders,
   insult, pills, priority_of, queue, reliability_of, report, threat, token_settings, verdict_on,
+  first_entry, flags_of, is_conflict, with_server,
 }
-
-fn with_server(scene: fn()) { scenarios.run(main, settings: token_settings(), scene) }
 
 test "one person's reports on one post count once, even after a crash" with scenarios {
   with_server(() => {
@@ -104,7 +103,7 @@ test "a malformed report gets 400, even if its revision is stale too" with scena
     _ = report("p1", "Hi", revision: 2)
     review_next("ann", "remove")
     expect report("p1", " ", revision: 1).status() == 400
-    expect is_stale(report("p1", "Hi", revision: 1))
+    expect is_conflict(report("p1", "Hi", revision: 1), "stale_revision")
     expect report("p1", "Hi", views: 10_000_000_001, revision: 1).status() == 400
   })
 }
@@ -391,10 +390,6 @@ fn summary_of(post: Str) -> (Int, Int, Int, Bool) {
   (shown.int_at("revision"), shown.int_at("views"), shown.int_at("reports"), is_hidden)
 }
 
-fn is_stale(reply: Reply) -> Bool {
-  reply.status() == 409 and reply.text_at("error") == "stale_revision"
-}
-
 test "a late report doesn't restore a removed post, but an edit that's undone does" with scenarios {
   with_server(() => {
     (nice, nasty) = ("Nice weather today", "I know where you live")
@@ -408,7 +403,7 @@ test "a late report doesn't restore a removed post, but an edit that's undone do
 
     late = report("p1", nice, "rita", views: 50, revision: 1)
     expect actions() == ["hide p1"] and summary_of("p1") == (2, 9, 2, true)
-    expect is_stale(late)
+    expect is_conflict(late, "stale_revision")
 
     retry = keyed.post("/reports", ritas)
     expect retry.status() == 201 and retry.body == first.body
@@ -416,12 +411,18 @@ test "a late report doesn't restore a removed post, but an edit that's undone do
 
     kill()
     start(token_settings())
-    expect is_stale(report("p1", "Something else entirely", "tom", views: 3, revision: 1))
-    expect is_stale(report("p1", "Something else entirely", "tom", views: 3))
+    expect is_conflict(
+      report("p1", "Something else entirely", "tom", views: 3, revision: 1),
+      "stale_revision",
+    )
+    expect is_conflict(report("p1", "Something else entirely", "tom", views: 3), "stale_revision")
     expect queue().is_empty() and forum().get("/reporters/tom").status() == 404
 
     expect report("p1", nice, "rita", views: 3, revision: 3).status() == 200
-    expect is_stale(report("p1", nasty, "sam", "violence", views: 9, revision: 2))
+    expect is_conflict(
+      report("p1", nasty, "sam", "violence", views: 9, revision: 2),
+      "stale_revision",
+    )
     expect actions() == ["hide p1", "restore p1"] and summary_of("p1") == (3, 9, 2, false)
     expect record_of("rita") == (0, 1, 33) and record_of("sam") == (1, 0, 66)
 
@@ -443,7 +444,8 @@ test "a post ends up with its newest revision's text, whichever report wins a ra
     })
 
     accepted = replies.count(reply => reply.status() == 201)
-    expect replies[2].status() == 201 and accepted + replies.count(reply => is_stale(reply)) == 3
+    expect replies[2].status() == 201
+      and accepted + replies.count(reply => is_conflict(reply, "stale_revision")) == 3
     expect summary_of("p1") == (2, 0, accepted, true) and actions(after: 1) == ["hide p1"]
   })
 }
@@ -593,25 +595,6 @@ test "an appeal whose statement has over 4,000 bytes is refused" with scenarios 
   })
 }
 
-// Whether the most pressing case is an appeal, and whether it was reopened.
-fn first_entry() -> (Bool, Bool) {
-  listed = client("ann").get("/cases")
-  (listed.json_at("cases.0.is_appeal") == "true", listed.json_at("cases.0.is_reopened") == "true")
-}
-
-// Which of its flags are set in the forum's view of a post.
-fn flags_of(post: Str) -> List<Text> {
-  shown = forum().get("/posts/{post}")
-  flags: List<Text> = ["is_hidden", "is_under_appeal", "is_reopened", "is_final"]
-  flags.filter(flag => json.parse(shown.body).at(flag).bool())
-}
-
-fn appeal_refusal(post: Str) -> Text {
-  reply = appeal(post)
-  expect reply.status() == 409
-  reply.text_at("error")
-}
-
 test "an appeal weighs as much as its text's waiting reports, if that's more" with scenarios {
   with_server(() => {
     garden = "Lovely garden you have"
@@ -651,7 +634,9 @@ test "a graver reason reopens a kept text, and a remove of it can be appealed" w
     case = client("ann").get("/cases/2")
     expect case.json_at("lead.reports") == `{"spam":2,"child_safety":1}`
     expect case.json_at("lead.waiting") == `{"spam":1,"child_safety":1}`
-    expect appeal_refusal("p1") == "reopened" and claim_as("ann") is none and actions().is_empty()
+    expect is_conflict(appeal("p1"), "reopened")
+      and claim_as("ann") is none
+      and actions().is_empty()
 
     expect report("p3", "{school}!", "uma").int_at("post.case") == 3
     expect claim_as("bo") == 2 and decide("bo", 2, "remove").json_at("is_reopened") == "true"
@@ -684,7 +669,7 @@ test "five people reopen a kept text, and then only a graver reason does" with s
 
     _ = report("q0", sheep, "xia", "violence")
     expect queue() == [3] and first_entry() == (false, true) and priority_of(3) == 3000
-    expect appeal_refusal("q0") == "reopened"
+    expect is_conflict(appeal("q0"), "reopened")
 
     // The final keep still dismisses what it has answered.
     _ = report("q0", sheep, "zed", "harassment")
@@ -694,7 +679,7 @@ test "five people reopen a kept text, and then only a graver reason does" with s
     expect decide("cy", 3, "keep").status() == 200 and reliability_of("xia") == 33
     _ = report("q0", sheep, "yan", "violence")
     expect reliability_of("yan") == 33
-    expect queue().is_empty() and appeal_refusal("q0") == "final" and actions().is_empty()
+    expect queue().is_empty() and is_conflict(appeal("q0"), "final") and actions().is_empty()
   })
 }
 
@@ -707,7 +692,7 @@ test "a keep answers each text's own reasons, even once their reports have left"
     _ = decide("ann", 1, "keep", confirmed: [2])
     expect report("e1", "Nice weather today", "rita", "hate", revision: 2).int_at("post.case") == 2
     _ = report("e3", village, "tom", "harassment")
-    expect is_stale(report("e1", village, "uma", "child_safety", revision: 1))
+    expect is_conflict(report("e1", village, "uma", "child_safety", revision: 1), "stale_revision")
     expect queue() == [2]
 
     _ = report("e2", "{village}!", "vic", "harassment")
@@ -1006,10 +991,6 @@ test "whatever fails, a decision is saved whole or not at all, and a retry does 
     _ = report("p3")
     expect actions() == ["hide p1", "hide p2", "hide p3"] and record_of("rita").0 == 3
   })
-}
-
-fn is_conflict(reply: Reply, code: Str) -> Bool {
-  reply.status() == 409 and reply.text_at("error") == code
 }
 
 // Opens case 1 at 1500, and case 2 at 100.
