@@ -15,7 +15,25 @@ fn report_two_cases() {
   _ = report("p2", "Buy cheap pills now", "sam")
 }
 
-test "a case that's handed over is the colleague's, wherever it stands in the queue" {
+// Ann hands case 1 to Bo, and takes case 2. After a crash, case 3 opens ahead of them both.
+fn hand_one_to_bo() {
+  report_two_cases()
+  expect claim_as("ann") == 1 and hand_over("ann", 1, "bo").status() == 200
+  expect claim_as("ann") == 2
+  kill()
+  start(token_settings())
+  _ = report("p3", "I know where you live", "tom", "violence")
+}
+
+// Runs handovers that should all be refused, and so leave the queue as `hand_one_to_bo` did.
+fn expect_no_change(refused_handovers: fn()) {
+  listed = client("ann").get("/cases").body
+  refused_handovers()
+  expect client("ann").get("/cases").body == listed
+  expect queue() == [3, 1, 2] and holders() == ["", "bo", "ann"] and actions().is_empty()
+}
+
+test "a handover gives the colleague a fresh 15 minutes, and doesn't move the case" {
   with_server(() => {
     report_two_cases()
     expect claim_as("ann") == 1
@@ -27,38 +45,78 @@ test "a case that's handed over is the colleague's, wherever it stands in the qu
       and sent + 15m <= until <= Clock.now() + 15m
     expect queue() == [1, 2] and holders() == ["bo", ""]
     expect priority_of(1) == 1500 and priority_of(2) == 100
+  })
+}
+
+test "the sender no longer holds the case, and is given the next" {
+  with_server(() => {
+    report_two_cases()
+    expect claim_as("ann") == 1 and hand_over("ann", 1, "bo").status() == 200
     expect is_conflict(decide("ann", 1, "remove"), "not_held")
     expect is_conflict(client("ann").delete("/cases/1/claim"), "not_held")
     expect is_conflict(hand_over("ann", 1, "cy"), "not_held")
     expect claim_as("ann") == 2
+  })
+}
 
-    kill()
-    start(token_settings())
-    _ = report("p3", "I know where you live", "tom", "violence")
+test "the colleague keeps the case after a crash, though a more pressing one is free" {
+  with_server(() => {
+    hand_one_to_bo()
     expect priority_of(3) == 3000 and claim_as("bo") == 1
-    listed = client("ann").get("/cases").body
-    expect is_conflict(hand_over("ann", 2, "bo"), "busy")
-    expect queue() == [3, 1, 2] and holders() == ["", "bo", "ann"] and actions().is_empty()
+    expect holders() == ["", "bo", "ann"]
+  })
+}
 
-    for to in ["ann", "Cy", "cy ", "dee", "forum", ""] {
-      reply = hand_over("ann", 2, to)
-      expect reply.status() == 400 and reply.text_at("error") == "not_a_colleague"
-    }
-
-    expect client("ann").post("/cases/2/handover", "\{}").status() == 400
-    expect hand_over("ann", 99, "dee").status() == 400
-      and hand_over("ann", 99, "cy").status() == 404
-    expect is_conflict(hand_over("cy", 2, "bo"), "not_held")
-    expect hand_over("forum", 2, "cy").status() == 403
-    expect client("ann").get("/cases").body == listed
-
+test "the colleague decides the case in their own name" {
+  with_server(() => {
+    hand_one_to_bo()
     expect decide("bo", 1, "remove").text_at("decision.moderator") == "bo"
     expect actions() == ["hide p1"] and reliability_of("rita") == 66
+  })
+}
+
+test "a case can be handed on, wherever it stands in the queue, and then given back" {
+  with_server(() => {
+    hand_one_to_bo()
+    expect decide("bo", 1, "remove").status() == 200
     for (sender, to) in [("ann", "bo"), ("bo", "cy"), ("cy", "ann")] {
       expect hand_over(sender, 2, to).status() == 200 and holders() == ["", to]
     }
 
     expect client("ann").delete("/cases/2/claim").status() == 204 and claim_as("ann") == 3
+  })
+}
+
+test "a colleague who holds another case is busy" {
+  with_server(() => {
+    hand_one_to_bo()
+    expect_no_change(() => { expect is_conflict(hand_over("ann", 2, "bo"), "busy") })
+  })
+}
+
+test "a case goes only from a moderator to another, who is named exactly" {
+  with_server(() => {
+    hand_one_to_bo()
+    expect_no_change(() => {
+      for to in ["ann", "Cy", "cy ", "dee", "forum", ""] {
+        reply = hand_over("ann", 2, to)
+        expect reply.status() == 400 and reply.text_at("error") == "not_a_colleague"
+      }
+
+      expect client("ann").post("/cases/2/handover", "\{}").status() == 400
+      expect hand_over("forum", 2, "cy").status() == 403
+    })
+  })
+}
+
+test "a handover checks the name, then the case, then its holder, and then the colleague" {
+  with_server(() => {
+    hand_one_to_bo()
+    expect_no_change(() => {
+      expect hand_over("ann", 99, "dee").status() == 400
+      expect hand_over("ann", 99, "cy").status() == 404
+      expect is_conflict(hand_over("cy", 2, "bo"), "not_held")
+    })
   })
 }
 
