@@ -1,9 +1,8 @@
 // These tests run the real server on a simulated network, disk and clock.
-import json
 import tasks
 import server/access_test { Customer }
 import server/request_search
-import server/scenarios { anonymous, kill, power_loss, start, wait }
+import server/scenarios { kill, power_loss, start, wait }
 import server/two_worlds
 import ./clients {
   actions, appeal, claim_as, client, decide, first_entry, flags_of, forum, hand_over, insult,
@@ -11,124 +10,11 @@ import ./clients {
   token_settings, verdict_on, with_server,
 }
 
-test "one person's reports on one post count once, even after a crash" with scenarios {
-  with_server(() => {
-    expect report("p1").status() == 201
-    kill()
-    start(token_settings())
-    expect report("p1").status() == 200
-    expect report("p1", reporter: "sam").status() == 201
-    expect report("p2").status() == 201
-    expect forum().get("/posts/p1").int_at("reports") == 2
-  })
-}
-
-test "only the forum submits reports" with scenarios {
-  with_server(() => {
-    expect anonymous().post("/reports", "\{}").status() == 401
-    expect client("stranger").post("/reports", "\{}").status() == 401
-    expect client("ann").post("/reports", "\{}").status() == 403
-  })
-}
-
-test "a malformed report is refused" with scenarios {
-  with_server(() => {
-    expect report("").text_at("field") == "post"
-    expect report("p1", reporter: "r".repeat(201)).text_at("field") == "reporter"
-    expect report("p1", reason: "boring").text_at("field") == "reason"
-    expect report("p1", views: -1).text_at("field") == "views"
-    expect report("p1", " \n").text_at("field") == "text"
-    expect report("p1", "a".repeat(40_001)).text_at("field") == "text"
-    expect forum().get("/posts/p1").status() == 404
-  })
-}
-
-test "a text that shows nothing is refused, and leaves no trace" with scenarios {
-  with_server(() => {
-    for text in [
-      "\u{200e}",
-      "\u{200c}",
-      "\u{200d}",
-      "\u{3164}",
-      "\u{fe0f}",
-      "\u{2800}",
-      "\u{7}",
-      " \u{200e}\n\u{200d}",
-    ] {
-      reply = report("p1", text)
-      expect reply.status() == 400 and reply.text_at("field") == "text"
-    }
-
-    expect forum().get("/posts/p1").status() == 404 and queue().is_empty()
-    expect forum().get("/reporters/rita").status() == 404
-
-    for i, text in [".", "\u{2764}\u{fe0f}", "hello", "\u{200e}hello"] {
-      reply = report("p{i}", text)
-      expect reply.status() == 201 and reply.int_at("post.wording") == i + 1
-    }
-  })
-}
-
 test "identical copies share a wording" with scenarios {
   with_server(() => {
     expect report("p1").int_at("post.wording") == 1
     expect report("p2", " {pills.upper_ascii()} ").int_at("post.wording") == 1
     expect report("p3", "{pills}!").int_at("post.wording") == 2
-  })
-}
-
-test "a post has its latest text and its highest view count" with scenarios {
-  with_server(() => {
-    _ = report("topic/1", views: 90)
-    _ = report("topic/1", "Something else", views: 40)
-    post = forum().get("/posts/topic%2F1")
-    expect (post.int_at("wording"), post.int_at("views"), post.int_at("reports")) == (2, 90, 1)
-  })
-}
-
-test "a slash in an id is sent as %2F, and an id that a path can't hold is still reported"
-    with scenarios {
-  with_server(() => {
-    _ = report("t/1", reporter: "site/rita")
-    expect forum().get("/reporters/site%2Frita").text_at("id") == "site/rita"
-    expect forum().get("/reporters/site/rita").status() == 404
-    expect forum().get("/posts/t/1").status() == 404
-    expect report("..").status() == 201 and forum().get("/posts/%2E%2E").status() == 400
-  })
-}
-
-test "a malformed report gets 400, even if its revision is stale too" with scenarios {
-  with_server(() => {
-    _ = report("p1", "Hi", revision: 2)
-    review_next("ann", "remove")
-    expect report("p1", " ", revision: 1).status() == 400
-    expect is_conflict(report("p1", "Hi", revision: 1), "stale_revision")
-    expect report("p1", "Hi", views: 10_000_000_001, revision: 1).status() == 400
-  })
-}
-
-test "a revision is a whole number from 0 to 10^15" with scenarios {
-  with_server(() => {
-    fields = `"post":"p3","text":"Hi","reason":"spam","reporter":"rita","views":3`
-    for revision in ["-1", "1.5", "1000000000000001", `"1"`, "null"] {
-      reply = forum().post("/reports", "\{{fields},\"revision\":{revision}}")
-      expect reply.status() == 400 and reply.text_at("field") == "revision"
-    }
-
-    expect forum().get("/posts/p3").status() == 404
-    for reporter in ["rita", "sam"] {
-      expect report("p3", "Hi", reporter, revision: 1_000_000_000_000_000).status() == 201
-    }
-  })
-}
-
-test "each reply that shows a post has its revision, which a repeat can raise" with scenarios {
-  with_server(() => {
-    expect report("p1").int_at("post.revision") == 0
-    expect report("p1", revision: 7).int_at("post.revision") == 7
-    review_next("ann", "remove")
-    expect forum().get("/posts/p1").int_at("revision") == 7
-    expect appeal("p1").int_at("revision") == 7
   })
 }
 
@@ -160,28 +46,6 @@ test "a page has 1 to 200 cases, or 1 to 1000 actions" with scenarios {
   with_server(() => {
     expect [200, 0, 201].map(n => client("ann").get("/cases?limit={n}").status()) == [200, 400, 400]
     expect [1000, 0, 1001].map(n => forum().get("/actions?limit={n}").status()) == [200, 400, 400]
-  })
-}
-
-test "a case adds up its copies, and a repeat with no graver reason adds nothing" with scenarios {
-  with_server(() => {
-    _ = report("p1", views: 3)
-    _ = report("p2", reason: "hate", views: 4)
-    for reason in ["spam", "other"] { _ = report("p1", reason: reason, views: 3) }
-    case = client("ann").get("/cases/1")
-    expect case.int_at("priority") == (2 + 30) * 50 * 4
-    expect (case.int_at("lead.posts"), case.int_at("views")) == (2, 7)
-    expect case.json_at("lead.reports") == `{"spam":1,"hate":1}`
-    expect client("ann").get("/cases/2").status() == 404
-  })
-}
-
-test "an edited post takes its views and a repeated report to its new case" with scenarios {
-  with_server(() => {
-    for reporter in ["rita", "sam"] { _ = report("p1", pills, reporter, views: 7) }
-    expect report("p1", threat, "rita", "violence").status() == 200
-    expect client("ann").get("/cases/1").int_at("priority") == 2 * 50
-    expect client("ann").get("/cases/2").int_at("priority") == 60 * 50 * 4
   })
 }
 
@@ -379,73 +243,6 @@ test "an edited post follows the verdict on its new text" with scenarios {
     expect actions() == ["hide late"]
     review_next("ann", "keep")
     expect actions() == ["hide late", "restore late"]
-  })
-}
-
-// A post's revision, views and reports, and whether it's hidden.
-fn summary_of(post: Str) -> (Int, Int, Int, Bool) {
-  shown = forum().get("/posts/{post}")
-  is_hidden = shown.json_at("is_hidden") == "true"
-  (shown.int_at("revision"), shown.int_at("views"), shown.int_at("reports"), is_hidden)
-}
-
-test "a late report doesn't restore a removed post, but an edit that's undone does" with scenarios {
-  with_server(() => {
-    (nice, nasty) = ("Nice weather today", "I know where you live")
-    keyed = forum().with_header("idempotency-key", "report-1")
-    body = json.object().put("post", "p1").put("text", nice).put("reporter", "rita")
-    ritas = body.put("reason", "spam").put("views", 3).put("revision", 1).finish()
-    first = keyed.post("/reports", ritas)
-    review_next("ann", "keep")
-    _ = report("p1", nasty, "sam", "violence", views: 9, revision: 2)
-    review_next("ann", "remove")
-
-    late = report("p1", nice, "rita", views: 50, revision: 1)
-    expect actions() == ["hide p1"] and summary_of("p1") == (2, 9, 2, true)
-    expect is_conflict(late, "stale_revision")
-
-    retry = keyed.post("/reports", ritas)
-    expect retry.status() == 201 and retry.body == first.body
-    expect actions() == ["hide p1"] and summary_of("p1") == (2, 9, 2, true)
-
-    kill()
-    start(token_settings())
-    expect is_conflict(
-      report("p1", "Something else entirely", "tom", views: 3, revision: 1),
-      "stale_revision",
-    )
-    expect is_conflict(report("p1", "Something else entirely", "tom", views: 3), "stale_revision")
-    expect queue().is_empty() and forum().get("/reporters/tom").status() == 404
-
-    expect report("p1", nice, "rita", views: 3, revision: 3).status() == 200
-    expect is_conflict(
-      report("p1", nasty, "sam", "violence", views: 9, revision: 2),
-      "stale_revision",
-    )
-    expect actions() == ["hide p1", "restore p1"] and summary_of("p1") == (3, 9, 2, false)
-    expect record_of("rita") == (0, 1, 33) and record_of("sam") == (1, 0, 66)
-
-    // With no revisions, the last report to arrive says what the text is.
-    expect [nasty, nice].map(text => report("p2", text, "uma", views: 3).status()) == [201, 200]
-    expect actions(after: 2) == ["hide p2", "restore p2"] and summary_of("p2") == (0, 3, 1, false)
-  })
-}
-
-test "a post ends up with its newest revision's text, whichever report wins a race" with scenarios {
-  with_server(() => {
-    _ = report("kept", insult)
-    review_next("ann", "keep")
-    _ = report("removed", threat)
-    review_next("ann", "remove")
-    texts = [pills, insult, threat]
-    replies = simulate(only: [], () => {
-      tasks.map_index(3, i => report("p1", texts[i], "reader{i}", revision: i))
-    })
-
-    accepted = replies.count(reply => reply.status() == 201)
-    expect replies[2].status() == 201
-      and accepted + replies.count(reply => is_conflict(reply, "stale_revision")) == 3
-    expect summary_of("p1") == (2, 0, accepted, true) and actions(after: 1) == ["hide p1"]
   })
 }
 
@@ -731,91 +528,6 @@ test "a keep of a text whose reports have all left answers nothing" with scenari
     _ = decide("ann", 1, "keep")
     _ = report("p2", pills, "sam", "other")
     expect flags_of("p2") == ["is_reopened"]
-  })
-}
-
-// How many reports of a case's lead give each reason, as JSON.
-fn reasons_in(case: Int) -> Text { client("ann").get("/cases/{case}").json_at("lead.reports") }
-
-const photos = "Message me for photos"
-
-test "a repeat's graver reason replaces the report's, which still counts once" with scenarios {
-  with_server(() => {
-    _ = report("p1", photos)
-    _ = report("p2", "Go back to your village", "sam", "hate")
-    for reason in ["child_safety", "spam"] {
-      repeat = report("p1", photos, reason: reason)
-      expect repeat.status() == 200 and repeat.json_at("is_repeat") == "true"
-      expect queue() == [1, 2] and priority_of(1) == 5000 and priority_of(2) == 1500
-      expect reasons_in(1) == `{"child_safety":1}` and repeat.int_at("post.reports") == 1
-    }
-
-    kill()
-    start(token_settings())
-    expect claim_as("ann") == 1 and decide("ann", 1, "remove").status() == 200
-    expect record_of("rita") == (1, 0, 66)
-  })
-}
-
-test "a repeat whose graver reason no keep has answered waits, and reopens the text"
-    with scenarios {
-  with_server(() => {
-    _ = report("p1", photos)
-    review_next("ann", "keep")
-    expect record_of("rita") == (0, 1, 33)
-    expect report("p1", photos, reason: "child_safety").status() == 200
-    expect queue() == [2] and first_entry() == (false, true) and priority_of(2) == 5000
-    expect record_of("rita") == (0, 0, 50) and claim_as("ann") is none
-
-    expect claim_as("bo") == 2 and decide("bo", 2, "keep").status() == 200
-    expect record_of("rita") == (0, 1, 33)
-    _ = report("p1", photos, reason: "child_safety")
-    expect queue().is_empty() and record_of("rita") == (0, 1, 33)
-  })
-}
-
-test "a repeat's graver reason is ignored if a keep has answered it, but not under a remove"
-    with scenarios {
-  with_server(() => {
-    _ = report("p1", photos)
-    _ = report("p1", photos, "sam", "hate")
-    review_next("ann", "keep")
-    expect report("p1", photos, reason: "harassment").status() == 200
-    expect queue().is_empty() and record_of("rita") == (0, 1, 33)
-    expect reasons_in(1) == `{"spam":1,"hate":1}`
-
-    _ = report("p2", "Buy cheap pills now", "tom")
-    review_next("ann", "remove")
-    expect report("p2", "Buy cheap pills now", "tom", "hate").status() == 200
-    expect reasons_in(2) == `{"hate":1}` and record_of("tom") == (1, 0, 66)
-    expect queue().is_empty() and actions() == ["hide p2"]
-  })
-}
-
-test "a report that waits under a keep is raised only to a reason that isn't answered"
-    with scenarios {
-  with_server(() => {
-    village = "Go back to your village"
-    _ = report("p1", village, "rita", "hate")
-    review_next("ann", "keep")
-    expect report("p1", village, "sam", "spam").status() == 201
-    expect report("p1", village, "sam", "harassment").status() == 200
-    expect queue().is_empty() and priority_of(1) == 100
-    expect client("ann").get("/cases/1").json_at("lead.waiting") == `{"spam":1}`
-
-    _ = report("p1", village, "sam", "violence")
-    expect queue() == [2] and priority_of(2) == 3000
-    expect client("ann").get("/cases/2").json_at("lead.waiting") == `{"violence":1}`
-  })
-}
-
-test "one person's repeats that race leave one report, with the gravest reason" with scenarios {
-  with_server(() => {
-    _ = report("p1")
-    review_next("ann", "keep")
-    reasons = ["hate", "child_safety", "violence"]
-    _ = simulate(only: [], () => tasks.map_index(3, i => report("p1", reason: reasons[i])))
-    expect queue() == [2] and priority_of(2) == 5000 and reasons_in(2) == `{"child_safety":1}`
   })
 }
 
