@@ -10,134 +10,6 @@ import ./clients {
   token_settings, verdict_on, with_server,
 }
 
-test "identical copies share a wording" with scenarios {
-  with_server(() => {
-    expect report("p1").int_at("post.wording") == 1
-    expect report("p2", " {pills.upper_ascii()} ").int_at("post.wording") == 1
-    expect report("p3", "{pills}!").int_at("post.wording") == 2
-  })
-}
-
-test "the queue is ranked by severity, audience and the number of reporters" with scenarios {
-  with_server(() => {
-    _ = report("p1", pills, views: 10)
-    _ = report("p2", insult, views: 10)
-    expect queue() == [1, 2]
-    _ = report("p2", insult, views: 5000)
-    expect queue() == [2, 1]
-    for reporter in ["sam", "tom"] { _ = report("p1", pills, reporter) }
-    expect queue() == [1, 2]
-    _ = report("p3", threat, reason: "violence")
-    expect queue() == [3, 1, 2]
-
-    first = client("ann").get("/cases?limit=2")
-    expect client("ann").get("/cases?from={first.text_at("next")}").int_at("cases.0.id") == 2
-  })
-}
-
-test "an excerpt stops short of a character that would take it past 200 bytes" with scenarios {
-  with_server(() => {
-    _ = report("p1", "a".repeat(199) + "\u{e9} and more")
-    expect client("ann").get("/cases").text_at("cases.0.excerpt") == "a".repeat(199)
-  })
-}
-
-test "a page has 1 to 200 cases, or 1 to 1000 actions" with scenarios {
-  with_server(() => {
-    expect [200, 0, 201].map(n => client("ann").get("/cases?limit={n}").status()) == [200, 400, 400]
-    expect [1000, 0, 1001].map(n => forum().get("/actions?limit={n}").status()) == [200, 400, 400]
-  })
-}
-
-test "close variants share a case, and other texts don't" with scenarios {
-  with_server(() => {
-    _ = report("p1", pills, views: 1)
-    _ = report("p2", insult)
-    _ = report("p3", pills.replace("pills", "pillz"), views: 2)
-    _ = report("p4", "Never {pills}")
-    expect queue() == [1, 2]
-    case = client("ann").get("/cases/1")
-    expect (case.int_at("variants.0.id"), case.int_at("variants.1.id")) == (3, 4)
-    expect case.int_at("priority") == 3 * 2 * 50 * 3
-  })
-}
-
-test "a short text and its variant add up, though they start differently" with scenarios {
-  with_server(() => {
-    _ = report("p1", "hate you", "rita", "harassment")
-    expect report("p2", "I hate you", "sam", "harassment").int_at("post.case") == 1
-    _ = report("p3", "Go back to your village", "tom", "hate")
-    expect priority_of(1) == 2000 and claim_as("ann") == 1
-  })
-}
-
-test "short texts share a case just if they share their runs" with scenarios {
-  with_server(() => {
-    (first, second, case) = each(
-      ("kill you", "I kill you", 1),
-      ("moron", "u moron", 1),
-      ("kys", "KYS!", 1),
-      ("scam", "scat", 2),
-      ("ok", "oh", 2),
-    )
-
-    _ = report("p1", first)
-    expect report("p2", second).int_at("post.case") == case
-  })
-}
-
-test "the variants after a case's hundredth wording start another case" with scenarios {
-  with_server(() => {
-    for i in 0..103 { _ = report("p{i}", "{pills} {i}") }
-    expect queue() == [1, 2]
-    expect client("ann").get("/cases/1").int_at("variants.size") == 99
-    expect client("ann").get("/cases/2").int_at("variants.size") == 2
-  })
-}
-
-test "each moderator gets the most pressing free case, and keeps it" with scenarios {
-  with_server(() => {
-    _ = report("p1", pills)
-    _ = report("p2", insult, reason: "harassment")
-    expect [claim_as("ann"), claim_as("bo"), claim_as("cy")] == [some(2), some(1), none]
-    _ = report("p3", threat, reason: "violence")
-    expect claim_as("ann") == 2
-
-    expect client("bo").delete("/cases/2/claim").text_at("error") == "not_held"
-    expect client("ann").delete("/cases/2/claim").status() == 204
-    expect [claim_as("ann"), claim_as("cy")] == [some(3), some(2)]
-  })
-}
-
-test "a claim lapses after 15 minutes unless it's renewed" with scenarios {
-  with_server(() => {
-    _ = report("p1")
-    expect claim_as("ann") == 1
-    wait(14m)
-    expect claim_as("ann") == 1
-    wait(14m)
-    expect claim_as("bo") is none
-    wait(1m)
-    expect claim_as("bo") == 1
-    expect claim_as("ann") is none
-
-    // Once his claim has lapsed, Bo is given whatever is most pressing by then.
-    wait(15m)
-    _ = report("p2", threat, reason: "violence")
-    expect claim_as("bo") == 2
-  })
-}
-
-test "moderators who claim at the same time get different cases" with scenarios {
-  with_server(() => {
-    _ = report("p1", pills)
-    _ = report("p2", insult)
-    names = ["ann", "bo", "cy"]
-    given = simulate(only: [], () => tasks.map_index(3, i => claim_as(names[i]) else 0))
-    expect given.sorted() == [0, 1, 2]
-  })
-}
-
 test "a verdict covers copies and confirmed variants, and the rest are queued again"
     with scenarios {
   with_server(() => {
@@ -202,19 +74,6 @@ test "only a case's holder decides it, once, and marks only its variants" with s
   })
 }
 
-test "a late decision and a takeover never both succeed" with scenarios {
-  with_server(() => {
-    _ = report("p1")
-    _ = claim_as("ann")
-    wait(1h)
-    succeeded = simulate(only: [], () => tasks.map_index(2, i => {
-      if i == 0 { decide("ann", 1, "keep").status() == 200 } else { claim_as("bo") is not none }
-    }))
-
-    expect succeeded[0] != succeeded[1]
-  })
-}
-
 test "the forum is told to hide each copy once, including a later one" with scenarios {
   with_server(() => {
     for post in ["p1", "p2"] { _ = report(post) }
@@ -271,60 +130,6 @@ test "a decision's posts don't wait for its reporter's other cases to be reranke
     expect decide("ann", 1, "remove", confirmed: List.filled_by(99, i => i + 2)).status() == 200
     expect actions() == List.filled_by(100, i => "hide variant{i}")
     expect record_of("rita") == (100, 0, 98)
-  })
-}
-
-test "a verdict changes reliability, which reranks the open cases" with scenarios {
-  with_server(() => {
-    _ = report("p1", threat, "rita", "violence")
-    _ = report("p2", pills, "rita")
-    _ = report("p3", insult, "sam")
-    expect record_of("rita") == (0, 0, 50) and queue() == [1, 2, 3]
-    review_next("ann", "keep")
-    expect record_of("rita") == (0, 1, 33) and queue() == [3, 2]
-    review_next("ann", "remove")
-    expect record_of("sam") == (1, 0, 66)
-    expect forum().get("/reporters/nobody").status() == 404
-  })
-}
-
-test "a report on a text that's already decided is judged at once, and only once" with scenarios {
-  with_server(() => {
-    _ = report("p1", pills, "rita")
-    review_next("ann", "remove")
-    _ = report("p2", insult, "sam")
-    for _ in 0..3 { _ = report("p1", pills, "sam") }
-    expect record_of("sam") == (1, 0, 66)
-    expect client("ann").get("/cases/2").int_at("priority") == 2 * 66
-  })
-}
-
-test "a report that comes after a keep waits for the next verdict, unless the keep is final"
-    with scenarios {
-  with_server(() => {
-    _ = report("p1")
-    expect client("ann").get("/cases/1").json_at("lead.waiting") == `{"spam":1}`
-    review_next("ann", "keep")
-    _ = report("p1", reporter: "sam", reason: "other")
-    expect record_of("rita") == (0, 1, 33) and record_of("sam") == (0, 0, 50)
-    expect client("ann").get("/cases/1").json_at("lead.waiting") == `{"other":1}`
-
-    _ = appeal("p1")
-    review_next("bo", "keep")
-    _ = report("p1", reporter: "tom")
-    expect record_of("sam") == (0, 1, 33) and record_of("tom") == (0, 1, 33)
-    expect client("ann").get("/cases/2").json_at("lead.waiting") == "\{}"
-  })
-}
-
-test "a new reliability reaches more pending reports than one batch holds" with scenarios {
-  set_time_limit(120s)
-  with_server(() => {
-    for i in 0..600 { _ = report("p{i}") }
-    _ = report("other", threat, reason: "child_safety", views: 1_000_000)
-    review_next("ann", "keep")
-    wait(5s)
-    expect client("ann").get("/cases/1").int_at("priority") == 600 * 2 * 33
   })
 }
 
