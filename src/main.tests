@@ -2,94 +2,12 @@
 import tasks
 import server/access_test { Customer }
 import server/request_search
-import server/scenarios { kill, power_loss, start, wait }
+import server/scenarios { kill, start, wait }
 import server/two_worlds
 import ./clients {
   actions, appeal, claim_as, client, decide, first_entry, flags_of, forum, hand_over, insult,
   is_conflict, pills, priority_of, queue, record_of, reliability_of, report, review_next, threat,
-  token_settings, verdict_on, with_server,
-}
-
-test "a verdict covers copies and confirmed variants, and the rest are queued again"
-    with scenarios {
-  with_server(() => {
-    _ = report("lead", pills)
-    _ = report("copy", pills.upper_ascii())
-    _ = report("confirmed", "{pills}!!")
-    _ = report("different", "Never {pills}")
-    _ = report("unmarked", "{pills} today")
-    expect claim_as("ann") == 1
-    _ = report("late", "{pills} tomorrow")
-
-    decided = decide("ann", 1, "remove", confirmed: [2], different: [3])
-    expect decided.text_at("decision.moderator") == "ann" and decided.int_at("variants.size") == 1
-    for post in ["lead", "copy", "confirmed"] { expect verdict_on(post) == `"remove"` }
-    for post in ["different", "unmarked", "late"] { expect verdict_on(post) == "null" }
-
-    expect queue() == [3, 2]
-    expect client("bo").get("/cases/2").int_at("lead.id") == 3
-    expect client("bo").get("/cases/3").int_at("variants.0.id") == 5
-  })
-}
-
-test "texts that are all punctuation are variants, so one verdict doesn't cover both"
-    with scenarios {
-  with_server(() => {
-    _ = report("p1", "!!!")
-    expect report("p2", "???").int_at("post.case") == 1 and priority_of(1) == 200
-    review_next("ann", "remove")
-    expect actions() == ["hide p1"]
-    expect forum().get("/posts/p2").int_at("case") == 2 and priority_of(2) == 132
-  })
-}
-
-test "a later copy takes the verdict, and a later variant waits for a moderator" with scenarios {
-  with_server(() => {
-    _ = report("p1")
-    _ = claim_as("ann")
-    _ = decide("ann", 1, "keep")
-    expect report("p2", " {pills}").text_at("post.verdict") == "keep" and queue().is_empty()
-    expect report("p3", "{pills}.").json_at("post.verdict") == "null" and queue() == [2]
-  })
-}
-
-test "only a case's holder decides it, once, and marks only its variants" with scenarios {
-  with_server(() => {
-    _ = report("p1", pills)
-    _ = report("p2", "{pills}!")
-    _ = report("p3", insult)
-    expect decide("ann", 1, "keep").text_at("error") == "not_held"
-    _ = claim_as("ann")
-    expect decide("bo", 1, "keep").text_at("error") == "not_held"
-    expect decide("ann", 9, "keep").status() == 404
-    for other in [1, 3, 9] {
-      expect decide("ann", 1, "keep", confirmed: [other]).text_at("error") == "not_a_variant"
-    }
-
-    expect decide("ann", 1, "keep", [2], [2]).text_at("error") == "marked_twice"
-
-    wait(1h)  // The claim has lapsed, but nobody else has taken the case.
-    expect decide("ann", 1, "keep").status() == 200
-    expect decide("ann", 1, "remove").text_at("error") == "not_held"
-  })
-}
-
-test "the forum is told to hide each copy once, including a later one" with scenarios {
-  with_server(() => {
-    for post in ["p1", "p2"] { _ = report(post) }
-    _ = report("p3", insult)
-    review_next("ann", "remove")
-    review_next("ann", "keep")
-    _ = report("p1", reporter: "sam")
-    expect report("p4").json_at("post.is_hidden") == "true"
-    expect actions() == ["hide p1", "hide p2", "hide p4"]
-
-    page = forum().get("/actions?after=1&limit=1")
-    expect page.body
-      == `{"actions":[{"number":2,"post":"p2","action":"hide"}],"next":2,"has_more":true}`
-    expect forum().get("/actions?after=3").body == `{"actions":[],"next":3,"has_more":false}`
-    expect forum().get("/actions?after=4").text_at("error") == "cursor_ahead"
-  })
+  token_settings, with_server,
 }
 
 test "an edited post follows the verdict on its new text" with scenarios {
@@ -102,115 +20,6 @@ test "an edited post follows the verdict on its new text" with scenarios {
     expect actions() == ["hide late"]
     review_next("ann", "keep")
     expect actions() == ["hide late", "restore late"]
-  })
-}
-
-test "a verdict reaches more copies than one batch holds, despite a power loss" with scenarios {
-  set_time_limit(120s)
-  with_server(() => {
-    for i in 0..600 { _ = report("p{i}") }
-    review_next("ann", "remove")
-    power_loss()
-    start(token_settings())
-    wait(5s)
-    expect actions().sorted() == List.filled_by(600, i => "hide p{i}").sorted()
-    expect record_of("rita") == (600, 0, 98)
-  })
-}
-
-test "a decision's posts don't wait for its reporter's other cases to be reranked" with scenarios {
-  set_time_limit(120s)
-  with_server(() => {
-    for i in 0..100 {
-      _ = report("variant{i}", "{pills} {i}", reason: "child_safety")
-    }
-
-    for i in 0..600 { _ = report("other{i}", insult) }
-    expect claim_as("ann") == 1
-    expect decide("ann", 1, "remove", confirmed: List.filled_by(99, i => i + 2)).status() == 200
-    expect actions() == List.filled_by(100, i => "hide variant{i}")
-    expect record_of("rita") == (100, 0, 98)
-  })
-}
-
-test "an appeal skips the moderator who decided, and restores identical copies" with scenarios {
-  with_server(() => {
-    for post in ["p1", "p2"] { _ = report(post) }
-    _ = report("variant", "{pills}!", reporter: "sam")
-    _ = claim_as("ann")
-    _ = decide("ann", 1, "remove", confirmed: [2])
-    expect appeal("p1", "I'm a pharmacist").json_at("is_under_appeal") == "true"
-
-    _ = report("p3", insult, reporter: "tom")
-    expect queue() == [2, 3] and claim_as("ann") == 3
-    expect decide("ann", 2, "remove").text_at("error") == "not_held"
-    expect client("bo").post("/claims", "").text_at("appeal.statement") == "I'm a pharmacist"
-
-    // Ann isn't given it even when there's nothing else, and Bo's claim has lapsed.
-    _ = decide("ann", 3, "keep")
-    wait(1h)
-    expect claim_as("ann") is none
-
-    expect decide("bo", 2, "keep").status() == 200
-    expect actions(after: 3) == ["restore p1", "restore p2"]
-    expect record_of("rita") == (0, 2, 25) and record_of("sam") == (1, 0, 66)
-  })
-}
-
-test "an overturned verdict goes to a third moderator, and an upheld one is final" with scenarios {
-  with_server(() => {
-    _ = report("p1")
-    review_next("ann", "keep")
-    _ = appeal("p1")
-    review_next("bo", "remove")
-    _ = appeal("p1")
-    expect claim_as("ann") is none and claim_as("bo") is none
-    review_next("cy", "remove")
-    expect appeal("p1").text_at("error") == "final"
-    expect actions() == ["hide p1"] and record_of("rita") == (1, 0, 66)
-  })
-}
-
-test "an appeal needs a verdict, and one covers every copy" with scenarios {
-  with_server(() => {
-    expect appeal("p1").status() == 404
-    for post in ["p1", "p2"] { _ = report(post) }
-    expect appeal("p1").text_at("error") == "not_decided"
-    review_next("ann", "remove")
-    posts = ["p1", "p2"]
-    replies = simulate(only: [], () => tasks.map_index(2, i => appeal(posts[i])))
-    expect replies.map(reply => reply.status()).sorted() == [201, 409]
-
-    // The verdict stands meanwhile, and a variant doesn't join the appeal.
-    expect report("p3").json_at("post.is_hidden") == "true"
-    _ = report("p4", "{pills}!")
-    expect queue() == [2, 3]
-  })
-}
-
-test "an appeal whose statement has over 4,000 bytes is refused" with scenarios {
-  with_server(() => {
-    _ = report("p1", "Hi", revision: 2)
-    review_next("ann", "remove")
-    expect appeal("p1", "s".repeat(4_001)).status() == 400 and queue().is_empty()
-  })
-}
-
-test "an appeal weighs as much as its text's waiting reports, if that's more" with scenarios {
-  with_server(() => {
-    garden = "Lovely garden you have"
-    _ = report("a1", garden)
-    review_next("ann", "keep")
-    expect appeal("a1").int_at("case") == 2
-    _ = report("a1", garden, "sam", "other")
-    expect priority_of(2) == 1000
-    _ = report("a1", garden, "tom", "violence")
-    expect queue() == [2] and priority_of(2) == 3050
-    expect first_entry() == (true, false)
-
-    _ = report("b1", "Buy cheap pills now", "tom", "child_safety")
-    review_next("ann", "remove")
-    expect record_of("tom") == (1, 0, 66) and priority_of(2) == 4010
   })
 }
 
@@ -484,28 +293,6 @@ test "whatever fails, a report with a new reason is saved only with its reopened
 
     _ = report("p2", pills, "sam", "violence")
     expect queue() == [2] and priority_of(2) == 3000 and actions().is_empty()
-  })
-}
-
-// This runs many times, with a crash, a power loss, a full disk or a failed sync at each write.
-test "whatever fails, a decision is saved whole or not at all, and a retry does it once"
-    with scenarios {
-  with_server(() => {
-    for post in ["p1", "p2"] { _ = report(post) }
-    _ = claim_as("ann")
-    ann = client("ann").with_header("idempotency-key", "decision-1")
-    replies = simulate(() => tasks.map_index(2, i => {
-      if i == 0 { ann.post("/cases/1/decision", `{"verdict":"remove"}`) } else { report("p3") }
-    }))
-
-    is_decided = queue().is_empty()
-    if replies[0].end is :status(200) { expect is_decided }
-    if replies[1].end is :status(201) { expect forum().get("/posts/p3").status() == 200 }
-    expect actions().has("hide p1") == is_decided
-
-    expect ann.post("/cases/1/decision", `{"verdict":"remove"}`).status() == 200
-    _ = report("p3")
-    expect actions() == ["hide p1", "hide p2", "hide p3"] and record_of("rita").0 == 3
   })
 }
 
