@@ -295,9 +295,8 @@ pub fn open_appeal(edit state: State, appeal: Appeal) -> CaseId {
     fail error.conflict("This post's text has no verdict yet.", code: "not_decided")
   }
 
-  latest_case = state.case(wording.case)
-  if latest_case.stage is not :decided(_, _) {
-    if latest_case.is_reopened {
+  if state.queued_as(lead) is some(kind) {
+    if kind is :reopened {
       fail error.conflict("New reports have reopened this text.", code: "reopened")
     }
 

@@ -98,7 +98,7 @@ fn weigh_waiting(edit state: State, id: WordingId) {
 
   case_id = state.wording(id).case
   var case = state.case(case_id)
-  if case.stage is :decided(_, _) { return }
+  if not case.is_open() { return }
   case.waiting_weight = state.waiting_weight(id)
   state.cases.put(case_id, case)
 }

@@ -25,16 +25,15 @@ pub PostView is Json { writes_null = true }
 pub fn post(state: State, id: Str) -> PostView {
   found = error.found(state.posts.get(id))
   judged = state.wording(found.wording)
-  latest_case = state.case(judged.case)
-  is_open = latest_case.stage is not :decided(_, _)
+  queued_as = state.queued_as(found.wording)
   PostView {
     id,
     revision: found.revision,
     wording: found.wording,
     case: judged.case,
     verdict: judged.verdict(),
-    is_under_appeal: is_open and latest_case.appeal is not none,
-    is_reopened: is_open and latest_case.is_reopened,
+    is_under_appeal: queued_as is some(:appeal),
+    is_reopened: queued_as is some(:reopened),
     is_final: judged.is_final(),
     is_hidden: found.is_hidden,
     views: found.views,
@@ -160,7 +159,7 @@ pub fn case(state: State, id: CaseId) -> CaseView {
       post: appeal.post,
       statement: appeal.statement,
     }),
-    is_reopened: found.is_reopened,
+    is_reopened: found.kind() is :reopened,
     claimed: claim_on(found),
     decision: if found.stage is :decided(made, _) { decision(made) } else { none },
     priority: found.priority(),
@@ -190,8 +189,8 @@ pub QueueView is Json { writes_null = true }
 pub fn queue(state: State, cursor: Str, limit: Int) -> QueueView {
   page = state.cases.all_by(it => it.queue).page(cursor, limit, (id, found) => QueueEntry {
     id,
-    is_appeal: found.appeal is not none,
-    is_reopened: found.is_reopened,
+    is_appeal: found.kind() is :appeal,
+    is_reopened: found.kind() is :reopened,
     claimed: claim_on(found),
     priority: found.priority(),
     views: found.views,

@@ -22,7 +22,7 @@ pub data CaseIndexes {
 
 pub CaseIndexes is store.Indexes<CaseId, Case> {
   fn add_keys(edit self, id: CaseId, case: Case) {
-    if case.stage is not :decided(_, _) { @queue.add((-case.priority(), -case.views, id)) }
+    if case.is_open() { @queue.add((-case.priority(), -case.views, id)) }
     if case.stage is :claimed(moderator, _) { @holder.add_unique(moderator) }
   }
 }

@@ -15,10 +15,13 @@ pub fn State.case(self, id: CaseId) -> Case {
   @cases.get(id) else panic("a stored id names a case")
 }
 
-// Whether the wording is in a case that hasn't been decided.
-pub fn State.is_queued(self, id: WordingId) -> Bool {
-  @case(@wording(id).case).stage is not :decided(_, _)
+// The kind of the open case that the wording is in, if it's in one.
+pub fn State.queued_as(self, id: WordingId) -> CaseKind? {
+  case = @case(@wording(id).case)
+  if case.is_open() { case.kind() } else { none }
 }
+
+pub fn State.is_queued(self, id: WordingId) -> Bool { @queued_as(id) is not none }
 
 // Someone who has never reported has a clean record.
 pub fn State.reporter(self, id: Str) -> Reporter { @reporters.get(id) else Reporter {} }

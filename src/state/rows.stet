@@ -91,9 +91,7 @@ pub Stage is store.Row { free as "waiting" }
 pub data Appeal { post: Text, statement: Text }
 
 // `lead` is the wording that the case is about. `weight` and `views` are its wordings' totals.
-//
-// An open case on a text that already has a verdict is ranked by `waiting_weight`, since `weight`
-// still counts the reports that the verdict has judged but not yet reached.
+// `appeal` and `is_reopened` are never both set, and `kind` says what they amount to.
 pub data Case {
   lead: WordingId,
   appeal: Appeal? = none,
@@ -104,12 +102,26 @@ pub data Case {
   is_reopened: Bool = false,
 }
 
+// Why a case was opened. An appeal or a reopened case is a second look, at a text with a verdict.
+pub type CaseKind = first_look | appeal | reopened
+
+pub fn Case.kind(self) -> CaseKind {
+  if @appeal is not none { :appeal } else if @is_reopened { :reopened } else { :first_look }
+}
+
+// A case is in the queue for as long as it's open, even while someone holds it.
+pub fn Case.is_open(self) -> Bool { @stage is not :decided(_, _) }
+
+// A second look is ranked by `waiting_weight`, since `weight` still counts the reports that the
+// verdict has judged but not yet reached.
 pub fn Case.priority(self) -> Int {
-  if @appeal is not none {
-    return ranking.priority(max(ranking.appeal_weight, @waiting_weight), @views)
+  weight = match @kind() {
+    :first_look => @weight
+    :appeal => max(ranking.appeal_weight, @waiting_weight)
+    :reopened => @waiting_weight
   }
 
-  ranking.priority(if @is_reopened { @waiting_weight } else { @weight }, @views)
+  ranking.priority(weight, @views)
 }
 
 pub fn Case.is_held_by(self, moderator: Str) -> Bool {
