@@ -1,4 +1,4 @@
-// Which case a wording goes in.
+// Opening cases, and choosing the one that a wording goes in.
 
 import ./effects
 import ./similarity { Sketch }
@@ -23,7 +23,7 @@ pub fn place(edit state: State, wording: WordingId) -> CaseId {
     if fits { return case }
   }
 
-  open_case(edit state, wording)
+  open_first_look(edit state, wording)
 }
 
 // Moves these wordings to a new case, which the first of them leads.
@@ -33,7 +33,7 @@ pub fn split_off(edit state: State, wordings: [WordingId]) {
   claim effects.queues_again(old state, state, wordings)
 
   lead = wordings.first() else return
-  case = open_case(edit state, lead)
+  case = open_first_look(edit state, lead)
   spec opened = state
   for done, wording in wordings {
     invariant effects.same_cases(opened, state)
@@ -46,10 +46,24 @@ pub fn split_off(edit state: State, wordings: [WordingId]) {
   }
 }
 
-fn open_case(edit state: State, lead: WordingId) -> CaseId {
-  id = state.cases.size() + 1
-  state.cases.insert(id, Case { lead })
+// Variants may join this case. The caller puts the lead in it.
+fn open_first_look(edit state: State, lead: WordingId) -> CaseId {
+  id = add_case(edit state, Case { lead })
   state.joinable.insert(id, state.content(lead).sketch)
+  id
+}
+
+// Opens an appeal or a reopened case, and moves its lead there. No variant can join it, so its
+// verdict covers only identical copies.
+pub fn open_second_look(edit state: State, case: Case) -> CaseId {
+  id = add_case(edit state, case)
+  totals.move_wording(edit state, case.lead, id)
+  id
+}
+
+fn add_case(edit state: State, case: Case) -> CaseId {
+  id = state.cases.size() + 1
+  state.cases.insert(id, case)
   id
 }
 

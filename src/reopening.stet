@@ -1,9 +1,9 @@
 // Putting a kept text back in the queue, when the reports that wait under it call for that.
 
 import ./effects
+import ./grouping
 import ./invariants
 import ./state { Case, State, WordingId }
-import ./totals
 
 // It takes this many people to reopen a text for reasons that a keep has answered.
 const crowd = 5
@@ -25,8 +25,5 @@ pub fn reopen_if_called_for(edit state: State, id: WordingId, is_answered: Bool)
   if state.is_queued(id) { return }
   if is_answered and state.waiting_reporters(id, limit: crowd).size < crowd { return }
 
-  // It's left out of `joinable`, so the verdict covers only identical copies.
-  case = state.cases.size() + 1
-  state.cases.insert(case, Case { lead: id, is_reopened: true })
-  totals.move_wording(edit state, id, case)
+  _ = grouping.open_second_look(edit state, Case { lead: id, is_reopened: true })
 }

@@ -7,7 +7,6 @@ import ./grouping
 import ./invariants
 import ./spreading { Batch }
 import ./state { Appeal, Case, CaseId, Decision, State, Verdict, WordingId }
-import ./totals
 
 const claim_duration = 15m
 
@@ -307,10 +306,7 @@ pub fn open_appeal(edit state: State, appeal: Appeal) -> CaseId {
     fail error.conflict("A second moderator has already upheld this verdict.", code: "final")
   }
 
-  id = state.cases.size() + 1
-  state.cases.insert(id, Case { lead, appeal })
-  totals.move_wording(edit state, lead, id)
-  id
+  grouping.open_second_look(edit state, Case { lead, appeal })
 }
 
 // A lapsed claim is still good until someone else takes the case.
