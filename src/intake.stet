@@ -15,6 +15,7 @@ import ./state {
   WordingId, no_wait,
 }
 import ./totals
+import ./upgrade
 
 pub data Submission is Json {
   post: PostId,
@@ -134,7 +135,7 @@ pub fn submit(edit state: State, prepared: Prepared, edit batch: Batch) -> Bool 
 fn is_replaced(state: State, earlier: Report, id: WordingId, reason: Reason) -> Bool {
   if earlier.wording != id { return true }
   if reason.severity <= earlier.reason.severity { return false }
-  not state.wording(id).is_kept() or reason.severity > state.answered_severity(id)
+  not state.wording(id).is_kept() or not state.is_answered(id, reason)
 }
 
 // Files a report, in place of any that has its key. Under a keep it may wait, and may reopen the
@@ -165,26 +166,14 @@ fn file_report(edit state: State, key: ReportKey, id: WordingId, reason: Reason)
   claim invariants.stay_spread(old state, state)
   claim invariants.stay_weighed(old state, state, except: [key.1])
 
-  wording = state.wording(id)
-  is_answered = reason.severity <= state.answered_severity(id)
-  waits = wording.is_kept() and not (wording.is_final() and is_answered)
+  upgrade.settle_old_keeps(edit state, key, id)
 
-  if state.reports.get(key) is some(earlier) { settle_answered(edit state, earlier.wording) }
-  settle_answered(edit state, id)
+  wording = state.wording(id)
+  is_answered = state.is_answered(id, reason)
+  waits = wording.is_kept() and not (wording.is_final() and is_answered)
   skipped = if waits { wording.wait_for_next_verdict() } else { no_wait }
   totals.put_report(edit state, key, id, reason, skipped)
   if waits { reopening.reopen_if_called_for(edit state, id, is_answered) }
-}
-
-// Writes down what an older build's keep answered, before the reports that show it change.
-fn settle_answered(edit state: State, id: WordingId) {
-  claim effects.same_reviews(old state, state)
-
-  var wording = state.wording(id)
-  if wording.answered is none and wording.was_kept() {
-    wording.answered = state.answered_severity(id)
-    state.wordings.put(id, wording)
-  }
 }
 
 fn find_or_add_wording(edit state: State, content: Content) -> WordingId {

@@ -11,6 +11,7 @@ import ./normal_text { Digest }
 import ./ranking { Reason, Reliability }
 import ./rules
 import ./similarity { Sketch }
+import ./upgrade
 
 pub type State {
   pub contents: store.Table<WordingId, Content, store.InMemory, ContentIndexes> = store.Table(),

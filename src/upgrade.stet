@@ -1,10 +1,14 @@
-// Bringing an older build's data up to date, as the server starts.
+// What it takes to use data that an older build saved. Two things in that may be out of date:
+// - Its sketches, which are made again as the server starts.
+// - Its keeps, if it's from before texts could be reopened. Those don't say which reasons they
+//   answered, so that's worked out from their reports, and written down before those change.
 
 import error
 import server/rules
+import ./effects
 import ./similarity { Sketch }
 import ./spreading { batch_rows }
-import ./state { CaseId, State, database }
+import ./state { CaseId, ReportKey, State, Wording, WordingId, database }
 
 // `Content.upgrade` makes an older build's sketches again, but `joinable` has copies of them. Call
 // this before any report is taken. If it's cut short, the next start finishes it.
@@ -42,3 +46,30 @@ fn save_sketches(cases: [CaseId]) {
 }
 
 fn lead_sketch(state: State, case: CaseId) -> Sketch { state.content(state.case(case).lead).sketch }
+
+// Whether it was kept, and yet nothing says what that answered.
+pub fn has_old_keep(wording: Wording) -> Bool {
+  wording.answered is none and wording.decisions.any(decision => decision.verdict is :keep)
+}
+
+// Such a keep answers every report that was saved with it.
+pub fn answered_by_old_keep(state: State, id: WordingId) -> Int { state.highest_severity(id) }
+
+// Call this before a report is filed under the wording. That changes its reports, and those of the
+// wording that the report leaves.
+pub fn settle_old_keeps(edit state: State, key: ReportKey, id: WordingId) {
+  claim effects.same_reviews(old state, state)
+
+  if state.reports.get(key) is some(earlier) { settle_old_keep(edit state, earlier.wording) }
+  settle_old_keep(edit state, id)
+}
+
+fn settle_old_keep(edit state: State, id: WordingId) {
+  claim effects.same_reviews(old state, state)
+
+  var wording = state.wording(id)
+  if has_old_keep(wording) {
+    wording.answered = answered_by_old_keep(state, id)
+    state.wordings.put(id, wording)
+  }
+}

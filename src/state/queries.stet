@@ -41,10 +41,12 @@ pub fn State.highest_severity(self, id: WordingId) -> Int {
 // The keeps of this wording have answered each reason that's no more severe than this.
 pub fn State.answered_severity(self, id: WordingId) -> Int {
   wording = @wording(id)
-  if wording.answered is some(severity) { return severity }
+  if upgrade.has_old_keep(wording) { return upgrade.answered_by_old_keep(self, id) }
+  wording.answered else 0
+}
 
-  // A keep that was saved before `answered` existed answers the reports that were saved with it.
-  if wording.was_kept() { @highest_severity(id) } else { 0 }
+pub fn State.is_answered(self, id: WordingId, reason: Reason) -> Bool {
+  reason.severity <= @answered_severity(id)
 }
 
 // The total for the reports that came after a wording's keep, and wait for its next verdict.

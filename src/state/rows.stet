@@ -40,7 +40,8 @@ pub Verdict is Json
 pub data Decision { case: CaseId, verdict: Verdict, moderator: Text, at: Moment }
 
 // `weight` is the total for its reports, and `views` is the total for its posts.
-// Read `answered` through `State.answered_severity`.
+// `answered` is the severity that its keeps have answered, or none if it was never kept. Read it
+// through `State.answered_severity`, since an older build's keep left it none too (upgrade.stet).
 pub data Wording {
   case: CaseId,
   decisions: List<Decision> = [],
@@ -58,8 +59,6 @@ pub fn Wording.is_final(self) -> Bool {
 }
 
 pub fn Wording.is_kept(self) -> Bool { @verdict() is some(:keep) }
-
-pub fn Wording.was_kept(self) -> Bool { @decisions.any(decision => decision.verdict is :keep) }
 
 pub fn Wording.was_decided_by(self, moderator: Str) -> Bool {
   @decisions.any(decision => decision.moderator == moderator)
