@@ -122,6 +122,8 @@ pub fn submit(edit state: State, prepared: Prepared, edit batch: Batch) -> Bool 
     spreading.reweigh(edit state, submission.reporter, edit batch)
   }
 
+  // Only the lines above open cases. Stopping to prove this keeps the proof from having to search
+  // through both halves at once.
   prove if invariants.cases_are_valid(old state) { invariants.cases_are_valid(state) }
 
   // This comes last, since it depends on whether the report has reopened the text.

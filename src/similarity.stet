@@ -16,8 +16,9 @@ pub data Sketch { samples: [u16; sample_count] }
 
 const seeds: List<u64> = List.filled_by(sample_count, i => mix(u64(i + 1)))
 
-// The last four characters, each of which takes 16 bits in both fields. `high` has all ones where
-// there's no character yet.
+// The last four characters. Each needs 21 bits, so they don't fit in one u64: `low` has the lowest
+// 16 bits of each, and `high` has the rest, or all ones where there's no character yet. Saved
+// sketches were hashed from just this layout, so another would need an upgrade.
 data Run { low: u64 = 0, high: u64 = u64.max_value() }
 
 fn Run.push(edit self, c: Char) {

@@ -60,6 +60,9 @@ pub fn put_report(
   count(edit reporter, standing, 1)
   state.reports.put(key, report)
   state.reporters.put(key.1, reporter)
+
+  // The counts and the report agree again here. Proving that now keeps the edits below, which touch
+  // only cases, out of a slow proof.
   prove if invariants.records_are_true(old state) { invariants.records_are_true(state) }
 
   if replaced is some(earlier) and earlier.skipped_verdicts != no_wait {
