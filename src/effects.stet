@@ -77,6 +77,15 @@ pub spec fn same_reviews(before: State, after: State) -> Bool {
   same_cases(before, after) and same_decisions(before, after) and same_groups(before, after)
 }
 
+// Each wording's keeps have answered the same reasons.
+pub spec fn same_answers(before: State, after: State) -> Bool {
+  every id: Int {
+    if after.answered_severity(id) returns now and before.answered_severity(id) returns was {
+      now == was
+    }
+  }
+}
+
 // The text that moderators read is the one that its copies are matched against.
 pub spec fn only_adds_true_digests(before: State, after: State) -> Bool {
   every id: Int {

@@ -58,14 +58,16 @@ pub fn answered_by_old_keep(state: State, id: WordingId) -> Int { state.highest_
 // Call this before a report is filed under the wording. That changes its reports, and those of the
 // wording that the report leaves.
 pub fn settle_old_keeps(edit state: State, key: ReportKey, id: WordingId) {
-  claim effects.same_reviews(old state, state)
+  claim effects.same_reviews(old state, state) and effects.same_answers(old state, state)
+  claim state.wordings.row(id) is some(settled) and not has_old_keep(settled)
 
   if state.reports.get(key) is some(earlier) { settle_old_keep(edit state, earlier.wording) }
   settle_old_keep(edit state, id)
 }
 
 fn settle_old_keep(edit state: State, id: WordingId) {
-  claim effects.same_reviews(old state, state)
+  claim effects.same_reviews(old state, state) and effects.same_answers(old state, state)
+  claim state.wordings.row(id) is some(settled) and not has_old_keep(settled)
 
   var wording = state.wording(id)
   if has_old_keep(wording) {
