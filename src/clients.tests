@@ -1,8 +1,6 @@
 // The server, the callers and the checks that scenes on several subjects share.
 import json
-import server/saved_state { Tx }
 import server/scenarios { Reply, TestClient, as_user }
-import ./access
 import ./main
 
 // Runs the real server on a simulated network, disk and clock.
@@ -20,11 +18,6 @@ pub fn client(name: Str) -> TestClient {
 }
 
 pub fn forum() -> TestClient { client("forum") }
-
-// For tests that run the rules with no server.
-pub fn change_by(user: Str, now: Moment) -> Tx {
-  saved_state.fake_tx(user, now, role: if user == "forum" { access.forum_role } else { 0 })
-}
 
 pub const pills = "Buy cheap pills now at our online store"
 pub const threat = "I know where you live, and I will find you"

@@ -1,5 +1,5 @@
-import server/saved_state
-import ./clients { change_by, pills }
+import ./changes { change }
+import ./clients { pills }
 import ./intake { Submission }
 import ./review { Ruling }
 import ./spreading { Batch }
@@ -15,12 +15,9 @@ fn report_variant(edit state: State, size: Int, words: Str = pills) {
   marks = number.to_radix(2, 12).replace("0", ".").replace("1", ",")
   text = "{words}{marks}".pad_end(size, '!')
   submission = Submission { post: "p{number}", text, reason: :spam, reporter: "rita", views: 0 }
-
-  before = copy state
-  var batch = Batch { now: start }, tx = change_by("forum", start)
-  _ = intake.submit(edit state, intake.prepare(submission), edit batch)
-  saved_state.run_rules(before, state, edit tx)
-  expect tx.broken_rule is none
+  change(edit state, "forum", Batch { now: start }, (changed, batch) => {
+    _ = intake.submit(edit changed, intake.prepare(submission), edit batch)
+  })
 }
 
 // The sizes of the texts in each open case, oldest first.
@@ -63,11 +60,9 @@ test "100 wordings of 2,000 bytes share a case, unless one has a byte more" {
 
 fn decide_next(edit state: State, ruling: Ruling) {
   case = review.claim_next(edit state, "ann", start) else panic("there's a case to review")
-  before = copy state
-  var batch = Batch { now: start }, tx = change_by("ann", start)
-  review.decide(edit state, case, ruling, "ann", edit batch)
-  saved_state.run_rules(before, state, edit tx)
-  expect tx.broken_rule is none
+  change(edit state, "ann", Batch { now: start }, (changed, batch) => {
+    review.decide(edit changed, case, ruling, "ann", edit batch)
+  })
 }
 
 test "variants that are queued again still count toward the limit" {

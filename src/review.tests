@@ -1,40 +1,69 @@
 // Runs generated steps on the real state and on a plain model, written from README.md. The model
 // takes the grouping of variants as given, and works out everything else from scratch.
-import server/saved_state
-import ./clients { change_by }
+import ./changes
 import ./intake { Submission }
 import ./ranking { Reason }
 import ./views
 
 type Few = Int where 0 <= it <= 2
-type Sample = Int where 0 <= it <= 4
+type PostNumber = Int where 0 <= it <= 4
+type CaseNumber = Int where 0 <= it <= 4
 type Crowd = Int where 2 <= it <= 6
 type Seats = Int where 1 <= it <= 2
 type BatchSize = Int where 1 <= it <= 4
 type Edits = Int where -1 <= it <= 2  // How far a report's revision is ahead of its post's.
 type Mark = confirmed | different | unmarked
 
+// `number` is that of its wording in the model, so the first two are identical copies.
+table Sample    | text: Str                                | number: Int {
+  pills         | "Buy cheap pills now at our store"       | 0
+  pills_copy    | "buy  CHEAP pills now at our store"      | 0
+  pills_variant | "Buy cheap pills now at our store!"      | 1
+  warning       | "Never buy cheap pills now at our store" | 2
+  threat        | "I know where you live"                  | 3
+}
+
+table SampleReason | reason: Reason {
+  spam             | :spam
+  harassment       | :harassment
+  violence         | :violence
+}
+
+// Post 1 is "p1", reporter 1 is "r1" and moderator 1 is "m1". Each step of `audience` is 5 views.
+// A handover with no `case` is of the one that the sender holds.
 type Step =
-  | report(post: Sample, text: Sample, reporter: Few, reason: Few, views: Few, edits: Edits)
-  | pile_on(post: Sample, text: Sample, people: Crowd)
+  | report(
+    post: PostNumber,
+    text: Sample,
+    reporter: Few,
+    reason: SampleReason,
+    audience: Few,
+    edits: Edits,
+  )
+  | pile_on(post: PostNumber, text: Sample, people: Crowd)
   | claim_case(moderator: Few)
-  | hand_over(sender: Few, seats_away: Seats, case: Sample?)  // With none, it's the one they hold.
+  | hand_over(sender: Few, seats_away: Seats, case: CaseNumber?)
   | review_case(moderator: Few, verdict: Verdict, first: Mark, others: Mark, is_store_full: Bool)
-  | appeal(post: Sample)
+  | appeal(post: PostNumber)
   | run_jobs
   | wait
   | claim_and_leave(moderator: Few)
 
-// Each text has the number of its wording in the model. The first two are identical copies.
-const samples: List<(Text, Int)> = [
-  ("Buy cheap pills now at our store", 0),
-  ("buy  CHEAP pills now at our store", 0),
-  ("Buy cheap pills now at our store!", 1),
-  ("Never buy cheap pills now at our store", 2),
-  ("I know where you live", 3),
-]
+// These two write the commonest steps, with only what matters to a test.
+fn report_step(
+  post: PostNumber,
+  text: Sample,
+  reporter: Few = 0,
+  reason: SampleReason = :spam,
+  audience: Few = 0,
+  edits: Edits = 0,
+) -> Step {
+  :report(post, text, reporter, reason, audience, edits)
+}
 
-const sample_reasons: List<Reason> = [:spam, :harassment, :violence]
+fn review_step(moderator: Few, verdict: Verdict, is_store_full: Bool = false) -> Step {
+  :review_case(moderator, verdict, :unmarked, :unmarked, is_store_full)
+}
 
 data ModelPost { text: Int, views: Int, revision: Int }
 data ModelReport { post: Text, reporter: Text, text: Int, reason: Reason, is_waiting: Bool }
@@ -131,24 +160,22 @@ data World {
 // Makes one change, which has to pass the rules, to leave undecided posts as they were, and to
 // restore none that's held back.
 fn World.change(edit self, user: Str, make: fn(edit State, edit Batch)) {
-  before = copy @state
-  var batch = Batch { now: @now, rows: @batch_rows }, tx = change_by(user, @now)
-  make(edit @state, edit batch)
-  saved_state.run_rules(before, @state, edit tx)
-  expect tx.broken_rule is none and batch.rows >= 0
+  posts_before = copy @state.posts
+  changes.change(edit @state, user, Batch { now: @now, rows: @batch_rows }, make)
   for (id, post) in @state.posts.all().to_list() {
     if @model.verdict(@text_of(post.wording)) is none {
-      expect post.is_hidden == (before.posts.get(id)?.is_hidden else false)
+      expect post.is_hidden == (posts_before.get(id)?.is_hidden else false)
     }
 
     if @model.held_back.has(id) { expect post.is_hidden }
   }
 }
 
-fn World.text_of(self, wording: WordingId) -> Int {
-  text = @state.content(wording).text
-  samples.first_where(sample => sample.0 == text)?.1 else panic("every text is a sample")
+fn number_of(text: Str) -> Int {
+  Sample.all.first_where(sample => sample.text == text)?.number else panic("every text is a sample")
 }
+
+fn World.text_of(self, wording: WordingId) -> Int { number_of(@state.content(wording).text) }
 
 // The texts in a case, with its lead first.
 fn World.texts_in(self, case: CaseId) -> List<Int> {
@@ -156,7 +183,8 @@ fn World.texts_in(self, case: CaseId) -> List<Int> {
   [@text_of(shown.lead.id)] + shown.variants.map(variant => @text_of(variant.id))
 }
 
-fn World.report(edit self, submission: Submission, text: Int) {
+fn World.report(edit self, submission: Submission) {
+  text = number_of(submission.text)
   (post, reporter, reason) = (submission.post, submission.reporter, submission.reason)
   if submission.revision < @model.revision(post) { return @report_late(submission) }
 
@@ -452,26 +480,28 @@ fn World.compare(self) {
 
 fn World.take_step(edit self, step: Step) {
   match step {
-    :report(post, sample, reporter, reason, audience, edits) => {
-      (text, wording) = samples[sample]
+    :report(post, sample, reporter, given, audience, edits) => {
       submission = Submission {
         post: "p{post}",
-        text,
-        reason: sample_reasons[reason],
+        text: sample.text,
+        reason: given.reason,
         reporter: "r{reporter}",
         views: audience * 5,
         revision: max(@model.revision("p{post}") + edits, 0),
       }
 
-      @report(submission, wording)
+      @report(submission)
     }
     :pile_on(post, sample, people) => for i in 0..people {
-      (text, wording) = samples[sample]
-      revision = @model.revision("p{post}")
-      @report(
-        Submission { post: "p{post}", text, reason: :spam, reporter: "r{i}", views: 0, revision },
-        wording,
-      )
+      (text, revision) = (sample.text, @model.revision("p{post}"))
+      @report(Submission {
+        post: "p{post}",
+        text,
+        reason: :spam,
+        reporter: "r{i}",
+        views: 0,
+        revision,
+      })
     }
     :claim_case(moderator) => _ = @claim_case("m{moderator}")
     :hand_over(sender, seats_away, named) => {
@@ -514,24 +544,27 @@ test "the queue agrees with a plain model" (batch_rows: BatchSize, steps: List<S
   var world = World { batch_rows }
 
   // Without some reports to begin with, most steps would have nothing to do.
-  for i in 0..5 { world.take_step(:report(i, i, i % 2, 0, 1, min(i, 2))) }
+  for post in 0..5 {
+    world.take_step(
+      report_step(post, Sample.all[post], reporter: post % 2, audience: 1, edits: min(post, 2))
+    )
+  }
+
   world.play(steps)
 }
 
-// Posts 0 to 2 have text 0 and the others text 3, and all are hidden. Text 0 has just been kept on
-// appeal, and that hasn't reached any post.
+// Posts 0 to 2 have the pills and the others the threat, and all are hidden. The pills have just
+// been kept on appeal, and that hasn't reached any post.
 fn restoring(batch_rows: Int) -> World {
   var world = World { batch_rows }
-  for i in 0..5 {
-    world.take_step(:report(i, if i < 3 { 0 } else { 4 }, 0, 0, 1, 0))
+  for post in 0..5 {
+    world.take_step(report_step(post, if post < 3 { :pills } else { :threat }, audience: 1))
   }
 
-  for _ in 0..2 {
-    world.play([:review_case(0, :remove, :unmarked, :unmarked, false)])
-  }
+  for _ in 0..2 { world.play([review_step(moderator: 0, verdict: :remove)]) }
 
-  world.take_step(:appeal(0))
-  world.take_step(:review_case(1, :keep, :unmarked, :unmarked, true))
+  world.take_step(:appeal(post: 0))
+  world.take_step(review_step(moderator: 1, verdict: :keep, is_store_full: true))
   world
 }
 
@@ -544,22 +577,24 @@ test "hidden posts agree with the model while a keep is restoring others" (
   world.play(steps)
 }
 
-// Five people have reported text 0 for spam, and the keep hasn't reached any of their reports.
+// Five people have reported the pills for spam, and the keep hasn't reached any of their reports.
 fn just_kept() -> World {
   var world = World { batch_rows: 1 }
-  for post in 0..5 { world.take_step(:pile_on(post, 0, 5)) }
-  world.take_step(:review_case(0, :keep, :unmarked, :unmarked, true))
+  for post in 0..5 { world.take_step(:pile_on(post, :pills, people: 5)) }
+  world.take_step(review_step(moderator: 0, verdict: :keep, is_store_full: true))
   world
+}
+
+// A newcomer reports the pills for a reason that no keep has answered.
+fn zoes_report() -> Submission {
+  Submission { post: "p0", text: Sample.pills.text, reason: :violence, reporter: "zoe", views: 0 }
 }
 
 test "reports that a keep has yet to reach don't help to reopen its text, or weigh on it" {
   var world = just_kept()
-  world.take_step(:pile_on(0, 0, 6))
+  world.take_step(:pile_on(post: 0, text: :pills, people: 6))
   expect world.state.unspread.has(1) and not world.state.cases.has(2)
-  world.report(
-    Submission { post: "p0", text: samples[0].0, reason: :violence, reporter: "zoe", views: 0 },
-    0,
-  )
+  world.report(zoes_report())
   expect world.state.unspread.has(1) and views.case(world.state, 2).priority == (2 + 60) * 50
   while world.run_job() { world.compare_waiting() }
   world.compare()
@@ -567,20 +602,17 @@ test "reports that a keep has yet to reach don't help to reopen its text, or wei
 
 test "an appeal doesn't weigh the reports that its verdict has yet to reach" {
   var world = just_kept()
-  world.take_step(:appeal(0))
+  world.take_step(:appeal(post: 0))
   expect world.state.unspread.has(1) and views.case(world.state, 2).priority == 1000
-  world.report(
-    Submission { post: "p0", text: samples[0].0, reason: :violence, reporter: "zoe", views: 0 },
-    0,
-  )
+  world.report(zoes_report())
   expect world.state.unspread.has(1) and views.case(world.state, 2).priority == 60 * 50
 }
 
 test "a keep goes on restoring its copies once its text is reopened, but not a post that moves in" {
   var world = restoring(batch_rows: 1)
-  world.take_step(:report(3, 0, 1, 2, 0, 1))
-  world.take_step(:report(0, 0, 1, 2, 0, 0))
-  expect world.state.unspread.has(1) and world.model.reopened.has(0)
+  world.take_step(report_step(post: 3, text: :pills, reporter: 1, reason: :violence, edits: 1))
+  world.take_step(report_step(post: 0, text: :pills, reporter: 1, reason: :violence))
+  expect world.state.unspread.has(1) and world.model.reopened.has(Sample.pills.number)
   world.play([])
   expect ["p0", "p1", "p2", "p3"].map(id => views.post(world.state, id).is_hidden)
     == [false, false, false, true]

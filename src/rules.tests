@@ -1,7 +1,6 @@
 // These tests break each rule on purpose. The routes never do, so nothing else would notice if a
 // rule were weakened or removed.
-import server/saved_state
-import ./clients { change_by }
+import ./changes { rule_broken_by }
 import ./intake { Submission }
 import ./review { Ruling }
 import ./spreading { Batch }
@@ -36,10 +35,8 @@ fn refusal(user: Str, make_edit: fn(edit State)) -> Text {
 }
 
 fn refusal_from(before: State, user: Str, make_edit: fn(edit State)) -> Text {
-  var after = copy before, tx = change_by(user, start)
-  make_edit(edit after)
-  saved_state.run_rules(before, after, edit tx)
-  if tx.broken_rule is some(broken) { "{broken.text()}" } else { "" }
+  var state = copy before
+  rule_broken_by(edit state, user, start, make_edit)
 }
 
 fn set_stage(edit state: State, id: Int, stage: Stage) {
