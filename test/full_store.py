@@ -2,10 +2,9 @@
 """Tries the built server once reports have filled its memory, which a scene can't do."""
 import itertools
 import random
-import time
 from concurrent.futures import ThreadPoolExecutor
 
-from service import MOST_VIEWS, call, fill_store, read_actions, report, review, start
+from service import MOST_VIEWS, Server, call, fill_store, read_actions, report, review, wait_until
 
 
 def try_full_store():
@@ -28,7 +27,7 @@ def try_every_shape_when_full():
     reporter has another report, which has to be weighed again.
     """
     shapes = list(itertools.product([1, 100, 500], [1, 100, 500], [0, 99]))
-    waiting = report("waiting", "Hi", "walt", "other")["post"]["case"]
+    other_case = report("waiting", "Hi", "walt", "other")["post"]["case"]
     call("bo", "POST", "/claims")  # so that Ann isn't given it
     all_posts, weight_left = [], 50
     for shape, (post_count, reporter_count, variant_count) in enumerate(shapes):
@@ -54,16 +53,13 @@ def try_every_shape_when_full():
         review("ann", "remove", mark=None)
     assert sorted(read_actions(0, len(all_posts))) == sorted(("hide", post) for post in all_posts)
 
-    deadline = time.monotonic() + 60
-    while call("ann", "GET", f"/cases/{waiting}")["priority"] != weight_left:
-        assert time.monotonic() < deadline, "the reporters' other case wasn't ranked again"
-        time.sleep(0.05)
+    wait_until(
+        lambda: call("ann", "GET", f"/cases/{other_case}")["priority"] == weight_left,
+        "the reporters' other case wasn't ranked again",
+    )
 
 
-for memory, try_it in [("256M", try_every_shape_when_full), ("64M", try_full_store)]:
-    server = start(DATA=memory, STET_MEMORY=memory)
-    try:
-        try_it()
-    finally:
-        server.kill()
-        server.wait()
+with Server(STET_MEMORY="256M"):
+    try_every_shape_when_full()
+with Server(STET_MEMORY="64M"):
+    try_full_store()

@@ -2,7 +2,7 @@
 """Tries the built server on handing over its largest cases, once its memory is full."""
 import random
 
-from service import LONGEST_TEXT, call, fill_store, report, review, start
+from service import LONGEST_TEXT, Server, call, fill_store, report, review
 
 
 def try_handovers_when_full():
@@ -29,9 +29,5 @@ def try_handovers_when_full():
     pass_along(appeal, ["bo", "ann"] * 10)
 
 
-server = start(STET_MEMORY="256M")
-try:
+with Server(STET_MEMORY="256M"):
     try_handovers_when_full()
-finally:
-    server.kill()
-    server.wait()

@@ -3,7 +3,7 @@
 import random
 from concurrent.futures import ThreadPoolExecutor
 
-from service import Refused, call, fill_store, read_actions, report, start
+from service import Refused, Server, call, fill_store, read_actions, report
 
 
 def remove(moderator, case):
@@ -57,10 +57,7 @@ def try_longest_replies():
     assert sorted(read_actions(0, len(posts))) == sorted(("hide", post) for post in posts)
 
 
-for try_it in [try_huge_case, try_longest_replies]:
-    server = start(DATA=try_it.__name__, STET_MEMORY="256M")
-    try:
-        try_it()
-    finally:
-        server.kill()
-        server.wait()
+with Server(STET_MEMORY="256M"):
+    try_huge_case()
+with Server(STET_MEMORY="256M"):
+    try_longest_replies()

@@ -1,9 +1,8 @@
 #!/usr/bin/env python3
 """Tries the built server on reopening a text that has thousands of copies."""
-import time
 from concurrent.futures import ThreadPoolExecutor
 
-from service import call, fill_store, read_actions, report, review, start
+from service import Server, call, fill_store, read_actions, report, review, wait_until
 
 TEXT = "Follow my channel"
 COPIES = 3_000
@@ -19,24 +18,18 @@ def queue():
 
 
 def wait_for_reliability(reporters, expected):
-    deadline = time.monotonic() + 60
-    for reporter in reporters:
-        while reliability(reporter) != expected:
-            assert time.monotonic() < deadline, f"the verdict never reached {reporter}"
-            time.sleep(0.05)
+    for name in reporters:
+        wait_until(lambda: reliability(name) == expected, f"the verdict never reached {name}")
 
 
-def try_report_behind_a_keep():
+def try_report_behind_a_keep(server):
     """A keep that's still spreading passes over a later report, though the server is killed."""
-    global server
     readers = [f"reader-{i}" for i in range(COPIES)]
     with ThreadPoolExecutor(16) as pool:
         list(pool.map(lambda reader: report(f"copy-of-{reader}", TEXT, reader), readers))
     review("ann", "keep")
     report("copy-of-reader-0", TEXT, "zoe", "violence")
-    server.kill()
-    server.wait()
-    server = start(**settings)
+    server.kill_and_restart()
 
     wait_for_reliability(readers, 33)
     assert reliability("zoe") == 50 and queue() == [(2, True, 3000)]
@@ -63,9 +56,8 @@ def try_nagging():
     wait_for_reliability(["rita", "rex", "vic"], 66)
 
 
-def try_hidden_posts_moving_in():
+def try_hidden_posts_moving_in(server):
     """Thousands of hidden posts wait for the text that they reopen, though the server is killed."""
-    global server
     report("first", TEXT)
     review("ann", "keep")
     posts = [f"hidden-{i}".ljust(200, "p") for i in range(COPIES)]
@@ -75,9 +67,7 @@ def try_hidden_posts_moving_in():
         assert sorted(read_actions(0, COPIES)) == sorted(("hide", post) for post in posts)
         for reason in ["hate", "child_safety"]:
             list(pool.map(lambda post: report(post, TEXT, "tom", reason), posts))
-    server.kill()
-    server.wait()
-    server = start(**settings)
+    server.kill_and_restart()
 
     assert call("forum", "GET", f"/actions?after={COPIES}")["actions"] == []
     fill_store()
@@ -85,11 +75,9 @@ def try_hidden_posts_moving_in():
     assert read_actions(COPIES, COPIES) == sorted(("restore", post) for post in posts)
 
 
-for try_it in [try_report_behind_a_keep, try_nagging, try_hidden_posts_moving_in]:
-    settings = {"DATA": try_it.__name__, "STET_MEMORY": "256M"}
-    server = start(**settings)
-    try:
-        try_it()
-    finally:
-        server.kill()
-        server.wait()
+with Server(STET_MEMORY="256M") as server:
+    try_report_behind_a_keep(server)
+with Server(STET_MEMORY="256M"):
+    try_nagging()
+with Server(STET_MEMORY="256M") as server:
+    try_hidden_posts_moving_in(server)

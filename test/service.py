@@ -15,18 +15,52 @@ def token(name):
     return f"{name}-0123456789abcdef"
 
 
-def start(**settings):
-    env = dict(
-        os.environ,
-        FORUM_TOKENS=f"forum:{token('forum')}",
-        MODERATOR_TOKENS=",".join(f"{name}:{token(name)}" for name in ["ann", "bo", "cy"]),
-        **settings,
-    )
-    server = subprocess.Popen(
-        [os.environ["PROGRAM"]], env=env, stdout=subprocess.PIPE, stderr=open("server.log", "a")
-    )
-    assert server.stdout.readline(), "the server didn't start"
-    return server
+class Server:
+    """Runs the built server for the length of a `with` block, on an empty data folder."""
+
+    folders = (f"data-{number}" for number in itertools.count())
+
+    def __init__(self, **settings):
+        self.env = dict(
+            os.environ,
+            DATA=next(Server.folders),
+            FORUM_TOKENS=f"forum:{token('forum')}",
+            MODERATOR_TOKENS=",".join(f"{name}:{token(name)}" for name in ["ann", "bo", "cy"]),
+            **settings,
+        )
+
+    def __enter__(self):
+        self.start()
+        return self
+
+    def __exit__(self, *_):
+        self.kill()
+
+    def start(self):
+        with open("server.log", "a") as log:
+            self.process = subprocess.Popen(
+                [os.environ["PROGRAM"]], env=self.env, stdout=subprocess.PIPE, stderr=log
+            )
+        assert self.process.stdout.readline(), "the server didn't start"
+
+    def kill(self):
+        self.process.kill()
+        self.process.wait()
+
+    def kill_and_restart(self):
+        self.kill()
+        self.start()
+
+    def stop(self):
+        self.process.terminate()
+        assert self.process.wait(30) == 0, "the server didn't stop cleanly"
+
+
+def wait_until(is_done, complaint):
+    deadline = time.monotonic() + 60
+    while not is_done():
+        assert time.monotonic() < deadline, complaint
+        time.sleep(0.05)
 
 
 class Refused(Exception):
@@ -76,12 +110,15 @@ def review(moderator, verdict, mark="confirmed"):
 
 def read_actions(after, count):
     """Waits for this many more actions, and returns them as (action, post) pairs."""
-    found, deadline = [], time.monotonic() + 60
-    while len(found) < count:
-        assert time.monotonic() < deadline, f"only {len(found)} of {count} actions came"
-        page = call("forum", "GET", f"/actions?after={after}&limit=1000")
-        found += [(item["action"], item["post"]) for item in page["actions"]]
-        after = page["next"]
-        if not page["has_more"]:
-            time.sleep(0.05)
+    found = []
+
+    def has_all():
+        while True:
+            page = call("forum", "GET", f"/actions?after={after + len(found)}&limit=1000")
+            found.extend((item["action"], item["post"]) for item in page["actions"])
+            assert page["next"] == after + len(found)
+            if not page["has_more"]:
+                return len(found) >= count
+
+    wait_until(has_all, f"fewer than {count} actions came")
     return found

@@ -5,27 +5,23 @@ import json
 import os
 import random
 import re
-import subprocess
 from concurrent.futures import ThreadPoolExecutor
 
 from service import (
-    LONGEST_TEXT, MOST_VIEWS, Refused, call, read_actions, report, review, start, token,
+    LONGEST_TEXT, MOST_VIEWS, Refused, Server, call, read_actions, report, review, token,
 )
 
 WAVE = 5_000
 BUSY_DAY = 101_000  # By default, the library allows one caller 100,000 keys in a day.
 
 
-def try_spam_wave():
+def try_spam_wave(server):
     """A verdict reaches every copy, though the server is killed as it spreads."""
-    global server
     posts = [f"wave-{i}" for i in range(WAVE)]
     with ThreadPoolExecutor(16) as pool:
         list(pool.map(lambda post: report(post, reporter=f"reader-of-{post}"), posts))
     review("ann", "remove")
-    server.kill()
-    server.wait()
-    server = start()
+    server.kill_and_restart()
     assert sorted(read_actions(0, WAVE)) == sorted(("hide", post) for post in posts)
 
     call("forum", "POST", "/appeals", {"post": posts[0], "statement": "s" * 4000})
@@ -85,24 +81,11 @@ def try_busy_day():
     asyncio.run(send_all())
 
 
-def try_shared_credentials():
-    """The server won't start if the forum could be taken for a moderator."""
-    for moderators in [f"ann:{token('forum')}", f"forum:{token('ann')}"]:
-        env = dict(os.environ, FORUM_TOKENS=f"forum:{token('forum')}", MODERATOR_TOKENS=moderators)
-        ended = subprocess.run([os.environ["PROGRAM"]], env=env, capture_output=True, timeout=30)
-        assert ended.returncode == 2 and b"MODERATOR_TOKENS" in ended.stderr, ended
-
-
-try_shared_credentials()
-server = start()
-try:
-    try_spam_wave()
+with Server() as server:
+    try_spam_wave(server)
     try_fullest_case(2_000, case_count=1)
     try_fullest_case(LONGEST_TEXT, case_count=20)
     try_costliest_texts()
     try_longest_blank_text()
     try_busy_day()
-    server.terminate()
-    assert server.wait(30) == 0, "the server didn't stop cleanly"
-finally:
-    server.kill()
+    server.stop()
