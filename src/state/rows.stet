@@ -85,6 +85,7 @@ pub type Stage =
   | claimed(moderator: Text, until: Moment)
   | decided(decision: Decision, confirmed: List<WordingId>)
 
+// This is the name that it has always been saved under.
 pub Stage is store.Row { free as "waiting" }
 
 pub data Appeal { post: Text, statement: Text }
@@ -150,7 +151,8 @@ pub data Action { post: Text, hides: Bool }
 pub type ReportKey = (Text, Text)
 
 // A report is upheld if its wording is removed, and dismissed if a keep has judged it. Until then
-// it has the reliability that it was last weighed at.
+// it's pending, at the reliability that it was last weighed at. That can outlast its wait, if the
+// verdict is still spreading.
 pub type Standing = pending(Reliability) | upheld | dismissed
 
 // `wording` is what the post said when this person last reported it. The report waits for the next
